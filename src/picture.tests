@@ -1,0 +1,24 @@
+// Four columns and two rows, which show from (0, 0) to (4, 4).
+fn blank() -> Picture {
+  Picture(Viewport { center: vec(2.0, 2.0), column_width: 1.0, columns: 4, rows: 2 })
+}
+
+fn Picture.rows(self) -> List<Text> {
+  var frame = Frame.new((4, 2))
+  @paint(edit frame)
+  frame.text().lines().map(line => "{line.trim_end()}")
+}
+
+test "a line that's far longer than the screen is cut to it" {
+  var picture = blank()
+  picture.line(vec(-1e6, 3.9), vec(1e6, 3.9), :wing)
+  picture.line(vec(0.1, -1e6), vec(0.1, 1e6), :wing)
+  expect picture.rows() == ["⡏⠉⠉⠉", "⡇"]
+}
+
+test "a line that misses the screen draws nothing" {
+  var picture = blank()
+  picture.line(vec(-3.0, 2.0), vec(2.0, 7.0), :wing)
+  picture.line(vec(-1.0, 0.0), vec(-1.0, 4.0), :wing)
+  expect picture.rows().all(row => row.is_empty())
+}

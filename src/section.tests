@@ -1,0 +1,16 @@
+import ./plane { Bounds, distance }
+
+test "NACA 0012 is one chord long, and 12% thick" {
+  size = Bounds.around(Section.naca("0012").outline()).size()
+  expect size.x.is_near(1.0, 1e-9) and size.y.is_near(0.12, 1e-4)
+}
+
+test "NACA 2412 passes through the published ordinates" {
+  outline = Section.naca("2412").outline()
+  published = each(vec(0.1, 0.0563), vec(0.3, 0.0788), vec(0.3, -0.0412), vec(0.6, -0.0276))
+  expect outline.any(point => distance(point, published) < 0.002)
+}
+
+test "a code needs four digits, some thickness, and a place for its camber" {
+  expect NacaCode.of(each("012", "23012", "24x2", "2400", "2012")) is none
+}
