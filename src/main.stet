@@ -7,18 +7,25 @@ import screen_io { ScreenIo }
 import terminal
 import extra/term_ui as ui
 import ./app { App }
-import ./section { NacaCode }
+import ./outline_file
+import ./section { NacaCode, Section }
 import ./view
 
 // Draws blocks around a wing section, and fills them with a calculation grid.
 data Options {
-  naca: NacaCode = "0012",  // the NACA four-digit section
-}
+  naca: NacaCode?,     // use this four-digit NACA section, and not 0012
+  outline: cli.File?,  // use the section in this Selig or Lednicer file
+} where naca is none or outline is none, "give --naca or --outline, but not both"
 
-Options is cli.Cli { naca as "--naca DIGITS" }
+Options is cli.Cli { naca as "--naca DIGITS", outline as "--outline FILE" }
 
 // How long the program has to finish after a signal such as SIGTERM.
 const time_to_stop = 5s
+
+fn chosen_section(options: Options) -> Section {
+  file = options.outline else return :naca(options.naca else "0012")
+  outline_file.parse(io.read(file.path()).utf8_lossy())
+}
 
 // Takes over the terminal, runs the view until it ends, and then puts the terminal back.
 fn run_on_screen(edit app: App) -> ui.Ending {
@@ -35,7 +42,11 @@ fn run_on_screen(edit app: App) -> ui.Ending {
 
 fn main() -> u8 {
   options = cli.read<Options>("airgrid") catch e { return cli.report(e) }
-  var app = App(:naca(options.naca))
+  section = chosen_section(options) catch e {
+    return io.report(1, "airgrid: can't use the outline: {e}")
+  }
+
+  var app = App(section)
   ending = run_on_screen(edit app) catch e {
     return io.report(1, "airgrid: can't use the terminal: {e}")
   }

@@ -1,10 +1,11 @@
 // These tests run the real main on a fake terminal. Time is simulated, so waiting takes no time.
 import sockets { FakeSignals }
-import system { FakeEnv, FakeLog, FakeStdin, FakeStdout }
+import system { FakeDisk, FakeEnv, FakeLog, FakeStdin, FakeStdout }
 import unix { FakeTerminal }
 import extra/tui
 
 with Env = FakeEnv.new(),
+  Fs, Disk = FakeDisk.new(),
   Log = FakeLog.new(),
   Signals = FakeSignals.new(),
   Stdin = FakeStdin { input: [], stays_open: true },
@@ -46,4 +47,19 @@ test "the terminal is put back after SIGTERM" {
 test "it says so if there's no terminal" {
   Terminal.attached = false
   expect main() == 1 and Log.lines.any(line => line.contains("can't use the terminal"))
+}
+
+test "the wing can come from a file" {
+  run_as_written()
+  Env.arguments = ["--outline", "wedge.dat"]
+  Fs.files["wedge.dat"] = copy "Wedge\n1 0.1\n0 0\n1 -0.1\n".bytes
+  Stdin.after(1s, "q")
+  expect main() == 0 and has_shown("Wedge")
+}
+
+test "a damaged outline is refused, with its line" {
+  run_as_written()
+  Env.arguments = ["--outline", "wedge.dat"]
+  Fs.files["wedge.dat"] = copy "Wedge\n1 0.1\n0 O\n1 -0.1\n".bytes
+  expect main() == 1 and Log.lines.any(line => line.contains("line 3 isn't two numbers"))
 }

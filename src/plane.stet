@@ -5,11 +5,36 @@ pub type Vec = vectors.Vec2<F64>
 
 pub fn vec(x: F64, y: F64) -> Vec { vectors.vec2(x, y) }
 
+// How far from the wing a corner can be. It leaves the exact arithmetic plenty of room.
+pub const max_coordinate = 1e6
+
+pub fn is_in_range(point: Vec) -> Bool {
+  point.x.abs() <= max_coordinate and point.y.abs() <= max_coordinate
+}
+
+// Reads an x and a y, with spaces or a comma between them.
+pub fn parse_pair(text: Str) -> Vec? {
+  spaced = text.replace(",", " ")
+  [x, y] = spaced.words().list() else return none
+  pair = vec(try x.to_float(), try y.to_float())
+  if pair.is_finite() { pair } else { none }
+}
+
 pub fn distance(a: Vec, b: Vec) -> F64 { (a - b).length() }
 
 // Turns a vector counterclockwise.
 pub fn rotated(vector: Vec, radians: F64) -> Vec {
   vector.rotate(vec(radians.cos(), radians.sin()))
+}
+
+// The area of a polygon, which is negative if its corners run clockwise.
+pub fn signed_area(corners: [Vec]) -> F64 {
+  var doubled = 0.0
+  for at in 2..corners.size {
+    doubled += (corners[at - 1] - corners[0]).cross(corners[at] - corners[0])
+  }
+
+  doubled / 2.0
 }
 
 // A rectangle whose sides run along the axes.
@@ -29,3 +54,5 @@ pub fn Bounds.size(self) -> Vec { @high - @low }
 
 expect distance(rotated(vec(2.0, 0.0), 90.0.to_radians()), vec(0.0, 2.0)) < 1e-12
 expect Bounds.around([vec(1.0, 5.0), vec(3.0, -1.0)]).center() == vec(2.0, 2.0)
+expect parse_pair(" -1.5,\t2e1 ") == vec(-1.5, 20.0)
+expect parse_pair(each("1", "1 2 3", "1 y", "nan 1", "1 1e999")) is none

@@ -1,5 +1,6 @@
 // The shape of a wing section, before it's set at an angle in the tunnel.
 import math { pi }
+import ./exact { Point }
 import ./plane { Vec, vec }
 
 const naca_points_per_surface = 500
@@ -8,7 +9,33 @@ const naca_points_per_surface = 500
 // the thickness in hundredths.
 pub type NacaCode = Text where is_naca_code(it), "must be a four-digit NACA section, such as 2412"
 
-pub type Section = naca(NacaCode)
+// An outline runs counterclockwise, from the trailing edge over the top to the nose and back
+// underneath. It ends where it began unless the trailing edge is blunt.
+pub type Outline = List<Vec> where outline_fault(it) is none, "isn't the outline of a wing"
+
+pub data Listing { name: Text, points: Outline }
+
+pub type Section = naca(NacaCode) | listed(Listing)
+
+pub table OutlineFault | message: LogLine {
+  too_few_points       | "it has fewer than three points"
+  out_of_range         | "it isn't the size of a wing, one chord long"
+  wrong_start          | "it doesn't begin and end at the trailing edge"
+  crosses_itself       | "it crosses itself"
+  clockwise            | "it runs clockwise"
+}
+
+pub fn outline_fault(points: [Vec]) -> OutlineFault? {
+  if points.size < 3 { return :too_few_points }
+  if not points.all(plane.is_in_range) { return :out_of_range }
+  if points[0].x < 0.9 or points[points.size - 1].x < 0.9 { return :wrong_start }
+
+  var corners = points.map(Point.nearest)
+  if corners.first() == corners.last() { _ = corners.pop() }
+  if exact.find_clash(corners, exact.ring(corners.size)) is not none { return :crosses_itself }
+  if plane.signed_area(points) <= 0.0 { return :clockwise }
+  none
+}
 
 fn is_naca_code(code: Str) -> Bool {
   code.size == 4
@@ -20,14 +47,14 @@ fn is_naca_code(code: Str) -> Bool {
 pub fn Section.title(self) -> Text {
   match self {
     :naca(code) => "NACA {code}"
+    :listed(listing) => listing.name
   }
 }
 
-// The outline runs counterclockwise, from the trailing edge over the top to the nose and back
-// underneath. It ends where it began unless the trailing edge is blunt.
 pub fn Section.outline(self) -> List<Vec> {
   match self {
     :naca(code) => naca_outline(code)
+    :listed(listing) => listing.points
   }
 }
 

@@ -14,3 +14,8 @@ test "NACA 2412 passes through the published ordinates" {
 test "a code needs four digits, some thickness, and a place for its camber" {
   expect NacaCode.of(each("012", "23012", "24x2", "2400", "2012")) is none
 }
+
+test "a NACA outline passes the checks on one from a file" (digits: u16) {
+  code = NacaCode.of((Int(digits) % 10_000).zero_pad(4)) else "9199"
+  expect outline_fault(Section.naca(code).outline()) is none
+}
