@@ -27,6 +27,23 @@ pub fn rotated(vector: Vec, radians: F64) -> Vec {
   vector.rotate(vec(radians.cos(), radians.sin()))
 }
 
+// Finds the place on a path that's nearest to a point. Returns the position of the point that ends
+// that segment, and how far along the segment the place is, from 0 to 1.
+pub fn nearest_on_path(path: [Vec], point: Vec) -> (Size, F64) {
+  require path.size >= 2
+
+  var best: (Size, F64) = (1, 0.0), least = F64.infinity()
+  for end in 1..path.size {
+    step = path[end] - path[end - 1]
+    projected = (point - path[end - 1]).dot(step) / step.length_squared()
+    along = if projected > 0.0 { min(projected, 1.0) } else { 0.0 }
+    gap = distance(path[end - 1].mix(path[end], along), point)
+    if gap < least { (best, least) = ((end, along), gap) }
+  }
+
+  best
+}
+
 // The area of a polygon, which is negative if its corners run clockwise.
 pub fn signed_area(corners: [Vec]) -> F64 {
   var doubled = 0.0

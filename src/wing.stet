@@ -1,0 +1,76 @@
+// A wing section as it stands in the tunnel, and the places along its outline.
+import ./plane { Vec, vec }
+import ./section { Section }
+
+// The angle of attack, in degrees. A positive one raises the nose.
+pub type Angle = F64 where -180.0 <= it <= 180.0
+
+// A place on the outline, as the fraction of the way round it, counterclockwise from the top of the
+// trailing edge. It stays with the wing when the angle changes.
+pub type Station = F64 where 0.0 <= it < 1.0
+
+// The wing turns about its quarter chord.
+const pivot = vec(0.25, 0.0)
+
+pub type Wing {
+  // The last point is the first again.
+  pub readonly outline: List<Vec>,
+  // How far round each of those points is, from 0 to 1.
+  fractions: List<F64>,
+  pub readonly nose: Station,
+  // A sharp trailing edge has one corner. A blunt one has its upper corner and then its lower.
+  pub readonly tails: List<Station>,
+}
+
+pub fn Wing.new(section: Section, angle: Angle) -> Wing {
+  var points = section.outline()
+  is_blunt = points.first() != points.last()
+  if is_blunt { points.push(points[0]) }
+
+  // These are measured before the wing is turned, so that the angle can't change their rounding.
+  var lengths: List<F64> = [0.0]
+  for at in 1..points.size {
+    lengths.push(lengths[at - 1] + plane.distance(points[at - 1], points[at]))
+  }
+
+  fractions = lengths.map(length => length / lengths[lengths.size - 1])
+  nose_index = points.find_min_by(point => point.x) else panic("an outline has points")
+  Wing {
+    outline: points.map(point => pivot + plane.rotated(point - pivot, -angle.to_radians())),
+    nose: station(fractions[nose_index]),
+    tails: if is_blunt { [0.0, station(fractions[fractions.size - 2])] } else { [0.0] },
+    fractions,
+  }
+}
+
+// Returns the station that's this many times round the outline, in either direction.
+pub fn station(turns: F64) -> Station {
+  fraction = turns - turns.floor()
+  if fraction < 1.0 { fraction } else { 0.0 }
+}
+
+// The places where a block's corner most often belongs.
+pub fn Wing.landmarks(self) -> List<Station> { @tails + [@nose] }
+
+pub fn Wing.point_at(self, place: Station) -> Vec {
+  end = @fractions.partition_point(fraction => fraction <= place)
+  (before, after) = (@fractions[end - 1], @fractions[end])
+  @outline[end - 1].mix(@outline[end], (place - before) / (after - before))
+}
+
+pub fn Wing.nearest(self, point: Vec) -> Station {
+  (end, along) = plane.nearest_on_path(@outline, point)
+  station(@fractions[end - 1] * (1.0 - along) + @fractions[end] * along)
+}
+
+// Returns the outline's own points that are passed on the way clockwise from `start`, for `span` of
+// the way round.
+pub fn Wing.points_passed(self, start: Station, span: F64) -> List<Vec> {
+  var passed = List<(F64, Vec)>()
+  for at in 0..@outline.size - 1 {
+    gone = station(start - @fractions[at])
+    if 0.0 < gone < span { passed.push((gone, @outline[at])) }
+  }
+
+  passed.sorted_by(((gone, _)) => gone).map(((_, point)) => point)
+}
