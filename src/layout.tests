@@ -1,0 +1,91 @@
+import ./samples { Few, Tile, edge_between, free, row, square, tiled }
+
+test "neighbors share an edge and its corners" {
+  layout = row(2)
+  expect layout.corners.size == 6 and layout.edges.size == 7
+  expect layout.edges.count(edge => edge.is_shared) == 1
+  expect layout.edges[edge_between(layout, free(1, 2), free(1, 3))].is_shared
+}
+
+test "a block is refused where there already is one, or if it repeats a corner" {
+  expect row(2).with_block(square(each(0, 1), 2, each(0..4))) fails :side_taken
+  expect row(2).with_block([free(1, 3), free(1, 2), free(7, 2), free(7, 3)]) fails :side_taken
+  expect row(0).with_block([free(0, 0), free(1, 0), free(0, 0), free(0, 1)]) fails :repeated_corner
+}
+
+test "an edge that outlives its first block keeps its shape and its bunching" {
+  var layout = row(2)
+  upward = Settings { cells: 7, bunching: Bunching { toward: :start }, bend: 30 }
+  layout.change_edge(edge_between(layout, free(1, 2), free(1, 3)), settings => settings = upward)
+
+  rest = layout.without_block(0)
+  edge = rest.edges[edge_between(rest, free(1, 2), free(1, 3))]
+  expect rest.corners.size == 4 and rest.corners[edge.from] == free(1, 3) and not edge.is_shared
+  expect edge.settings == Settings { cells: 7, bunching: Bunching { toward: :end }, bend: -30 }
+}
+
+test "a shared edge opens around the wing when both its corners are put there" {
+  layout = row(2).with_corners_moved([(1, :on_wing(0.0)), (2, :on_wing(0.5))])
+  expect layout.edges.size == 8 and not layout.edges.any(edge => edge.is_shared)
+  expect layout.edges.filter_map(edge => layout.boundary_name(edge)) == ["wing", "wing"]
+}
+
+test "corners that are moved onto others join their blocks, unless that would drop a demand" {
+  var layout = row(1).with_block(square(5, 2))
+  moves: List<(Size, Place)> = [(4, free(1, 2)), (7, free(1, 3))]
+  layout.change_edge(7, settings => settings.cells = 9)
+  joined = layout.with_corners_moved(moves)
+  expect joined.edges.size == 7 and joined.edges[1].settings.cells == 9
+
+  layout.change_edge(1, settings => settings.cells = 4)
+  expect layout.with_corners_moved(moves) fails :different_demands
+}
+
+test "a shared edge isn't a boundary, even if it was named" {
+  var layout = row(1)
+  layout.change_edge(1, settings => settings.name = "outlet")
+  expect layout.boundary_name(layout.edges[1]) == "outlet"
+  layout = layout.with_block(square(1, 2))
+  expect layout.boundary_name(layout.edges[1]) is none
+}
+
+expect Name.of(each("", "far field", "a,b", "é")) is none
+
+type Edit = remove(Few) | move(corner: u8, x: Few, y: Few) | snap(corner: u8, quarter: Few)
+
+fn Layout.after(self, step: Edit) -> Layout {
+  if @blocks.is_empty() { return self }
+  match step {
+    :remove(block) => @without_block(block % @blocks.size)
+    :move(corner, x, y) => @with_corners_moved([(Int(corner) % @corners.size, free(x, y + 2))])
+    :snap(corner, quarter) => {
+      @with_corners_moved([(Int(corner) % @corners.size, :on_wing(F64(quarter) / 4.0))])
+    }
+  }
+}
+
+test "after any edits, each block closes and each edge knows its blocks" (
+  tiles: List<Tile>,
+  steps: List<Edit>,
+) {
+  var layout = tiled(tiles)
+  for step in steps {
+    layout = layout.after(step) catch _ { continue }
+  }
+
+  sides = layout.blocks.flat_map(block => copy block.sides[..])
+  for index, edge in layout.edges {
+    expect sides.count(side => side == Side { edge: index, is_reversed: false }) == 1
+    expect sides.count(side => side.edge == index) == if edge.is_shared { 2 } else { 1 }
+    expect not (edge.is_shared and layout.follows_wing(edge))
+  }
+
+  for block in layout.blocks {
+    for at, side in block.sides {
+      end = layout.start_of(Side { ..side, is_reversed: not side.is_reversed })
+      expect end == layout.start_of(block.sides[(at + 1) % 4])
+    }
+  }
+
+  expect Layout.of(layout.sketches()) == layout
+}

@@ -1,0 +1,46 @@
+// Small layouts for the tests of several modules.
+import ./layout { Layout, Place }
+import ./plane { vec }
+
+pub fn free(x: Int, y: Int) -> Place { :free(vec(F64(x), F64(y))) }
+
+// A unit square, counterclockwise from its bottom left, or from `turns` corners after that.
+pub fn square(x: Int, y: Int, turns: Size = 0) -> [Place; 4] {
+  corners = [free(x, y), free(x + 1, y), free(x + 1, y + 1), free(x, y + 1)]
+  [corners[turns % 4], corners[(turns + 1) % 4], corners[(turns + 2) % 4], corners[(turns + 3) % 4]]
+}
+
+// Squares side by side from (0, 2), which is clear of the wing.
+pub fn row(count: Size) -> Layout {
+  var drawn = Layout.empty()
+  for x in 0..count {
+    drawn = drawn.with_block(square(x, 2)) catch _ { panic("they fit") }
+  }
+
+  drawn
+}
+
+// The edge that joins two places, in either direction.
+pub fn edge_between(drawn: Layout, a: Place, b: Place) -> Size {
+  found = drawn.edges.find_where(edge => {
+    ends = (drawn.corners[edge.from], drawn.corners[edge.to])
+    ends == (a, b) or ends == (b, a)
+  })
+
+  found else panic("there's no such edge")
+}
+
+pub type Few = Int where 0 <= it <= 3
+
+// A square on a board of four by four.
+pub data Tile { x: Few, y: Few, turns: Few }
+
+// Leaves out a tile whose square is already taken.
+pub fn tiled(tiles: [Tile]) -> Layout {
+  var drawn = Layout.empty()
+  for tile in tiles {
+    drawn = drawn.with_block(square(tile.x, tile.y + 2, tile.turns)) catch _ { continue }
+  }
+
+  drawn
+}
