@@ -72,6 +72,9 @@ pub type Layout {
   pub readonly edges: List<Edge> = [],
   pub readonly blocks: List<Block> = [],
 }
+  claim every block in @blocks {
+    every side in block.sides { side.edge < @edges.size }
+  }
 
 pub table Refusal   | message: LogLine {
   repeated_corner   | "a block needs four different corners"

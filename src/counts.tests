@@ -1,0 +1,60 @@
+import ./samples { Few, Tile, edge_between, free, row, tiled }
+
+fn upright(layout: Layout, x: Int) -> Size { edge_between(layout, free(x, 2), free(x, 3)) }
+
+test "a demand is carried along a row of blocks, and not around corners" {
+  var layout = row(3)
+  layout.change_edge(upright(layout, 3), settings => settings.cells = 20)
+  cells = carry(layout).cells
+  expect cells[upright(layout, each(0..4))] == 20
+  expect cells.count(given => given == default_cells) == 6
+}
+
+test "demands that differ leave their whole chain without a number, and no other" {
+  var layout = row(3)
+  layout.change_edge(upright(layout, 0), settings => settings.cells = 20)
+  layout.change_edge(upright(layout, 2), settings => settings.cells = 30)
+  cells = carry(layout).cells
+  expect cells[upright(layout, each(0..4))] is none and cells.count(given => given is none) == 4
+}
+
+fn with_demands(tiles: [Tile], demands: [(u8, Few)]) -> Layout {
+  var layout = tiled(tiles)
+  if layout.edges.is_empty() { return layout }
+  for (edge, few) in demands {
+    layout.change_edge(Int(edge) % layout.edges.size, settings => settings.cells = few + 1)
+  }
+
+  layout
+}
+
+// Passes every demand across every block until nothing changes.
+fn demands_reaching(layout: Layout) -> List<Set<Int>> {
+  var reached = List.filled(layout.edges.size, Set<Int>())
+  for at, edge in layout.edges {
+    if edge.settings.cells is some(asked) { reached[at].add(asked) }
+  }
+
+  for _ in layout.blocks {
+    for block in layout.blocks {
+      for at, side in block.sides {
+        across = copy reached[block.sides[(at + 2) % 4].edge]
+        reached[side.edge].add_all(across)
+      }
+    }
+  }
+
+  reached
+}
+
+test "the counts match a plain model" (tiles: List<Tile>, demands: List<(u8, Few)>) {
+  layout = with_demands(tiles, demands)
+  cells = carry(layout).cells
+  for at, reached in demands_reaching(layout) {
+    match reached.keys() {
+      [] => expect cells[at] == default_cells
+      [asked] => expect cells[at] == asked
+      else => expect cells[at] is none
+    }
+  }
+}
