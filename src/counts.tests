@@ -1,6 +1,4 @@
-import ./samples { Few, Tile, edge_between, free, row, tiled }
-
-fn upright(layout: Layout, x: Int) -> Size { edge_between(layout, free(x, 2), free(x, 3)) }
+import ./samples { Few, Tile, row, upright, with_demands }
 
 test "a demand is carried along a row of blocks, and not around corners" {
   var layout = row(3)
@@ -16,16 +14,6 @@ test "demands that differ leave their whole chain without a number, and no other
   layout.change_edge(upright(layout, 2), settings => settings.cells = 30)
   cells = carry(layout).cells
   expect cells[upright(layout, each(0..4))] is none and cells.count(given => given is none) == 4
-}
-
-fn with_demands(tiles: [Tile], demands: [(u8, Few)]) -> Layout {
-  var layout = tiled(tiles)
-  if layout.edges.is_empty() { return layout }
-  for (edge, few) in demands {
-    layout.change_edge(Int(edge) % layout.edges.size, settings => settings.cells = few + 1)
-  }
-
-  layout
 }
 
 // Passes every demand across every block until nothing changes.

@@ -30,6 +30,9 @@ pub fn edge_between(drawn: Layout, a: Place, b: Place) -> Size {
   found else panic("there's no such edge")
 }
 
+// The edge of a row that goes up from (x, 2).
+pub fn upright(drawn: Layout, x: Int) -> Size { edge_between(drawn, free(x, 2), free(x, 3)) }
+
 pub type Few = Int where 0 <= it <= 3
 
 // A square on a board of four by four.
@@ -40,6 +43,16 @@ pub fn tiled(tiles: [Tile]) -> Layout {
   var drawn = Layout.empty()
   for tile in tiles {
     drawn = drawn.with_block(square(tile.x, tile.y + 2, tile.turns)) catch _ { continue }
+  }
+
+  drawn
+}
+
+pub fn with_demands(tiles: [Tile], demands: [(u8, Few)]) -> Layout {
+  var drawn = tiled(tiles)
+  if drawn.edges.is_empty() { return drawn }
+  for (edge, few) in demands {
+    drawn.change_edge(Int(edge) % drawn.edges.size, settings => settings.cells = few + 1)
   }
 
   drawn
