@@ -44,6 +44,24 @@ pub fn nearest_on_path(path: [Vec], point: Vec) -> (Size, F64) {
   best
 }
 
+pub fn distance_to_path(path: [Vec], point: Vec) -> F64 {
+  (end, along) = nearest_on_path(path, point)
+  distance(path[end - 1].mix(path[end], along), point)
+}
+
+// How many times a path is crossed on the way to the right from a point. For a closed path, that's
+// odd if the point is inside.
+pub fn crossings(path: [Vec], point: Vec) -> Int {
+  var count = 0
+  for end in 1..path.size {
+    (from, to) = (path[end - 1], path[end])
+    if (from.y <= point.y) == (to.y <= point.y) { continue }
+    if from.mix(to, (point.y - from.y) / (to.y - from.y)).x > point.x { count += 1 }
+  }
+
+  count
+}
+
 // The area of a polygon, which is negative if its corners run clockwise.
 pub fn signed_area(corners: [Vec]) -> F64 {
   var doubled = 0.0
