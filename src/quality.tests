@@ -1,0 +1,32 @@
+import ./exact { Coordinate }
+
+fn one_cell(corners: [(Coordinate, Coordinate); 4]) -> Quality {
+  assess(Mesh { points: corners.map(((x, y)) => Point { x, y }), cells: [[0, 1, 2, 3]] })
+}
+
+// A parallelogram whose sides lean this far to the right for each 1,000 that they rise.
+fn leaning(run: Int) -> Quality { one_cell([(0, 0), (500, 0), (500 + run, 1000), (run, 1000)]) }
+
+test "skew is graded at 45 and 72 degrees from square" {
+  expect leaning(each(0, 999, -999)).grades == [:good]
+  expect leaning(each(1001, 3077)).grades == [:skewed]
+  expect leaning(each(3078, -90_000)).grades == [:badly_skewed]
+  expect leaning(1000).worst_skew.is_near(0.5, 1e-9)
+}
+
+test "one bad corner is enough, and a long thin rectangle isn't skewed" {
+  expect one_cell([(0, 0), (1_000_000, 0), (1_000_000, 1), (0, 1)]).worst_skew == 0.0
+  expect one_cell([(0, 0), (100, 0), (55, 55), (0, 100)]).grades == [:badly_skewed]
+}
+
+test "a cell is inside out if it's clockwise, twisted, dented, flat at a corner or collapsed" {
+  corners: [(Coordinate, Coordinate); 4] = each(
+    [(0, 0), (0, 9), (9, 9), (9, 0)],
+    [(0, 0), (9, 0), (0, 9), (9, 9)],
+    [(0, 0), (9, 0), (2, 2), (0, 9)],
+    [(0, 0), (8, 0), (4, 4), (0, 8)],
+    [(0, 0), (9, 0), (9, 0), (0, 9)],
+  )
+
+  expect one_cell(corners).grades == [:inside_out]
+}
