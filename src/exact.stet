@@ -51,7 +51,7 @@ pub fn Segment.touches(self, other: Segment) -> Bool {
 // A step between two points of a list, which it names by their positions.
 pub data Link { from: Size, to: Size }
 
-fn Link.segment(self, points: [Point]) -> Segment {
+pub fn Link.segment(self, points: [Point]) -> Segment {
   Segment { from: points[@from], to: points[@to] }
 }
 
@@ -124,17 +124,36 @@ fn clash_between(points: [Point], links: [Link], a: Run, b: Run) -> (Size, Size)
   clash_between(points, links, first, b) else clash_between(points, links, second, b)
 }
 
-// How many times closed paths of links go counterclockwise around a point. A point that's on a link
-// counts as being just to the right of where it is, or just above if the link is level.
-pub fn winding(points: [Point], links: [Link], around: Point) -> Int {
+// Whether two paths have any point in common.
+pub fn paths_touch(first: [Point], second: [Point]) -> Bool {
+  require first.size >= 2, second.size >= 2
+
+  points = first + second
+  links = ring(points.size)
+  first_run = Run.of(points, links, 0, first.size - 1)
+  second_run = Run.of(points, links, first.size, points.size - 1)
+  clash_between(points, links, first_run, second_run) is not none
+}
+
+// How many times closed paths of links go counterclockwise around the place that's just to the
+// right of a segment's middle, as it's seen along that segment. The segment may be one of the
+// links, but mustn't touch another at its middle.
+pub fn winding_beside(points: [Point], links: [Link], beside: Segment) -> Int {
+  // Everything is doubled, so that the middle is a whole number.
+  height = beside.from.y + beside.to.y
   var turns = 0
   for link in links {
     (from, to) = (points[link.from], points[link.to])
-    if from.y <= around.y < to.y and turn(from, to, around) > 0 { turns += 1 }
-    if to.y <= around.y < from.y and turn(from, to, around) < 0 { turns -= 1 }
+    side = turn(from, to, beside.from) + turn(from, to, beside.to)
+    if 2 * from.y <= height < 2 * to.y and side > 0 { turns += 1 }
+    if 2 * to.y <= height < 2 * from.y and side < 0 { turns -= 1 }
   }
 
-  turns
+  // That counted for a place just past the middle in x, or in y if the segment is level. For a link
+  // that goes down, or level and toward greater x, that's its left, which it adds one turn to.
+  is_link = links.any(link => link.segment(points) == beside)
+  was_left = (beside.to.y, beside.from.x) < (beside.from.y, beside.to.x)
+  if is_link and was_left { turns - 1 } else { turns }
 }
 
 // The links that join this many points in order, and the last to the first.

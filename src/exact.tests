@@ -52,10 +52,26 @@ test "the search finds a clash whenever trying every pair does" (corners: List<(
   if found is some((a, b)) { expect a != b and clash(points, links[a], links[b]) }
 }
 
+fn winding(points: [Point], links: [Link], around: Point) -> Int {
+  winding_beside(points, links, Segment { from: around, to: around })
+}
+
 test "winding counts the turns around a point, and their direction" {
   diamond = [at(0, -2), at(2, 0), at(0, 2), at(-2, 0)]
   expect winding(diamond, ring(4), at(0, 0)) == 1
   expect winding(diamond.reversed(), ring(4), at(0, 0)) == -1
   expect winding(diamond, ring(4) + ring(4), at(1, 0)) == 2
   expect winding(diamond, ring(4), each(at(-3, 0), at(3, 0), at(-1, 2))) == 0
+}
+
+test "the right of a ring's own link is outside it, unless it runs clockwise" {
+  corners = [at(0, 0), at(1, 0), at(2, 1), at(2, 2), at(1, 3), at(0, 3), at(-1, 2), at(-1, 1)]
+  link = ring(8)[each(0..8)]
+  expect winding_beside(corners, ring(8), link.segment(corners)) == 0
+  expect winding_beside(corners.reversed(), ring(8), link.segment(corners.reversed())) == -1
+}
+
+test "paths aren't closed, or joined to each other" {
+  cup = [at(0, 4), at(0, 0), at(4, 0), at(4, 4)]
+  expect not paths_touch(cup, [at(2, 9), at(2, 1)]) and paths_touch(cup, [at(2, 9), at(2, 0)])
 }
