@@ -57,3 +57,8 @@ pub fn with_demands(tiles: [Tile], demands: [(u8, Few)]) -> Layout {
 
   drawn
 }
+
+pub fn named(take drawn: Layout) -> Layout {
+  for edge in 0..drawn.edges.size { drawn.change_edge(edge, settings => settings.name = "wall") }
+  drawn
+}

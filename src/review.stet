@@ -1,0 +1,89 @@
+// The grid that a design gives, and all that keeps it from being ready.
+import ./chain { Conflict }
+import ./counts { Counts }
+import ./coverage { Fault }
+import ./design { Design }
+import ./exact { Link }
+import ./layout { Name }
+import ./mesh { Mesh, Patch }
+import ./quality { Quality }
+
+pub type Problem =
+  | no_blocks
+  | conflict(Conflict)
+  | too_many_cells
+  | inside_out(block: Size, first_cell: Size, cells: Size)
+  | coverage(Fault)
+  | unnamed(edge: Size)
+
+pub data Boundary { name: Name, links: List<Link> }
+
+pub type Review {
+  pub readonly counts: Counts,
+  pub readonly mesh: Mesh,
+  pub readonly quality: Quality,
+  pub readonly boundaries: List<Boundary>,
+  pub readonly problems: List<Problem>,
+}
+  // A grid with an inside-out cell is never marked ready.
+  claim if @problems.is_empty() {
+    every cell in @mesh.cells { quality.is_right_side_out(@mesh.points, cell) }
+  }
+
+pub fn Review.is_ready(self) -> Bool { @problems.is_empty() }
+
+pub fn Review.of(design: Design) -> Review {
+  carried = counts.carry(design.layout)
+  var problems = chain.conflicts(design.layout, carried).map(conflict => Problem.conflict(conflict))
+  if design.layout.blocks.is_empty() { problems.push(:no_blocks) }
+
+  is_too_large = mesh.cell_count(design.layout, carried) > layout.max_cells
+  if is_too_large { problems.push(:too_many_cells) }
+  grid = if is_too_large { Mesh {} } else { mesh.fill(design, carried) }
+  assessed = quality.assess(grid)
+  problems.append(inside_out_blocks(grid, assessed))
+
+  // This check relies on all of those above.
+  if problems.is_empty() {
+    for fault in coverage.faults(design, grid) { problems.push(:coverage(fault)) }
+  }
+
+  for index, edge in design.layout.edges {
+    if not edge.is_shared and design.layout.boundary_name(edge) is none {
+      problems.push(:unnamed(index))
+    }
+  }
+
+  boundaries = if problems.is_empty() { named_boundaries(design, grid) } else { [] }
+  Review { counts: carried, mesh: grid, quality: assessed, boundaries, problems }
+}
+
+fn inside_out_blocks(grid: Mesh, assessed: Quality) -> List<Problem> {
+  claim result.is_empty() == every grade in assessed.grades { grade is not :inside_out }
+
+  var problems = List<Problem>(), from = 0
+  while assessed.grades[from..].find(:inside_out) is some(offset) {
+    first_cell = from + offset
+    patch = grid.patches.last_where(patch => patch.first_cell <= first_cell) else {
+      panic("every cell is in a block")
+    }
+
+    from = patch.first_cell + patch.across * patch.up
+    cells = assessed.grades[first_cell..from].count(grade => grade is :inside_out)
+    problems.push(:inside_out(patch.block, first_cell, cells))
+  }
+
+  problems
+}
+
+// Edges that have the same name make one boundary.
+fn named_boundaries(design: Design, grid: Mesh) -> List<Boundary> {
+  var by_name = Map<Name, List<Link>>()
+  for index, edge in design.layout.edges {
+    if design.layout.boundary_name(edge) is some(name) {
+      by_name.get_or_insert(name, []).append(grid.links(index))
+    }
+  }
+
+  by_name.map((name, links) => Boundary { name, links })
+}
