@@ -29,6 +29,19 @@ pub fn Viewport.locate(self, point: Vec) -> Vec {
   vec(F64(@columns) / 2.0 + offset.x, F64(@rows) / 2.0 - offset.y / row_height)
 }
 
+// Returns the column and the row at a location, or none if it's out of view.
+pub fn Viewport.character_at(self, location: Vec) -> (Size, Size)? {
+  if not (0.0 <= location.x < F64(@columns) and 0.0 <= location.y < F64(@rows)) { return none }
+  (location.x.to_int_clamped(0, @columns), location.y.to_int_clamped(0, @rows))
+}
+
+// Whether anything within `radius` of a point could be in view.
+pub fn Viewport.is_near(self, point: Vec, radius: F64) -> Bool {
+  half = vec(F64(@columns), F64(@rows) * row_height) * (@column_width / 2.0)
+  outside = (point - @center).abs() - half
+  outside.x <= radius and outside.y <= radius
+}
+
 test "what the camera is fitted to is in view" (columns: u8, rows: u8) {
   corners = [vec(-1.0, 2.0), vec(5.0, 3.0)]
   viewport = Camera.fitted(Bounds.around(corners)).viewport(Int(columns) + 1, Int(rows) + 1)

@@ -134,6 +134,25 @@ pub fn Mesh.links(self, edge: Size) -> List<Link> {
   List.filled_by(max(numbers.size - 1, 0), at => Link { from: numbers[at], to: numbers[at + 1] })
 }
 
+// Where a block's lines cross, counted from its first corner.
+pub fn Mesh.node(self, patch: Patch, column: Size, row: Size) -> Vec {
+  cell =
+    @cells[patch.first_cell + min(row, patch.up - 1) * patch.across + min(column, patch.across - 1)]
+  corner = match (column == patch.across, row == patch.up) {
+    (false, false) => 0
+    (true, false) => 1
+    (true, true) => 2
+    (false, true) => 3
+  }
+
+  @points[cell[corner]].place()
+}
+
+pub fn Mesh.center(self, cell: Cell) -> Vec {
+  [a, b, c, d] = @places(cell)
+  (a + b + c + d) / 4.0
+}
+
 pub fn Mesh.places(self, cell: Cell) -> [Vec; 4] {
   arrays.map(cell, number => @points[number].place())
 }

@@ -1,17 +1,34 @@
 // Line drawings made of braille characters, each of which is two dots across and four down.
-import extra/tui { Frame, Style }
+import arrays
+import extra/tui { Color, Frame, Style }
 import ./camera { Viewport }
-import ./plane { Vec, vec }
+import ./plane { Bounds, Vec, vec }
 
 // A character has only one color, so a later ink replaces the dots of an earlier one.
 pub table Ink | style: Style {
+  grid_line   | Style { color: :numbered(244) }
   wing        | Style { bold: true }
+  edge        | Style { color: :cyan }
+}
+
+// The color behind a character. A later one replaces an earlier one here too.
+pub table Tint | background: Color {
+  clear        | :usual
+  mild         | :numbered(136)
+  strong       | :numbered(160)
+  alarm        | :numbered(129)
 }
 
 const blank_braille: u32 = 0x2800
 const dot_bits: [[u8; 2]; 4] = [[0x01, 0x08], [0x02, 0x10], [0x04, 0x20], [0x40, 0x80]]
 
-type Character { dots: u8 = 0, ink: Ink = :wing }
+// A mark is shown in place of the dots.
+type Character {
+  dots: u8 = 0,
+  ink: Ink = :grid_line,
+  tint: Tint = :clear,
+  mark: (Char, Style)? = none,
+}
 
 pub type Picture { pub readonly viewport: Viewport, characters: List<Character> }
 
@@ -36,9 +53,49 @@ pub fn Picture.path(edit self, points: [Vec], ink: Ink) {
 
 fn Picture.set_dot(edit self, x: Size, y: Size, ink: Ink) {
   if x / 2 >= @viewport.columns or y / 4 >= @viewport.rows { return }
-  edit character = @characters[y / 4 * @viewport.columns + x / 2]
+  edit character = @character(x / 2, y / 4)
   if Int(ink) > Int(character.ink) { (character.dots, character.ink) = (0, ink) }
   if ink == character.ink { character.dots |= dot_bits[y % 4][x % 2] }
+}
+
+fn Picture.character(self, column: Size, row: Size) -> edit Character {
+  @characters[row * @viewport.columns + column]
+}
+
+// Tints the characters whose middles are in a polygon, and the one at its own middle however small
+// it is.
+pub fn Picture.shade(edit self, corners: [Vec; 4], tint: Tint) {
+  [a, b, c, d] = arrays.map(corners, corner => @viewport.locate(corner))
+  if @viewport.character_at((a + b + c + d) / 4.0) is some((column, row)) {
+    @tint(column, row, tint)
+  }
+
+  bounds = Bounds.around([a, b, c, d])
+  (low, high) = (bounds.low + 0.5, bounds.high + 0.5)
+  (columns, rows) = (@viewport.columns, @viewport.rows)
+  for row in low.y.to_int_clamped(0, rows)..high.y.to_int_clamped(0, rows) {
+    for column in low.x.to_int_clamped(0, columns)..high.x.to_int_clamped(0, columns) {
+      middle = vec(F64(column), F64(row)) + 0.5
+      if plane.crossings([a, b, c, d, a], middle) % 2 == 1 { @tint(column, row, tint) }
+    }
+  }
+}
+
+fn Picture.tint(edit self, column: Size, row: Size, tint: Tint) {
+  edit character = @character(column, row)
+  if Int(tint) > Int(character.tint) { character.tint = tint }
+}
+
+// Writes text that begins `indent` columns after a point. Each character has to be one column wide.
+pub fn Picture.write(edit self, at: Vec, text: Str, style: Style, indent: Int = 0) {
+  var spot = @viewport.locate(at) + vec(F64(indent), 0.0)
+  for letter in text.chars {
+    if @viewport.character_at(spot) is some((column, row)) {
+      @character(column, row).mark = (letter, style)
+    }
+
+    spot.x += 1.0
+  }
 }
 
 // Returns the part of a line that's in the rectangle from (0, 0) to `size`.
@@ -60,8 +117,21 @@ fn clipped(from: Vec, to: Vec, size: Vec) -> (Vec, Vec)? {
 
 pub fn Picture.paint(self, edit frame: Frame) {
   for at, character in @characters {
-    if character.dots == 0 { continue }
-    glyph = Char.of(blank_braille + u32(character.dots)) else panic("braille has all 256 patterns")
-    frame.put(at % @viewport.columns, at / @viewport.columns, "{glyph}", character.ink.style)
+    (glyph, ink) = character.mark else (braille(character.dots), character.ink.style)
+
+    // Gray lines would be lost on a tint.
+    color: Color = if character.tint is :clear or ink != Ink.grid_line.style {
+      ink.color
+    } else {
+      :black
+    }
+
+    style = Style { ..ink, color, background: character.tint.background }
+    frame.put(at % @viewport.columns, at / @viewport.columns, "{glyph}", style)
   }
+}
+
+fn braille(dots: u8) -> Char {
+  if dots == 0 { return ' ' }
+  Char.of(blank_braille + u32(dots)) else panic("braille has all 256 patterns")
 }

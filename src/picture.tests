@@ -22,3 +22,20 @@ test "a line that misses the screen draws nothing" {
   picture.line(vec(-1.0, 0.0), vec(-1.0, 4.0), :wing)
   expect picture.rows().all(row => row.is_empty())
 }
+
+test "a later ink replaces an earlier one, and text replaces both" {
+  var picture = blank()
+  picture.line(vec(0.0, 3.9), vec(1.9, 3.9), :edge)
+  picture.line(vec(0.0, 2.1), vec(4.0, 2.1), :grid_line)
+  picture.write(vec(3.5, 3.0), "E12", Style {})
+  expect picture.rows()[0] == "⠉⠉⣀E"
+}
+
+test "a shade fills a large cell, and still shows for a tiny one" {
+  var picture = blank()
+  picture.shade([vec(0.0, 2.0), vec(3.0, 2.0), vec(3.0, 9.0), vec(0.0, 9.0)], :strong)
+  picture.shade([vec(0.0, 2.0), vec(1.0, 2.0), vec(1.0, 4.0), vec(0.0, 4.0)], :mild)
+  picture.shade([vec(3.1, 0.1), vec(3.2, 0.1), vec(3.2, 0.2), vec(3.1, 0.2)], :alarm)
+  expect picture.characters.map(character => character.tint)
+    == [:strong, :strong, :strong, :clear, :clear, :clear, :clear, :alarm]
+}
