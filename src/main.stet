@@ -7,6 +7,7 @@ import screen_io { ScreenIo }
 import terminal
 import extra/term_ui as ui
 import ./app { App }
+import ./design { Design }
 import ./outline_file
 import ./section { NacaCode, Section }
 import ./view
@@ -30,9 +31,11 @@ fn chosen_section(options: Options) -> Section {
 // Takes over the terminal, runs the view until it ends, and then puts the terminal back.
 fn run_on_screen(edit app: App) -> ui.Ending {
   (ending, received) = terminal.full_screen(time_to_stop, screen => with ScreenIo = screen.io() {
-    ui.run(edit app, (edit draft, edit provider) => with ui.View = edit provider {
-      view.show(edit draft)
-    })
+    ui.run(
+      edit app,
+      ui.Options { uses_mouse: false, uses_alt: false },
+      (edit draft, edit provider) => with ui.View = edit provider { view.show(edit draft) },
+    )
   })
 
   // If a signal stopped the program, it exits by that signal once main has returned.
@@ -46,7 +49,7 @@ fn main() -> u8 {
     return io.report(1, "airgrid: can't use the outline: {e}")
   }
 
-  var app = App(section)
+  var app = App(Design(section))
   ending = run_on_screen(edit app) catch e {
     return io.report(1, "airgrid: can't use the terminal: {e}")
   }

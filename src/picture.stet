@@ -9,6 +9,8 @@ pub table Ink | style: Style {
   grid_line   | Style { color: :numbered(244) }
   wing        | Style { bold: true }
   edge        | Style { color: :cyan }
+  tied        | Style { color: :green }
+  selected    | Style { color: :numbered(10), bold: true }
 }
 
 // The color behind a character. A later one replaces an earlier one here too.

@@ -1,0 +1,61 @@
+// What each key means, and the help that lists them.
+import extra/tui { Key }
+
+// How many steps a capital letter or a shifted arrow moves the cursor.
+const stride = 5
+
+pub type Command =
+  | steer(right: Int, up: Int)
+  | next_stop(Int)
+  | next_edge(Int)
+  | zoom_in
+  | zoom_out
+  | fit_all
+  | fit_wing
+  | lay_c_grid
+  | help
+  | quit
+
+pub table for_key(key: Key, has_shift: Bool) -> Command? {
+  :left                    | true  => :steer(-stride, 0)
+  :right                   | true  => :steer(stride, 0)
+  :up                      | true  => :steer(0, stride)
+  :down                    | true  => :steer(0, -stride)
+  :left or :char('h')      | _     => :steer(-1, 0)
+  :right or :char('l')     | _     => :steer(1, 0)
+  :up or :char('k')        | _     => :steer(0, 1)
+  :down or :char('j')      | _     => :steer(0, -1)
+  :char('H')               | _     => :steer(-stride, 0)
+  :char('L')               | _     => :steer(stride, 0)
+  :char('K')               | _     => :steer(0, stride)
+  :char('J')               | _     => :steer(0, -stride)
+  :tab                     | false => :next_stop(1)
+  :tab                     | true  => :next_stop(-1)
+  :char('e')               | _     => :next_edge(1)
+  :char('E')               | _     => :next_edge(-1)
+  :char('+') or :char('=') | _     => :zoom_in
+  :char('-')               | _     => :zoom_out
+  :char('f')               | _     => :fit_all
+  :char('w')               | _     => :fit_wing
+  :char('t')               | _     => :lay_c_grid
+  :char('?')               | _     => :help
+  :char('q')               | _     => :quit
+  _                        | _     => none
+}
+
+pub table Topic | title: Str {
+  looking       | "Looking around"
+  blocks        | "Blocks"
+  edges         | "The edge nearest the cursor"
+  whole         | "The whole grid"
+}
+
+pub const help: [(Topic, Str, Str)] = [
+  (:looking, "arrows", "move, or hjkl; Shift is 5x"),
+  (:looking, "Tab", "next corner, nose or tail"),
+  (:looking, "e E", "next, previous edge"),
+  (:looking, "+ -", "zoom in, out"),
+  (:looking, "f w", "fit everything, the wing"),
+  (:blocks, "t", "start from a C-grid"),
+  (:whole, "q", "quit"),
+]

@@ -1,0 +1,53 @@
+// Draws the wing, the blocks and the grid.
+import extra/tui { Frame, Style }
+import ./app { App }
+import ./camera { Viewport }
+import ./grid_picture
+import ./layout { corner_label }
+import ./picture { Ink, Picture }
+import ./plane
+
+// In columns. A shorter edge has no room for its number of cells.
+const min_labeled_length = 8.0
+
+pub fn draw(edit frame: Frame, app: App, viewport: Viewport) {
+  var picture = Picture(viewport)
+  is_whole = grid_picture.draw(edit picture, app.review.value)
+  picture.path(app.design.wing.outline, :wing)
+  draw_edges(edit picture, app)
+  draw_corners(edit picture, app)
+  picture.paint(edit frame)
+
+  if not is_whole {
+    frame.put(0, frame.rows - 1, "Zoom in for every line", Style { dim: true })
+  }
+
+  if viewport.character_at(viewport.locate(app.cursor.at)) is some((column, row)) {
+    frame.put(column, row, "+", Style { bold: true, reverse: true })
+  }
+}
+
+fn draw_edges(edit picture: Picture, app: App) {
+  (design, counts) = (app.design.value, app.review.counts)
+  selected = app.cursor.selected_edge(design)
+  for index, edge in design.layout.edges {
+    is_tied = selected is some(chosen) and counts.chains[chosen] == counts.chains[index]
+    ink: Ink = if selected == index { :selected } else if is_tied { :tied } else { :edge }
+    shape = design.shape(edge)
+    picture.path(shape, ink)
+
+    length = plane.distance(shape[0], shape[shape.size - 1]) / picture.viewport.column_width
+    if is_tied and length >= min_labeled_length and counts.cells[index] is some(cells) {
+      picture.write(design.point_on(edge, 0.5), "{cells}", ink.style, indent: 1)
+    }
+  }
+}
+
+fn draw_corners(edit picture: Picture, app: App) {
+  design = app.design.value
+  for place in design.layout.corners { picture.write(design.position(place), "o", Ink.edge.style) }
+  edge = design.layout.edges[app.cursor.selected_edge(design) else return]
+  for corner in [edge.from, edge.to] {
+    picture.write(design.corner_position(corner), corner_label(corner), Ink.selected.style)
+  }
+}
