@@ -4,6 +4,7 @@ import ./camera { Camera, Viewport }
 import ./command { Command }
 import ./cursor { Cursor }
 import ./design { Design }
+import ./layout { Place, block_label }
 import ./plane { Bounds, vec }
 import ./review { Review }
 
@@ -15,16 +16,23 @@ const first_view = Bounds { low: vec(-1.0, -1.0), high: vec(2.5, 1.0) }
 // Why a command can't be carried out now.
 pub data Refused { reason: Text }
 
-pub Refused is Shown {
-  fn text(self) -> Text { @reason }
-}
+fn no_blocks() -> Refused { Refused { reason: "there are no blocks yet" } }
 
 pub type Notice = nothing | done(Text) | warning(Text)
+
+pub type Mode =
+  | looking
+  // The corners so far of a new block.
+  | drawing(List<Place>)
+  | moving(corner: Size)
 
 pub type App {
   pub readonly design: Frozen<Design>,
   // This is always the review of `design`, since only `App.adopt` changes either.
   pub readonly review: Frozen<Review>,
+  earlier: List<Frozen<Design>> = [],
+  undone: List<Frozen<Design>> = [],
+  pub readonly mode: Mode = :looking,
   pub readonly camera: Camera,
   pub readonly cursor: Cursor = Cursor { at: vec(0.5, 0.5) },
   pub notice: Notice = :nothing,
@@ -42,7 +50,14 @@ fn overview(design: Design) -> Camera {
 // A command that's refused changes nothing, and leaves the reason as a notice.
 pub fn App.run(edit self, command: Command, viewport: Viewport) {
   @notice = :nothing
-  @carry_out(command, viewport) catch refusal { @notice = :warning("Can't do that: {refusal}.") }
+  @carry_out(command, viewport) catch failure {
+    reason: Text = match failure {
+      Refused(refused) => refused.reason
+      layout.Refusal(refusal) => "{refusal}"
+    }
+
+    @notice = :warning("Can't do that: {reason}.")
+  }
 }
 
 fn App.carry_out(edit self, command: Command, viewport: Viewport) {
@@ -57,7 +72,15 @@ fn App.carry_out(edit self, command: Command, viewport: Viewport) {
     :zoom_out => @camera.zoom(1.0 / zoom_factor, @cursor.at)
     :fit_all => @look(overview(@design.value), viewport)
     :fit_wing => @look(Camera.fitted(Bounds.around(@design.wing.outline)), viewport)
+    :put_corner => @put_corner(@target(viewport))
+    :take_back_corner => @take_back_corner()
+    :cancel => @mode = :looking
+    :pick_up_corner => @pick_up_corner(viewport)
+    :snap_edge => @snap_edge()
+    :delete_block => @delete_block()
     :lay_c_grid => @lay_c_grid(viewport)
+    :undo => @undo()
+    :redo => @redo()
     :help => @shows_help = true
     // This is for the view to do.
     :quit => {}
@@ -77,20 +100,86 @@ fn App.look(edit self, camera: Camera, viewport: Viewport) {
   }
 }
 
-fn App.selected_edge(self) -> Size {
-  @cursor.selected_edge(@design.value) else fail Refused { reason: "there are no blocks yet" }
-}
+fn App.selected_edge(self) -> Size { @cursor.selected_edge(@design.value) else fail no_blocks() }
 
 fn App.change<E>(edit self, edit_design: fn(edit Design) fails E) {
   var changed = copy @design.value
   edit_design(edit changed)
+  if changed.layout == @design.layout and changed.angle == @design.angle { return }
+  @earlier.push(@design)
+  @undone.clear()
   @adopt(Frozen.of(changed))
 }
 
 fn App.adopt(edit self, take design: Frozen<Design>) {
-  if design.layout.edges.size != @design.layout.edges.size { @cursor.edge = none }
+  // Corners and edges may have been numbered afresh.
+  if design.layout.corners != @design.layout.corners
+      or design.layout.blocks != @design.layout.blocks {
+    @cursor.edge = none
+    if @mode is :moving(_) { @mode = :looking }
+  }
+
   @review = Frozen.of(Review.of(design.value))
   @design = design
+}
+
+fn App.undo(edit self) {
+  previous = @earlier.pop() else fail Refused { reason: "there's nothing to undo" }
+  @undone.push(@design)
+  @adopt(previous)
+}
+
+fn App.redo(edit self) {
+  next = @undone.pop() else fail Refused { reason: "there's nothing to redo" }
+  @earlier.push(@design)
+  @adopt(next)
+}
+
+// Where Space would put a corner.
+pub fn App.target(self, viewport: Viewport) -> Place {
+  moving: Size? = if @mode is :moving(corner) { corner } else { none }
+  @cursor.target(@design.value, viewport, moving)
+}
+
+fn App.put_corner(edit self, place: Place) {
+  match @mode {
+    :looking => @mode = :drawing([place])
+    :drawing(corners) if corners.has(place) => fail layout.Refusal.repeated_corner
+    :drawing([a, b, c]) => {
+      @change(design => design.add_block([a, b, c, place]))
+      @mode = :looking
+      @notice = :done("Added {block_label(@design.layout.blocks.size - 1)}.")
+    }
+    :drawing(corners) => @mode = :drawing(corners + [place])
+    :moving(corner) => {
+      @change(design => design.layout = design.layout.with_corners_moved([(corner, place)]))
+      @mode = :looking
+    }
+  }
+}
+
+fn App.take_back_corner(edit self) {
+  :drawing(corners) = @mode else return
+  @mode = if corners.size > 1 { :drawing(copy corners[..corners.size - 1]) } else { :looking }
+}
+
+fn App.pick_up_corner(edit self, viewport: Viewport) {
+  corner = @cursor.nearest_corner(@design.value) else fail no_blocks()
+  @point(Cursor.sent_to(@design.value.corner_position(corner)), viewport)
+  @mode = :moving(corner)
+}
+
+fn App.snap_edge(edit self) {
+  edge = @design.layout.edges[@selected_edge()]
+  @change(design => design.snap_edge(edge))
+  @notice = :done("The edge follows the wing.")
+}
+
+fn App.delete_block(edit self) {
+  block = @design.value.block_at(@cursor.at)
+    else fail Refused { reason: "the cursor isn't in a block" }
+  @change(design => design.layout = design.layout.without_block(block))
+  @notice = :done("Deleted {block_label(block)}. Press u to undo.")
 }
 
 fn App.lay_c_grid(edit self, viewport: Viewport) {

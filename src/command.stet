@@ -12,7 +12,15 @@ pub type Command =
   | zoom_out
   | fit_all
   | fit_wing
+  | put_corner
+  | take_back_corner
+  | cancel
+  | pick_up_corner
+  | snap_edge
+  | delete_block
   | lay_c_grid
+  | undo
+  | redo
   | help
   | quit
 
@@ -37,6 +45,14 @@ pub table for_key(key: Key, has_shift: Bool) -> Command? {
   :char('-')               | _     => :zoom_out
   :char('f')               | _     => :fit_all
   :char('w')               | _     => :fit_wing
+  :char(' ') or :enter     | _     => :put_corner
+  :backspace               | _     => :take_back_corner
+  :escape                  | _     => :cancel
+  :char('m')               | _     => :pick_up_corner
+  :char('s')               | _     => :snap_edge
+  :char('d')               | _     => :delete_block
+  :char('u')               | _     => :undo
+  :char('U')               | _     => :redo
   :char('t')               | _     => :lay_c_grid
   :char('?')               | _     => :help
   :char('q')               | _     => :quit
@@ -56,6 +72,12 @@ pub const help: [(Topic, Str, Str)] = [
   (:looking, "e E", "next, previous edge"),
   (:looking, "+ -", "zoom in, out"),
   (:looking, "f w", "fit everything, the wing"),
+  (:blocks, "Space", "put a corner; 4 make a block"),
+  (:blocks, "Bksp", "take one back; Esc drops all"),
+  (:blocks, "m", "move the nearest corner"),
+  (:blocks, "d", "delete the block here"),
   (:blocks, "t", "start from a C-grid"),
+  (:edges, "s", "snap it to the wing"),
+  (:whole, "u U", "undo, redo"),
   (:whole, "q", "quit"),
 ]

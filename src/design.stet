@@ -7,6 +7,9 @@ import ./wing { Angle, Station, Wing }
 // How many straight pieces stand for an arc when it's drawn or searched.
 const pieces_per_arc = 96
 
+// In chords. A corner that's snapped this close to the nose or the tail was meant to be on it.
+const landmark_pull = 0.02
+
 // Each version that's kept for undo shares the section and the wing.
 pub type Design {
   pub readonly section: Frozen<Section>,
@@ -42,6 +45,25 @@ pub fn Design.add_block(edit self, corners: [Place; 4]) {
   is_clockwise = plane.signed_area(corners.map(place => @position(place))) < 0.0
   [a, b, c, d] = corners
   @layout = @layout.with_block(if is_clockwise { [a, d, c, b] } else { corners })
+}
+
+// Moves each of an edge's corners to the nearest place on the wing, so that it follows the outline.
+pub fn Design.snap_edge(edit self, edge: Edge) {
+  @layout =
+    @layout.with_corners_moved([edge.from, edge.to].map(corner => (corner, @snapped(corner))))
+}
+
+fn Design.snapped(self, corner: Size) -> Place {
+  if @layout.corners[corner] is :on_wing(station) { return :on_wing(station) }
+  model = @wing.value
+  nearest = model.nearest(@corner_position(corner))
+  stations = model.landmarks().filter(landmark => {
+    plane.distance(model.point_at(landmark), model.point_at(nearest)) <= landmark_pull
+  })
+
+  closest =
+    stations.min_by(station => plane.distance(model.point_at(station), @corner_position(corner)))
+  :on_wing(closest else nearest)
 }
 
 // The stretch of the outline that an edge follows: `span` of the way round, clockwise from `start`.

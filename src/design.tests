@@ -45,3 +45,11 @@ test "the edge and the block at a point are found by their true shapes" {
   expect design.nearest_edge(vec(0.3, 0.1)) == 0 and design.nearest_edge(vec(0.3, 5.0)) == 2
   expect design.block_at(vec(0.3, 0.07)) == 0 and design.block_at(vec(0.3, 0.05)) is none
 }
+
+test "a snapped edge goes to the nearest places on the wing, or to a landmark beside them" {
+  var design = Design(:naca("0012"))
+  design.add_block([:free(vec(-0.2, 0.1)), :free(vec(0.5, 0.2)), free(1, 1), free(0, 1)])
+  design.snap_edge(design.layout.edges[0])
+  expect design.layout.corners[0] == :on_wing(design.wing.nose)
+  expect distance(design.corner_position(1), vec(0.491, 0.0534)) < 0.001
+}

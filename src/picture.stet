@@ -11,6 +11,7 @@ pub table Ink | style: Style {
   edge        | Style { color: :cyan }
   tied        | Style { color: :green }
   selected    | Style { color: :numbered(10), bold: true }
+  draft       | Style { color: :numbered(11), bold: true }
 }
 
 // The color behind a character. A later one replaces an earlier one here too.

@@ -16,6 +16,7 @@ pub fn draw(edit frame: Frame, app: App, viewport: Viewport) {
   picture.path(app.design.wing.outline, :wing)
   draw_edges(edit picture, app)
   draw_corners(edit picture, app)
+  draw_draft(edit picture, app)
   picture.paint(edit frame)
 
   if not is_whole {
@@ -50,4 +51,30 @@ fn draw_corners(edit picture: Picture, app: App) {
   for corner in [edge.from, edge.to] {
     picture.write(design.corner_position(corner), corner_label(corner), Ink.selected.style)
   }
+}
+
+// Shows where Space would put a corner, and the sides that it would make or move.
+fn draw_draft(edit picture: Picture, app: App) {
+  design = app.design.value
+  target = design.position(app.target(picture.viewport))
+  match app.mode {
+    :looking => {}
+    :drawing(corners) => {
+      points = corners.map(place => design.position(place))
+      picture.path(points + [target], :draft)
+      if points.size == 3 { picture.line(target, points[0], :draft) }
+      for at, point in points { picture.write(point, "{at + 1}", Ink.draft.style) }
+    }
+    :moving(corner) => for edge in design.layout.edges {
+      if edge.from == corner {
+        picture.line(target, design.corner_position(edge.to), :draft)
+      }
+
+      if edge.to == corner {
+        picture.line(target, design.corner_position(edge.from), :draft)
+      }
+    }
+  }
+
+  picture.write(target, "*", Ink.draft.style)
 }

@@ -4,6 +4,7 @@ import extra/tui { Style }
 import ./app { App }
 import ./camera { Viewport }
 import ./command { Topic }
+import ./layout
 import ./scene
 
 const muted = Style { dim: true }
@@ -63,9 +64,16 @@ fn message_line(app: App) {
   }
 }
 
-fn hints(app: App) -> Str {
-  if app.design.layout.blocks.is_empty() { return "t start from a C-grid   ? all keys   q quit" }
-  "? all keys   q quit"
+fn hints(app: App) -> Text {
+  match app.mode {
+    :drawing(corners) =>
+      "Space put corner {corners.size + 1} of 4   Backspace take one back   Esc cancel"
+    :moving(corner) => "Space put {layout.corner_label(corner)} down   Esc cancel"
+    :looking if app.design.layout.blocks.is_empty() => {
+      "arrows move   Space put a corner   t start from a C-grid   ? all keys   q quit"
+    }
+    :looking => "Space corner   m move   s snap   ? all keys   q quit"
+  }
 }
 
 fn help_dialog() {
