@@ -1,11 +1,14 @@
 // The state of the editor, and what each command does to it. There are no ports here.
 import ./c_grid
+import ./bunching { Toward }
 import ./camera { Camera, Viewport }
+import ./chain
 import ./command { Command }
 import ./cursor { Cursor }
 import ./design { Design }
-import ./layout { Place, block_label }
+import ./layout { Bend, Place, Settings, block_label, edge_label }
 import ./plane { Bounds, vec }
+import ./question { Question }
 import ./review { Review }
 
 const zoom_factor = 1.6
@@ -35,6 +38,9 @@ pub type App {
   pub readonly mode: Mode = :looking,
   pub readonly camera: Camera,
   pub readonly cursor: Cursor = Cursor { at: vec(0.5, 0.5) },
+  // What's being typed in, if anything is.
+  pub readonly question: Question? = none,
+  pub typed: Text = "",
   pub notice: Notice = :nothing,
   pub shows_help: Bool = false,
 }
@@ -74,11 +80,18 @@ fn App.carry_out(edit self, command: Command, viewport: Viewport) {
     :fit_wing => @look(Camera.fitted(Bounds.around(@design.wing.outline)), viewport)
     :put_corner => @put_corner(@target(viewport))
     :take_back_corner => @take_back_corner()
-    :cancel => @mode = :looking
+    :cancel => if @question is none { @mode = :looking } else { @question = none }
+    :submit => @submit(viewport)
     :pick_up_corner => @pick_up_corner(viewport)
     :snap_edge => @snap_edge()
     :delete_block => @delete_block()
     :lay_c_grid => @lay_c_grid(viewport)
+    :ask(question) => @ask(question)
+    :next_bunching => @change_edge(settings => {
+      settings.bunching.toward = Toward.all[(Int(settings.bunching.toward) + 1) % Toward.all.size]
+    })
+    :spread_bunching => @spread_bunching()
+    :bend(degrees) => @bend(degrees)
     :undo => @undo()
     :redo => @redo()
     :help => @shows_help = true
@@ -186,4 +199,60 @@ fn App.lay_c_grid(edit self, viewport: Viewport) {
   if not @design.layout.blocks.is_empty() { fail Refused { reason: "there are blocks already" } }
   @change(design => design.layout = c_grid.around(design.wing.value))
   @look(overview(@design.value), viewport)
+}
+
+fn App.change_edge<E>(edit self, edit_settings: fn(edit Settings) fails E) {
+  edge = @selected_edge()
+  var settings = copy @design.layout.edges[edge].settings
+  edit_settings(edit settings)
+  @change(design => design.layout.change_edge(edge, old_settings => old_settings = copy settings))
+
+  // The edge stays selected, even if it has bent away from the cursor.
+  @cursor.edge = edge
+}
+
+fn App.bend(edit self, degrees: Int) {
+  if @design.layout.follows_wing(@design.layout.edges[@selected_edge()]) {
+    fail Refused { reason: "that edge follows the wing" }
+  }
+
+  @change_edge(settings => {
+    settings.bend = Bend.of(settings.bend + degrees)
+      else fail Refused { reason: "it's a half circle already" }
+  })
+}
+
+fn App.spread_bunching(edit self) {
+  edge = @selected_edge()
+  @change(design => chain.spread_bunching(edit design.layout, edge))
+  @notice = :done("The edges that are tied to {edge_label(edge)} are bunched as it is.")
+}
+
+fn App.ask(edit self, question: Question) {
+  if question.is_about_edge {
+    edge = @selected_edge()
+    if question is :boundary and @design.layout.edges[edge].is_shared {
+      fail Refused { reason: "{edge_label(edge)} is between two blocks, so it isn't a boundary" }
+    }
+  }
+
+  (@question, @typed) = (question, "")
+}
+
+// The question stays open until it has an answer that can be used.
+fn App.submit(edit self, viewport: Viewport) {
+  question = @question else return
+  answer = question.read(@typed) else fail Refused { reason: "type {question.expected}" }
+  match answer {
+    :cells(cells) => @change_edge(settings => settings.cells = cells)
+    :ratio(ratio) => @change_edge(settings => {
+      settings.bunching.ratio = ratio
+      if settings.bunching.toward is :nowhere { settings.bunching.toward = :start }
+    })
+    :boundary(name) => @change_edge(settings => settings.name = name)
+    :angle(angle) => @change(design => design.set_angle(angle))
+    :place(point) => @point(Cursor.sent_to(point), viewport)
+  }
+
+  @question = none
 }

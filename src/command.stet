@@ -1,8 +1,12 @@
 // What each key means, and the help that lists them.
 import extra/tui { Key }
+import ./question { Question }
 
 // How many steps a capital letter or a shifted arrow moves the cursor.
 const stride = 5
+
+// In degrees.
+const bend_step = 15
 
 pub type Command =
   | steer(right: Int, up: Int)
@@ -15,10 +19,16 @@ pub type Command =
   | put_corner
   | take_back_corner
   | cancel
+  // Takes what was typed as the answer to a question.
+  | submit
   | pick_up_corner
   | snap_edge
   | delete_block
   | lay_c_grid
+  | ask(Question)
+  | next_bunching
+  | spread_bunching
+  | bend(degrees: Int)
   | undo
   | redo
   | help
@@ -51,12 +61,27 @@ pub table for_key(key: Key, has_shift: Bool) -> Command? {
   :char('m')               | _     => :pick_up_corner
   :char('s')               | _     => :snap_edge
   :char('d')               | _     => :delete_block
+  :char('g')               | _     => :ask(:place)
+  :char('c')               | _     => :ask(:cells)
+  :char('r')               | _     => :ask(:ratio)
+  :char('n')               | _     => :ask(:boundary)
+  :char('a')               | _     => :ask(:angle)
+  :char('b')               | _     => :next_bunching
+  :char('B')               | _     => :spread_bunching
+  :char(')')               | _     => :bend(bend_step)
+  :char('(')               | _     => :bend(-bend_step)
   :char('u')               | _     => :undo
   :char('U')               | _     => :redo
   :char('t')               | _     => :lay_c_grid
   :char('?')               | _     => :help
   :char('q')               | _     => :quit
   _                        | _     => none
+}
+
+pub table for_key_while_typing(key: Key) -> Command? {
+  :enter  => :submit
+  :escape => :cancel
+  else    => none
 }
 
 pub table Topic | title: Str {
@@ -68,6 +93,7 @@ pub table Topic | title: Str {
 
 pub const help: [(Topic, Str, Str)] = [
   (:looking, "arrows", "move, or hjkl; Shift is 5x"),
+  (:looking, "g", "go to an exact x and y"),
   (:looking, "Tab", "next corner, nose or tail"),
   (:looking, "e E", "next, previous edge"),
   (:looking, "+ -", "zoom in, out"),
@@ -78,6 +104,13 @@ pub const help: [(Topic, Str, Str)] = [
   (:blocks, "d", "delete the block here"),
   (:blocks, "t", "start from a C-grid"),
   (:edges, "s", "snap it to the wing"),
+  (:edges, "c", "ask for a number of cells"),
+  (:edges, "b", "change where its cells bunch"),
+  (:edges, "r", "set how strongly they bunch"),
+  (:edges, "B", "bunch its tied edges alike"),
+  (:edges, "( )", "bend it into an arc"),
+  (:edges, "n", "name it as a boundary"),
+  (:whole, "a", "set the angle of attack"),
   (:whole, "u U", "undo, redo"),
   (:whole, "q", "quit"),
 ]

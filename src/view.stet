@@ -5,6 +5,7 @@ import ./app { App }
 import ./camera { Viewport }
 import ./command { Topic }
 import ./layout
+import ./question { Question }
 import ./scene
 
 const muted = Style { dim: true }
@@ -14,24 +15,41 @@ pub fn show(edit app: App) {
   title_bar(app)
   ui.with_size((columns, rows) => {
     viewport = app.camera.viewport(columns, rows)
-    handle_keys(edit app, viewport)
+    ui.intercept_keys(event => handle_key(edit app, event, viewport))
     ui.canvas((edit frame) => scene.draw(edit frame, app, viewport))
   })
 
-  message_line(app)
+  // Its height is fixed, so that a long message doesn't rescale the picture.
+  ui.column(height: :fixed(2), () => {
+    if app.question is some(question) { question_line(edit app, question) }
+    message_line(app)
+  })
+
   if app.shows_help { help_dialog() }
 }
 
-fn handle_keys(edit app: App, viewport: Viewport) {
-  ui.intercept_keys(event => {
-    :key(key, mods) = event else return false
-    if mods is not :plain | :shift { return false }
-    if replace(edit app.shows_help, false) { return true }
+// Returns false for an event that's left to the text input or the terminal.
+fn handle_key(edit app: App, event: tui.Event, viewport: Viewport) -> Bool {
+  :key(key, :plain | :shift) = event else return false
+  if replace(edit app.shows_help, false) { return true }
 
-    chosen = command.for_key(key, mods.has_shift) else return false
-    if chosen is :quit { ui.quit() }
-    app.run(chosen, viewport)
-    true
+  chosen = if app.question is none {
+    command.for_key(key, has_shift: event is :key(_, :shift))
+  } else {
+    command.for_key_while_typing(key)
+  }
+
+  if chosen is some(:quit) { ui.quit() }
+  app.run(chosen else return false, viewport)
+  true
+}
+
+fn question_line(edit app: App, question: Question) {
+  edge = if question.is_about_edge { app.cursor.selected_edge(app.design.value) } else { none }
+  subject = if edge is some(index) { " for {layout.edge_label(index)}" } else { "" }
+  ui.row(gap: 1, () => {
+    ui.label("{question.prompt}{subject}:", style: Style { bold: true })
+    _ = ui.text_input("answer", edit app.typed)
   })
 }
 
@@ -60,11 +78,12 @@ fn message_line(app: App) {
   match app.notice {
     :done(text) => ui.text(text, style: Style { color: :green })
     :warning(text) => ui.text(text, style: Style { color: :red, bold: true })
-    :nothing => ui.label(hints(app), style: muted)
+    :nothing => ui.text(hints(app), style: muted)
   }
 }
 
 fn hints(app: App) -> Text {
+  if app.question is some(question) { return "Type {question.expected}. Esc cancels." }
   match app.mode {
     :drawing(corners) =>
       "Space put corner {corners.size + 1} of 4   Backspace take one back   Esc cancel"
@@ -72,7 +91,10 @@ fn hints(app: App) -> Text {
     :looking if app.design.layout.blocks.is_empty() => {
       "arrows move   Space put a corner   t start from a C-grid   ? all keys   q quit"
     }
-    :looking => "Space corner   m move   s snap   ? all keys   q quit"
+    :looking => {
+      "Space corner   m move   s snap   c cells   b bunch   n name   u undo\n"
+        + "e next edge   + - zoom   ? all keys   q quit"
+    }
   }
 }
 

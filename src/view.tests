@@ -1,4 +1,6 @@
+import ./bunching
 import ./design { Design }
+import ./samples
 
 // The editor on a terminal of 80 by 24.
 type Rig { app: App, session: ui.Session }
@@ -100,4 +102,43 @@ test "undo and redo step through the changes, and a new change ends redo" {
   expect layout_after("{one_block}HsuuUU") == layout_after("{one_block}Hs")
   expect after("{one_block}utU").contains("nothing to redo")
     and after("tuu").contains("nothing to undo")
+}
+
+// Draws a square by its coordinates, and selects its bottom edge, E1.
+const typed_square = "g0 2\r g1 2\r g1 3\r g0 3\r g0.5 2\r"
+
+fn settings_after(keys: Str) -> layout.Settings {
+  layout_after("{typed_square}{keys}").edges[0].settings
+}
+
+test "corners can be put at exact places" { expect layout_after(typed_square) == samples.row(1) }
+
+test "an edge's cells and name are typed in, and cleared by typing nothing" {
+  expect after("{typed_square}c").contains("Cells for E1:")
+  expect settings_after("c12\rnquiet-wall\r") == layout.Settings { cells: 12, name: "quiet-wall" }
+  expect settings_after("c12\rnwall\rc\rn\r") == layout.Settings {}
+}
+
+test "a bad answer can be corrected or dropped" {
+  expect after("{typed_square}c1o\r").contains("Can't do that: type a whole number")
+  expect settings_after("c1o\r\x7f0\r").cells == 10 and settings_after("c12\x1b").cells is none
+}
+
+test "b goes through the kinds of bunching, and r sets how strong it is" {
+  expect settings_after("bb").bunching.toward is :end
+    and settings_after("bbbbb") == layout.Settings {}
+  expect settings_after("r20\r").bunching == bunching.Bunching { toward: :start, ratio: 20.0 }
+  expect layout_after("{typed_square}bB").edges[2].settings.bunching.toward is :end
+}
+
+test "an edge bends as far as a half circle, unless it's on the wing" {
+  expect settings_after(")))(").bend == 30 and settings_after(")".repeat(14)).bend == 180
+  expect after("tg0.1 0.05\r)").contains("that edge follows the wing")
+}
+
+test "a shared edge can't be named" { expect after("tg-1 0\rn").contains("isn't a boundary") }
+
+test "the wing turns, and the grid goes with it" {
+  expect after("ta8\r").starts_with(" READY   NACA 0012 at 8°")
+  expect after("ta90\r").starts_with(" NOT READY ") and after("ta90\ru").starts_with(" READY ")
 }
