@@ -8,8 +8,9 @@ import ./cursor { Cursor }
 import ./design { Design }
 import ./layout { Bend, Place, Settings, block_label, edge_label }
 import ./plane { Bounds, vec }
+import ./problems
 import ./question { Question }
-import ./review { Review }
+import ./review { Problem, Review }
 
 const zoom_factor = 1.6
 
@@ -38,6 +39,8 @@ pub type App {
   pub readonly mode: Mode = :looking,
   pub readonly camera: Camera,
   pub readonly cursor: Cursor = Cursor { at: vec(0.5, 0.5) },
+  // The last of the problems' places that the cursor was sent to, since the design changed.
+  last_visit: Size? = none,
   // What's being typed in, if anything is.
   pub readonly question: Question? = none,
   pub typed: Text = "",
@@ -74,6 +77,7 @@ fn App.carry_out(edit self, command: Command, viewport: Viewport) {
       _ = @selected_edge()
       @point(@cursor.at_next_edge(@design.value, steps), viewport)
     }
+    :next_problem => @next_problem(viewport)
     :zoom_in => @camera.zoom(zoom_factor, @cursor.at)
     :zoom_out => @camera.zoom(1.0 / zoom_factor, @cursor.at)
     :fit_all => @look(overview(@design.value), viewport)
@@ -105,6 +109,27 @@ fn App.point(edit self, moved: Cursor?, viewport: Viewport) {
   @camera.follow(@cursor.at, viewport)
 }
 
+// Visits each edge that's at fault, and the first inside-out cell of each block.
+fn App.next_problem(edit self, viewport: Viewport) {
+  visits = @review.problems.flat_map(problem => {
+    @places_of(problem).map(place => (place, problems.describe(problem)))
+  })
+
+  if visits.is_empty() { fail Refused { reason: "there's no problem to go to" } }
+  next = if @last_visit is some(last) { (last + 1) % visits.size } else { 0 }
+  (place, description) = visits[next]
+  @point(place, viewport)
+  (@last_visit, @notice) = (next, :warning(description))
+}
+
+fn App.places_of(self, problem: Problem) -> List<Cursor?> {
+  if problem is :inside_out(_, cell, _) {
+    return [Cursor.sent_to(@review.mesh.center(@review.mesh.cells[cell]))]
+  }
+
+  problems.edges_at_fault(problem).map(edge => Cursor.on_edge(@design.value, edge))
+}
+
 // Changes the view, and brings the cursor along if it would be left out of sight.
 fn App.look(edit self, camera: Camera, viewport: Viewport) {
   @camera = camera
@@ -134,6 +159,7 @@ fn App.adopt(edit self, take design: Frozen<Design>) {
 
   @review = Frozen.of(Review.of(design.value))
   @design = design
+  @last_visit = none
 }
 
 fn App.undo(edit self) {
@@ -203,9 +229,7 @@ fn App.lay_c_grid(edit self, viewport: Viewport) {
 
 fn App.change_edge<E>(edit self, edit_settings: fn(edit Settings) fails E) {
   edge = @selected_edge()
-  var settings = copy @design.layout.edges[edge].settings
-  edit_settings(edit settings)
-  @change(design => design.layout.change_edge(edge, old_settings => old_settings = copy settings))
+  @change(design => design.layout.change_edge(edge, edit_settings))
 
   // The edge stays selected, even if it has bent away from the cursor.
   @cursor.edge = edge

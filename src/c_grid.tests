@@ -10,7 +10,7 @@ fn reviewed(section: Section, angle: wing.Angle) -> Review {
 test "the C-grid is ready for common sections and angles" {
   result =
     reviewed(:naca(each("0006", "0012", "2412", "4421", "6409")), each(-10.0, 0.0, 4.0, 16.0))
-  expect result.is_ready() and result.quality.count(:badly_skewed) == 0
+  expect result.is_ready() and result.quality.badly_skewed == 0
   expect result.mesh.cells.size == 2 * 24 * (16 + 24 + 24)
   expect result.boundaries.map(boundary => boundary.name)
     == ["wing", "inlet", "top", "outlet", "bottom"]

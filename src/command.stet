@@ -12,6 +12,7 @@ pub type Command =
   | steer(right: Int, up: Int)
   | next_stop(Int)
   | next_edge(Int)
+  | next_problem
   | zoom_in
   | zoom_out
   | fit_all
@@ -51,6 +52,7 @@ pub table for_key(key: Key, has_shift: Bool) -> Command? {
   :tab                     | true  => :next_stop(-1)
   :char('e')               | _     => :next_edge(1)
   :char('E')               | _     => :next_edge(-1)
+  :char('p')               | _     => :next_problem
   :char('+') or :char('=') | _     => :zoom_in
   :char('-')               | _     => :zoom_out
   :char('f')               | _     => :fit_all
@@ -96,6 +98,7 @@ pub const help: [(Topic, Str, Str)] = [
   (:looking, "g", "go to an exact x and y"),
   (:looking, "Tab", "next corner, nose or tail"),
   (:looking, "e E", "next, previous edge"),
+  (:looking, "p", "next problem"),
   (:looking, "+ -", "zoom in, out"),
   (:looking, "f w", "fit everything, the wing"),
   (:blocks, "Space", "put a corner; 4 make a block"),

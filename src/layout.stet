@@ -109,6 +109,15 @@ fn Layout.settings_of(self, side: Side) -> Settings {
   if side.is_reversed { settings.flipped() } else { settings }
 }
 
+pub fn Layout.blocks_on(self, edge: Size) -> List<Size> {
+  var found = List<Size>()
+  for index, block in @blocks {
+    if block.sides.any(side => side.edge == edge) { found.push(index) }
+  }
+
+  found
+}
+
 // An edge between two corners on the wing follows its outline, clockwise, since the air is on the
 // edge's left. It's never shared: the block that goes the other way has the rest of the outline.
 pub fn Layout.follows_wing(self, edge: Edge) -> Bool {
@@ -168,7 +177,7 @@ pub fn Layout.with_corners_moved(self, moves: [(Size, Place)]) -> Layout {
   Layout.of(moved.sketches())
 }
 
-pub fn Layout.change_edge(edit self, edge: Size, change: fn(edit Settings)) {
+pub fn Layout.change_edge<E>(edit self, edge: Size, change: fn(edit Settings) fails E) {
   change(edit @edges[edge].settings)
 }
 

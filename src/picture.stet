@@ -7,9 +7,11 @@ import ./plane { Bounds, Vec, vec }
 // A character has only one color, so a later ink replaces the dots of an earlier one.
 pub table Ink | style: Style {
   grid_line   | Style { color: :numbered(244) }
-  wing        | Style { bold: true }
+  wing        | Style {}
   edge        | Style { color: :cyan }
+  surface     | Style { bold: true }
   tied        | Style { color: :green }
+  fault       | Style { color: :numbered(9) }
   selected    | Style { color: :numbered(10), bold: true }
   draft       | Style { color: :numbered(11), bold: true }
 }

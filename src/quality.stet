@@ -13,6 +13,10 @@ pub type Grade = good | skewed | badly_skewed | inside_out
 pub data Quality {
   // One for each cell.
   grades: List<Grade>,
+  // How many cells have each bad grade.
+  skewed: Size,
+  badly_skewed: Size,
+  inside_out: Size,
   // Of the cells that aren't inside out.
   worst_skew: F64,
 }
@@ -82,7 +86,11 @@ pub fn assess(mesh: Mesh) -> Quality {
     }
   }
 
-  Quality { grades, worst_skew: worst.asin() / (pi / 2.0) }
+  Quality {
+    skewed: grades.count(grade => grade is :skewed),
+    badly_skewed: grades.count(grade => grade is :badly_skewed),
+    inside_out: grades.count(grade => grade is :inside_out),
+    worst_skew: worst.asin() / (pi / 2.0),
+    grades,
+  }
 }
-
-pub fn Quality.count(self, grade: Grade) -> Size { @grades.count(given => given == grade) }

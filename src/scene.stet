@@ -1,11 +1,13 @@
 // Draws the wing, the blocks and the grid.
+import arrays
 import extra/tui { Frame, Style }
 import ./app { App }
 import ./camera { Viewport }
 import ./grid_picture
-import ./layout { corner_label }
+import ./layout { block_label, corner_label, edge_label }
 import ./picture { Ink, Picture }
 import ./plane
+import ./problems
 
 // In columns. A shorter edge has no room for its number of cells.
 const min_labeled_length = 8.0
@@ -14,6 +16,7 @@ pub fn draw(edit frame: Frame, app: App, viewport: Viewport) {
   var picture = Picture(viewport)
   is_whole = grid_picture.draw(edit picture, app.review.value)
   picture.path(app.design.wing.outline, :wing)
+  draw_conflicts(edit picture, app)
   draw_edges(edit picture, app)
   draw_corners(edit picture, app)
   draw_draft(edit picture, app)
@@ -31,15 +34,50 @@ pub fn draw(edit frame: Frame, app: App, viewport: Viewport) {
 fn draw_edges(edit picture: Picture, app: App) {
   (design, counts) = (app.design.value, app.review.counts)
   selected = app.cursor.selected_edge(design)
+  at_fault = Set.of(app.review.problems.flat_map(problems.edges_at_fault))
   for index, edge in design.layout.edges {
     is_tied = selected is some(chosen) and counts.chains[chosen] == counts.chains[index]
-    ink: Ink = if selected == index { :selected } else if is_tied { :tied } else { :edge }
+    is_at_fault = at_fault.has(index) or counts.cells[index] is none
+    ink = edge_ink(selected == index, is_at_fault, is_tied, design.layout.follows_wing(edge))
     shape = design.shape(edge)
     picture.path(shape, ink)
 
+    middle = design.point_on(edge, 0.5)
     length = plane.distance(shape[0], shape[shape.size - 1]) / picture.viewport.column_width
-    if is_tied and length >= min_labeled_length and counts.cells[index] is some(cells) {
-      picture.write(design.point_on(edge, 0.5), "{cells}", ink.style, indent: 1)
+    if counts.cells[index] is some(cells) {
+      if is_tied and length >= min_labeled_length {
+        picture.write(middle, "{cells}", ink.style, indent: 1)
+      }
+    } else if edge.settings.cells is some(asked) {
+      picture.write(
+        middle,
+        "{edge_label(index)}={asked}",
+        Style { ..Ink.fault.style, reverse: true },
+        indent: 1,
+      )
+    }
+  }
+}
+
+table edge_ink(is_selected: Bool, is_at_fault: Bool, is_tied: Bool, follows_wing: Bool) -> Ink {
+  true | _    | _    | _    => :selected
+  _    | true | _    | _    => :fault
+  _    | _    | true | _    => :tied
+  _    | _    | _    | true => :surface
+  _    | _    | _    | _    => :edge
+}
+
+// Names the blocks that tie conflicting demands together, which are empty.
+fn draw_conflicts(edit picture: Picture, app: App) {
+  design = app.design.value
+  for problem in app.review.problems {
+    :conflict(conflict) = problem else continue
+    for block in conflict.blocks {
+      [a, b, c, d] = arrays.map(design.layout.blocks[block].sides, side => {
+        design.point_on(design.layout.edges[side.edge], 0.5)
+      })
+
+      picture.write((a + b + c + d) / 4.0, block_label(block), Ink.fault.style)
     }
   }
 }

@@ -5,6 +5,7 @@ import ./app { App }
 import ./camera { Viewport }
 import ./command { Topic }
 import ./layout
+import ./panel
 import ./question { Question }
 import ./scene
 
@@ -13,10 +14,14 @@ const muted = Style { dim: true }
 // This runs again after every key, so the state changes only inside a handler.
 pub fn show(edit app: App) {
   title_bar(app)
-  ui.with_size((columns, rows) => {
-    viewport = app.camera.viewport(columns, rows)
-    ui.intercept_keys(event => handle_key(edit app, event, viewport))
-    ui.canvas((edit frame) => scene.draw(edit frame, app, viewport))
+  ui.row(height: :fill, gap: 1, () => {
+    ui.with_size((columns, rows) => {
+      viewport = app.camera.viewport(columns, rows)
+      ui.intercept_keys(event => handle_key(edit app, event, viewport))
+      ui.canvas((edit frame) => scene.draw(edit frame, app, viewport))
+    })
+
+    panel.show(app)
   })
 
   // Its height is fixed, so that a long message doesn't rescale the picture.
@@ -93,7 +98,7 @@ fn hints(app: App) -> Text {
     }
     :looking => {
       "Space corner   m move   s snap   c cells   b bunch   n name   u undo\n"
-        + "e next edge   + - zoom   ? all keys   q quit"
+        + "e next edge   p next problem   + - zoom   ? all keys   q quit"
     }
   }
 }

@@ -1,5 +1,6 @@
 import ./bunching
 import ./design { Design }
+import ./review
 import ./samples
 
 // The editor on a terminal of 80 by 24.
@@ -141,4 +142,83 @@ test "a shared edge can't be named" { expect after("tg-1 0\rn").contains("isn't 
 test "the wing turns, and the grid goes with it" {
   expect after("ta8\r").starts_with(" READY   NACA 0012 at 8°")
   expect after("ta90\r").starts_with(" NOT READY ") and after("ta90\ru").starts_with(" READY ")
+}
+
+// The panel's text, with its lines run together.
+fn panel_after(keys: Str) -> Text {
+  var rig = Rig()
+  screen = rig.press(keys)
+  var text = ""
+  for line in screen.lines()[1..22] {
+    for column, letter in line.char_list() {
+      if column >= 51 { text.push_char(letter) }
+    }
+
+    text.push(' ')
+  }
+
+  text.words().list().join(" ")
+}
+
+test "the panel says where an edge's count comes from" {
+  expect panel_after(typed_square).contains("E1: C1-C2, on B1 8 cells, by default Evenly spaced")
+  expect panel_after("{typed_square}c3\rr4\r")
+    .contains("3 cells, asked here Bunched 4:1 at C1 First 0.14, last 0.57")
+  expect panel_after("{typed_square}c3\ree").contains("3 cells, from E1")
+}
+
+test "a conflict is traced to the edges that set it, and p visits them" {
+  conflict = "tg4 1\rc30\r"
+  expect panel_after(conflict)
+    .contains("E4 asks for 24 cells and E9 for 30, but they're tied through B1, B2, B3.")
+  expect after(conflict).contains("E4=24") and after(conflict).starts_with(" NOT READY ")
+  expect panel_after("{conflict}p").contains("E4: C4-C1, on B1 and B4 Asks for 24, in conflict")
+  expect panel_after("{conflict}pp").contains("Asks for 30, in conflict")
+  expect after("{conflict}pc\r").starts_with(" READY ")
+  expect panel_after("{conflict}pc\r").contains("3,840 cells")
+}
+
+test "naming each edge that p goes to makes a grid ready" {
+  expect after(typed_square + "pnwall\r".repeat(3)).contains("E4 needs a boundary name.")
+  expect after(typed_square + "pnwall\r".repeat(4)).starts_with(" READY ")
+  expect after("tp").contains("there's no problem to go to")
+}
+
+test "inside-out cells are counted, and p goes to one" {
+  expect panel_after("{typed_square}g1 2\rmg0.2 2.8\r ").contains("inside-out cells.")
+  expect after("{typed_square}g1 2\rmg0.2 2.8\r p").lines()[22].starts_with("B1 has ")
+}
+
+const busy_keys = [
+  " ", " ", " ", "H", "J", "K", "L", "l", "k", "\t", "\t", "e", "p", "+", "-", "f", "w", "m", "s",
+  "d", "u", "U", "b", "B", ")", "(", "\x1b", "\x7f", "c1\r", "c3\r", "c\r", "r1e9\r", "nwall\r",
+  "a20\r", "g1e6 -1e6\r",
+]
+
+// Whether every cell has a positive area, by the shoelace formula.
+fn has_positive_cells(app: App) -> Bool {
+  app.review.mesh.cells.all(cell => {
+    var doubled: i128 = 0
+    for at, number in cell {
+      (from, to) = (app.review.mesh.points[number], app.review.mesh.points[cell[(at + 1) % 4]])
+      doubled += i128(from.x) * i128(to.y) - i128(to.x) * i128(from.y)
+    }
+
+    doubled > 0
+  })
+}
+
+test "whatever is pressed, the verdict is about the grid that's shown" (
+  from_c_grid: Bool,
+  picks: List<u8>,
+) {
+  var rig = Rig()
+  _ = rig.press(if from_c_grid { "t" } else { one_block })
+  for pick in picks.first_items(40) {
+    screen = rig.press(busy_keys[Int(pick) % busy_keys.size])
+    expect screen.starts_with(" READY ") == rig.app.review.problems.is_empty()
+    if screen.starts_with(" READY ") { expect has_positive_cells(rig.app) }
+  }
+
+  expect rig.app.review.value == review.Review.of(rig.app.design.value)
 }

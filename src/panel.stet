@@ -1,0 +1,109 @@
+// The panel beside the picture: the grid's size and quality, the selected edge, and the problems.
+import extra/term_ui as ui
+import extra/tui { Run, Style }
+import ./app { App }
+import ./design { Design }
+import ./exact
+import ./grid_picture
+import ./layout { Edge, block_label, corner_label, edge_label }
+import ./picture { Ink }
+import ./plane
+import ./problems
+import ./quality { Grade }
+import ./review { Review }
+
+const width = 29
+
+// More than fit on a tall terminal.
+const max_problems_listed = 60
+
+pub fn show(app: App) {
+  ui.column(width: :fixed(width), () => {
+    if not app.design.layout.blocks.is_empty() { summary(app.review.value) }
+    if app.cursor.selected_edge(app.design.value) is some(edge) {
+      edge_details(app.design.value, app.review.value, edge)
+      ui.separator()
+    }
+
+    for problem in app.review.problems.first_items(max_problems_listed) {
+      ui.text(problems.describe(problem), style: Ink.fault.style)
+    }
+  })
+}
+
+fn summary(grid: Review) {
+  ui.label(
+    "{grid.mesh.cells.size.with_commas()} cells, worst skew {grid.quality.worst_skew.to_fixed(2)}"
+  )
+  legend(:skewed, "{grid.quality.skewed.with_commas()} skewed")
+  legend(:badly_skewed, "{grid.quality.badly_skewed.with_commas()} badly skewed")
+  legend(:inside_out, "{grid.quality.inside_out.with_commas()} inside out")
+  ui.separator()
+}
+
+fn legend(grade: Grade, text: Str) {
+  swatch = Style { color: :white, background: grid_picture.tint_of(grade).background }
+  ui.styled_text([
+    Run { text: grid_picture.mark_of(grade).pad_end(1), style: swatch },
+    Run { text: " {text}" },
+  ])
+}
+
+fn edge_details(design: Design, grid: Review, index: Size) {
+  edge = design.layout.edges[index]
+  blocks = design.layout.blocks_on(index).map(block_label).join(" and ")
+  ends = "{corner_label(edge.from)}-{corner_label(edge.to)}"
+  ui.label("{edge_label(index)}: {ends}, on {blocks}", style: Ink.selected.style)
+  ui.label(count_line(design, grid, index))
+  ui.label(bunching_line(edge))
+  if end_sizes(grid, index) is some((first, last)) { ui.label("First {first}, last {last}") }
+  if design.layout.follows_wing(edge) {
+    ui.label("Follows the wing")
+  } else if edge.settings.bend != 0 {
+    ui.label("Bent {edge.settings.bend}°")
+  }
+
+  if design.layout.boundary_name(edge) is some(name) { ui.label("Boundary: {name}") }
+}
+
+fn count_line(design: Design, grid: Review, index: Size) -> Text {
+  asked = design.layout.edges[index].settings.cells
+  cells = grid.counts.cells[index] else {
+    return if asked is some(mine) { "Asks for {mine}, in conflict" } else { "Tied to a conflict" }
+  }
+
+  count = cells.with_noun("cell", "cells")
+  if asked is not none { return "{count}, asked here" }
+  for other, edge in design.layout.edges {
+    if grid.counts.chains[other] == grid.counts.chains[index] and edge.settings.cells is not none {
+      return "{count}, from {edge_label(other)}"
+    }
+  }
+
+  "{count}, by default"
+}
+
+fn bunching_line(edge: Edge) -> Text {
+  bunched = "Bunched {edge.settings.bunching.ratio}:1"
+  match edge.settings.bunching.toward {
+    :nowhere => "Evenly spaced"
+    :start => "{bunched} at {corner_label(edge.from)}"
+    :end => "{bunched} at {corner_label(edge.to)}"
+    :both_ends => "{bunched} at both ends"
+    :middle => "{bunched} in the middle"
+  }
+}
+
+// The lengths of an edge's first and last cells, if it has been divided.
+fn end_sizes(grid: Review, index: Size) -> (Text, Text)? {
+  [first, second, ..] = try grid.mesh.edge_points.get(index) else return none
+  numbers = grid.mesh.edge_points[index]
+  (before_last, last) = (numbers[numbers.size - 2], numbers[numbers.size - 1])
+  (length_text(grid, first, second), length_text(grid, before_last, last))
+}
+
+// To two significant figures.
+fn length_text(grid: Review, from: Size, to: Size) -> Text {
+  length = plane.distance(grid.mesh.points[from].place(), grid.mesh.points[to].place())
+  length.to_fixed((1.0 - length.log10().floor()).to_int_clamped(0, exact.decimal_places))
+}
