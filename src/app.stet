@@ -24,6 +24,8 @@ fn no_blocks() -> Refused { Refused { reason: "there are no blocks yet" } }
 
 pub type Notice = nothing | done(Text) | warning(Text)
 
+pub type SaveStatus = saved | due | failed(Text)
+
 pub type Mode =
   | looking
   // The corners so far of a new block.
@@ -44,12 +46,18 @@ pub type App {
   // What's being typed in, if anything is.
   pub readonly question: Question? = none,
   pub typed: Text = "",
+  pub save_status: SaveStatus,
   pub notice: Notice = :nothing,
   pub shows_help: Bool = false,
 }
 
-pub fn App.new(take design: Design) -> App {
-  App { review: Frozen.of(Review.of(design)), camera: overview(design), design: Frozen.of(design) }
+pub fn App.new(take design: Design, is_saved: Bool) -> App {
+  App {
+    save_status: if is_saved { :saved } else { :due },
+    review: Frozen.of(Review.of(design)),
+    camera: overview(design),
+    design: Frozen.of(design),
+  }
 }
 
 fn overview(design: Design) -> Camera {
@@ -160,6 +168,7 @@ fn App.adopt(edit self, take design: Frozen<Design>) {
   @review = Frozen.of(Review.of(design.value))
   @design = design
   @last_visit = none
+  if @save_status is :saved { @save_status = :due }
 }
 
 fn App.undo(edit self) {

@@ -1,4 +1,4 @@
-// airgrid
+// airgrid DESIGN
 //
 // A full-screen editor for the blocks of a calculation grid around a wing section.
 import cli
@@ -8,53 +8,103 @@ import terminal
 import extra/term_ui as ui
 import ./app { App }
 import ./design { Design }
+import ./design_file { DesignFile }
 import ./outline_file
 import ./section { NacaCode, Section }
 import ./view
 
-// Draws blocks around a wing section, and fills them with a calculation grid.
+// Draws blocks around a wing section, and fills them with a calculation grid. The drawing is kept
+// in DESIGN, which is made if it doesn't exist.
 data Options {
-  naca: NacaCode?,     // use this four-digit NACA section, and not 0012
-  outline: cli.File?,  // use the section in this Selig or Lednicer file
+  design: cli.File,
+  naca: NacaCode?,     // start with this four-digit NACA section, and not 0012
+  outline: cli.File?,  // start with the section in this Selig or Lednicer file
 } where naca is none or outline is none, "give --naca or --outline, but not both"
 
-Options is cli.Cli { naca as "--naca DIGITS", outline as "--outline FILE" }
+Options is cli.Cli {
+  design as "DESIGN", naca as "--naca DIGITS", outline as "--outline FILE"
+}
 
 // How long the program has to finish after a signal such as SIGTERM.
 const time_to_stop = 5s
 
-fn chosen_section(options: Options) -> Section {
-  file = options.outline else return :naca(options.naca else "0012")
-  outline_file.parse(io.read(file.path()).utf8_lossy())
+// How soon a change is saved, and how often a save that failed is tried again.
+const save_interval = 500ms
+
+data Failure { message: LogLine }
+
+type State { app: App, file: DesignFile }
+
+fn chosen_section(options: Options) -> Section? {
+  if options.naca is some(code) { return :naca(code) }
+  file = try options.outline
+  outline_file.parse(io.read(file.path()).utf8_lossy()) catch e {
+    fail Failure { message: "can't use the outline: {e}" }
+  }
 }
 
-// Takes over the terminal, runs the view until it ends, and then puts the terminal back.
-fn run_on_screen(edit app: App) -> ui.Ending {
+fn load(options: Options) -> State {
+  chosen = chosen_section(options)
+  (file, found) = design_file.open(options.design.path()) catch e {
+    fail Failure { message: "can't open the design: {e}" }
+  }
+
+  design = found
+    else return State { app: App(Design(chosen else :naca("0012")), is_saved: false), file }
+
+  if chosen is some(wanted) and wanted != design.section.value {
+    fail Failure { message: "that design is for another wing, {design.section.value.title()}" }
+  }
+
+  State { app: App(design, is_saved: true), file }
+}
+
+fn State.save(edit self) {
+  if @app.save_status is :saved { return }
+  @file.save(@app.design.value)
+  @app.save_status = :saved
+}
+
+fn show(edit state: State) {
+  view.show(edit state.app)
+  if state.app.save_status is not :saved and ui.every("save", save_interval) {
+    state.save() catch e { state.app.save_status = :failed("{e}") }
+  }
+}
+
+// Takes over the terminal, runs the editor until it ends, and then puts the terminal back.
+fn run_on_screen(edit state: State) -> ui.Ending {
+  options = ui.Options { uses_mouse: false, uses_alt: false }
   (ending, received) = terminal.full_screen(time_to_stop, screen => with ScreenIo = screen.io() {
-    ui.run(
-      edit app,
-      ui.Options { uses_mouse: false, uses_alt: false },
-      (edit draft, edit provider) => with ui.View = edit provider { view.show(edit draft) },
-    )
-  })
+    ui.run(edit state, options, (edit draft, edit provider) => with ui.View = edit provider {
+      show(edit draft)
+    })
+  }) catch e {
+    fail Failure { message: "can't use the terminal: {e}" }
+  }
 
   // If a signal stopped the program, it exits by that signal once main has returned.
   if received is some(signal) { Signals.exit_with_signal(signal) }
   ending
 }
 
+fn run(options: Options) -> ui.Ending {
+  var state = load(options)
+  ending = run_on_screen(edit state)
+  state.save() catch e {
+    design_file.print(state.app.design.value) catch _ {
+      fail Failure { message: "can't save the design, or print it: {e}" }
+    }
+
+    fail Failure { message: "can't save the design, so it's printed above: {e}" }
+  }
+
+  ending
+}
+
 fn main() -> u8 {
   options = cli.read<Options>("airgrid") catch e { return cli.report(e) }
-  section = chosen_section(options) catch e {
-    return io.report(1, "airgrid: can't use the outline: {e}")
-  }
-
-  var app = App(Design(section))
-  ending = run_on_screen(edit app) catch e {
-    return io.report(1, "airgrid: can't use the terminal: {e}")
-  }
-
-  // Save the user's work however it ended, but act on what they chose only after a quit.
+  ending = run(options) catch failure { return io.report(1, "airgrid: {failure.message}") }
   match ending {
     :quit => 0
     :interrupted => 130  // as a shell reports Ctrl-C

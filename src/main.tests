@@ -1,65 +1,127 @@
-// These tests run the real main on a fake terminal. Time is simulated, so waiting takes no time.
-import sockets { FakeSignals }
-import system { FakeDisk, FakeEnv, FakeLog, FakeStdin, FakeStdout }
-import unix { FakeTerminal }
+// These tests run the real main on a simulated machine, and type into its terminal.
 import extra/tui
+import server/scenarios {
+  HostProcess, becomes_true, read_file, run_command, start_command, write_file,
+}
 
-with Env = FakeEnv.new(),
-  Fs, Disk = FakeDisk.new(),
-  Log = FakeLog.new(),
-  Signals = FakeSignals.new(),
-  Stdin = FakeStdin { input: [], stays_open: true },
-  Stdout, Console = FakeStdout.new(),
-  Terminal = FakeTerminal.new()
-
-// Plays the program's output on a terminal emulator, up to each place where it moves the cursor.
-fn has_shown(text: Str) -> Bool {
+fn screen(editor: HostProcess) -> Text {
   var pane = tui.Pane.new(80, 24, 0)
-  for piece in Stdout.out.split('H') {
-    _ = pane.push(concat([piece, "H"]))
-    if pane.frame(0).text().contains(text) { return true }
-  }
-
-  false
+  _ = pane.push(editor.terminal_output().bytes)
+  pane.frame(0).text()
 }
 
-test "q quits, and the terminal is put back" {
-  // If the q were lost, the program would rightly keep running.
-  run_as_written()
-  Stdin.after(2s, "q")
-  expect main() == 0 and Terminal.mode is :normal
-  expect has_shown("NACA 0012")
+// Types the keys, and waits for the screen to show the text.
+fn press(editor: HostProcess, keys: Str, expected: Str) {
+  editor.type_text(keys)
+  expect becomes_true(5s, () => screen(editor).contains(expected))
 }
 
-test "Ctrl-C isn't a success" {
-  run_as_written()
-  Stdin.after(1s, "\x03")
-  expect main() == 130
+fn start(options: Str = "") -> HostProcess {
+  editor = start_command("wing.json {options}", has_terminal: true)
+  expect becomes_true(5s, () => screen(editor).contains("READY"))
+  editor
 }
 
-test "the terminal is put back after SIGTERM" {
-  run_as_written()  // If the signal were lost, the program would rightly keep running.
-  Signals.after(1s, :term)
-  _ = main()
-  expect Terminal.mode is :normal and Signals.exit_signal == :term
+fn quit(editor: HostProcess) -> Int? {
+  editor.type_text("q")
+  editor.wait_for_exit(10s)
 }
 
-test "it says so if there's no terminal" {
-  Terminal.attached = false
-  expect main() == 1 and Log.lines.any(line => line.contains("can't use the terminal"))
+fn expect_saved(text: Str) {
+  editor = start()
+  press(editor, "", text)
+  expect quit(editor) == 0
 }
 
-test "the wing can come from a file" {
-  run_as_written()
-  Env.arguments = ["--outline", "wedge.dat"]
-  Fs.files["wedge.dat"] = copy "Wedge\n1 0.1\n0 0\n1 -0.1\n".bytes
-  Stdin.after(1s, "q")
-  expect main() == 0 and has_shown("Wedge")
+test "the last change is saved however the editor ends" with scenarios {
+  scenarios.run(main, autostart: false, () => {
+    editor = start("--naca 4412")
+    press(editor, "ta3\r", "at 3°")
+    (keys, exit_code) = each(("q", 0), ("\x03", 130))
+    editor.type_text(keys)
+    expect editor.wait_for_exit(10s) == exit_code
+    expect_saved(" READY   NACA 4412 at 3°")
+  })
 }
 
-test "a damaged outline is refused, with its line" {
-  run_as_written()
-  Env.arguments = ["--outline", "wedge.dat"]
-  Fs.files["wedge.dat"] = copy "Wedge\n1 0.1\n0 O\n1 -0.1\n".bytes
-  expect main() == 1 and Log.lines.any(line => line.contains("line 3 isn't two numbers"))
+test "the last change is saved at a signal, and the terminal is put back" with scenarios {
+  scenarios.run(main, autostart: false, () => {
+    editor = start()
+    press(editor, "ta3\r", "at 3°")
+    editor.signal(each(:term, :hup))
+    _ = editor.wait_for_exit(10s)
+    expect editor.terminal_output().contains("\x1b[?1049l")
+    expect_saved(" READY   NACA 0012 at 3°")
+  })
+}
+
+test "a change survives a power cut a second later" with scenarios {
+  scenarios.run(main, autostart: false, () => {
+    press(start(), "ta3\r", "at 3°")
+    scenarios.wait(1s)
+    scenarios.power_loss()
+    expect_saved(" READY   NACA 0012 at 3°")
+  })
+}
+
+test "a full disk is reported, and the design is saved once there's room" with scenarios {
+  scenarios.run(main, autostart: false, () => {
+    editor = start()
+    scenarios.set_disk_fault(:full)
+    press(editor, "ta3\r", "NOT SAVED")
+    scenarios.set_disk_fault(:ok)
+    expect becomes_true(5s, () => not screen(editor).contains("NOT SAVED"))
+    editor.signal(:kill)
+    expect_saved("at 3°")
+  })
+}
+
+test "when two editors save at once, one is told, and prints its design" with scenarios {
+  scenarios.run(main, autostart: false, () => {
+    expect quit(start()) == 0
+    (first, second) = (start(), start())
+    first.type_text("a1\rq")
+    second.type_text("a2\rq")
+    codes = (first.wait_for_exit(10s), second.wait_for_exit(10s))
+    expect codes == (0, 1) or codes == (1, 0)
+    (loser, kept, printed) = if codes.0 == 0 { (second, 1, 2) } else { (first, 2, 1) }
+    expect loser.terminal_output().contains("\"angle\": {printed}")
+    expect_saved("at {kept}°")
+  })
+}
+
+test "a file that isn't a design is left alone" with scenarios {
+  scenarios.run(main, autostart: false, () => {
+    contents = each("", "notes", "\{}")
+    write_file("wing.json", contents)
+    result = run_command("wing.json")
+    expect result.exit_code == 1 and result.stderr.contains("can't open the design")
+    expect read_file("wing.json") == contents
+  })
+}
+
+test "the wing can come from a file, but a design keeps its own" with scenarios {
+  scenarios.run(main, autostart: false, () => {
+    write_file("wedge.dat", "Wedge\n1 0.1\n0 0\n1 -0.1\n")
+    for _ in 0..2 { expect quit(start("--outline wedge.dat")) == 0 }
+    expect_saved("Wedge at 0°")
+    result = run_command("wing.json --naca 0012")
+    expect result.exit_code == 1 and result.stderr.contains("for another wing")
+  })
+}
+
+test "it says what's wrong with an outline, the options or the terminal" with scenarios {
+  scenarios.run(main, autostart: false, () => {
+    write_file("wedge.dat", "Wedge\n1 0.1\n0 O\n1 -0.1\n")
+    (options, exit_code, message) = each(
+      ("--outline wedge.dat", 1, "line 3 isn't two numbers"),
+      ("--naca 23012", 2, "four-digit"),
+      ("--naca 0012 --outline wedge.dat", 2, "not both"),
+      ("", 1, "can't use the terminal"),
+    )
+
+    result = run_command("wing.json {options}")
+    expect result.exit_code == exit_code and result.stderr.contains(message)
+    expect read_file("wing.json") is none
+  })
 }

@@ -19,6 +19,10 @@ const max_problems_listed = 60
 
 pub fn show(app: App) {
   ui.column(width: :fixed(width), () => {
+    if app.save_status is :failed(reason) {
+      ui.text("NOT SAVED: {reason}", style: Style { ..Ink.fault.style, reverse: true })
+    }
+
     if not app.design.layout.blocks.is_empty() { summary(app.review.value) }
     if app.cursor.selected_edge(app.design.value) is some(edge) {
       edge_details(app.design.value, app.review.value, edge)

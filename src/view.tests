@@ -7,7 +7,11 @@ import ./samples
 type Rig { app: App, session: ui.Session }
 
 fn Rig.new() -> Rig {
-  var rig = Rig { app: App(Design(:naca("0012"))), session: ui.Session.new((80, 24)) }
+  var rig = Rig {
+    app: App(Design(:naca("0012")), is_saved: true),
+    session: ui.Session.new((80, 24)),
+  }
+
   _ = rig.screen()
   rig
 }

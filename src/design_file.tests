@@ -1,0 +1,60 @@
+import system { FakeDisk }
+import ./c_grid
+import ./layout { Settings }
+import ./outline_file
+import ./samples { Tile, row, tiled }
+
+with Fs, Disk, FileInfo, FileControl = FakeDisk.new()
+
+fn has_same_parts(a: Design, b: Design) -> Bool {
+  (a.section.value, a.angle, a.layout) == (b.section.value, b.angle, b.layout)
+}
+
+fn with_blocks(count: Size) -> Design { Design(:naca("2412"), layout: row(count)) }
+
+test "a design reads back the same" (
+  tiles: List<Tile>,
+  angle: Angle,
+  changes: List<(u8, Settings)>,
+) {
+  var drawn = tiled(tiles)
+  for (edge, settings) in changes {
+    if Int(edge) < drawn.edges.size {
+      drawn.change_edge(Int(edge), stored => stored = copy settings)
+    }
+  }
+
+  design = Design(:naca("2412"), angle, drawn)
+  expect has_same_parts(decode(encode(design)), design)
+}
+
+test "an outline from a file is kept with its design, and corners stay on its landmarks" {
+  section = outline_file.parse("Wedge\n3 0.01\n1 0.2\n0 0\n1 -0.1\n3 -0.01")
+  design = Design(section, 0.0, c_grid.around(wing.Wing(section, 0.0)))
+  reread = decode(encode(design))
+  expect has_same_parts(reread, design) and reread.wing.tails == design.wing.tails
+}
+
+test "a file that was edited into nonsense is refused" {
+  (from, to) = each(
+    (`"2412"`, `"24"`),
+    (`"angle": 0`, `"angle": 200`),
+    (`"bend": 0`, `"bend": 0, "cells": 0`),
+    (`"bend": 0`, `"bend": 0, "name": "two words"`),
+    (`"bend": 0`, `"bend": 0, "cels": 4`),
+    (`"y": 3`, `"y": 3e9`),
+    (`"y": 3`, `"y": 2`),
+  )
+
+  text = encode(with_blocks(1)).utf8_lossy()
+  expect text.contains(from)
+  expect decode(text.replace(from, to)) fails _
+}
+
+test "the second of two editors doesn't save over the first" {
+  var (first, _) = open("wing.json"), (second, _) = open("wing.json")
+  first.save(with_blocks(1))
+  first.save(with_blocks(2))
+  expect second.save(with_blocks(3)) fails io.Error { reason: :changed, .. }
+  expect Fs.files["wing.json"] == encode(with_blocks(2))
+}
