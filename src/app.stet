@@ -107,8 +107,8 @@ fn App.carry_out(edit self, command: Command, viewport: Viewport) {
     :undo => @undo()
     :redo => @redo()
     :help => @shows_help = true
-    // This is for the view to do.
-    :quit => {}
+    // These reach outside the editor, so the view does them.
+    :export | :quit => {}
   }
 }
 

@@ -32,6 +32,7 @@ pub type Command =
   | bend(degrees: Int)
   | undo
   | redo
+  | export
   | help
   | quit
 
@@ -75,6 +76,7 @@ pub table for_key(key: Key, has_shift: Bool) -> Command? {
   :char('u')               | _     => :undo
   :char('U')               | _     => :redo
   :char('t')               | _     => :lay_c_grid
+  :char('x')               | _     => :export
   :char('?')               | _     => :help
   :char('q')               | _     => :quit
   _                        | _     => none
@@ -115,5 +117,6 @@ pub const help: [(Topic, Str, Str)] = [
   (:edges, "n", "name it as a boundary"),
   (:whole, "a", "set the angle of attack"),
   (:whole, "u U", "undo, redo"),
+  (:whole, "x", "export it, if it's ready"),
   (:whole, "q", "quit"),
 ]

@@ -1,4 +1,4 @@
-// airgrid DESIGN
+// airgrid DESIGN GRID
 //
 // A full-screen editor for the blocks of a calculation grid around a wing section.
 import cli
@@ -9,20 +9,23 @@ import extra/term_ui as ui
 import ./app { App }
 import ./design { Design }
 import ./design_file { DesignFile }
+import ./grid_file
 import ./outline_file
 import ./section { NacaCode, Section }
 import ./view
 
 // Draws blocks around a wing section, and fills them with a calculation grid. The drawing is kept
-// in DESIGN, which is made if it doesn't exist.
+// in DESIGN, which is made if it doesn't exist. Pressing x exports the grid to GRID, in SU2's
+// format.
 data Options {
   design: cli.File,
+  grid: cli.File,
   naca: NacaCode?,     // start with this four-digit NACA section, and not 0012
   outline: cli.File?,  // start with the section in this Selig or Lednicer file
 } where naca is none or outline is none, "give --naca or --outline, but not both"
 
 Options is cli.Cli {
-  design as "DESIGN", naca as "--naca DIGITS", outline as "--outline FILE"
+  design as "DESIGN", grid as "GRID", naca as "--naca DIGITS", outline as "--outline FILE"
 }
 
 // How long the program has to finish after a signal such as SIGTERM.
@@ -65,19 +68,31 @@ fn State.save(edit self) {
   @app.save_status = :saved
 }
 
-fn show(edit state: State) {
-  view.show(edit state.app)
+fn export(edit app: App, path: Path) {
+  grid_file.export(path, app.review.value) catch e {
+    app.notice = :warning("Can't export: {e}.")
+    return
+  }
+
+  (points, cells) = (app.review.mesh.points.size, app.review.mesh.cells.size)
+  app.notice = :done(
+    "Exported {points.with_commas()} points and {cells.with_noun("cell", "cells")} to {path.display()}."
+  )
+}
+
+fn show(edit state: State, grid_path: Path) {
+  view.show(edit state.app, on_export: (edit app) => export(edit app, grid_path))
   if state.app.save_status is not :saved and ui.every("save", save_interval) {
     state.save() catch e { state.app.save_status = :failed("{e}") }
   }
 }
 
 // Takes over the terminal, runs the editor until it ends, and then puts the terminal back.
-fn run_on_screen(edit state: State) -> ui.Ending {
+fn run_on_screen(edit state: State, grid_path: Path) -> ui.Ending {
   options = ui.Options { uses_mouse: false, uses_alt: false }
   (ending, received) = terminal.full_screen(time_to_stop, screen => with ScreenIo = screen.io() {
     ui.run(edit state, options, (edit draft, edit provider) => with ui.View = edit provider {
-      show(edit draft)
+      show(edit draft, grid_path)
     })
   }) catch e {
     fail Failure { message: "can't use the terminal: {e}" }
@@ -90,7 +105,7 @@ fn run_on_screen(edit state: State) -> ui.Ending {
 
 fn run(options: Options) -> ui.Ending {
   var state = load(options)
-  ending = run_on_screen(edit state)
+  ending = run_on_screen(edit state, options.grid.path())
   state.save() catch e {
     design_file.print(state.app.design.value) catch _ {
       fail Failure { message: "can't save the design, or print it: {e}" }

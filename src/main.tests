@@ -17,7 +17,7 @@ fn press(editor: HostProcess, keys: Str, expected: Str) {
 }
 
 fn start(options: Str = "") -> HostProcess {
-  editor = start_command("wing.json {options}", has_terminal: true)
+  editor = start_command("wing.json wing.su2 {options}", has_terminal: true)
   expect becomes_true(5s, () => screen(editor).contains("READY"))
   editor
 }
@@ -94,7 +94,7 @@ test "a file that isn't a design is left alone" with scenarios {
   scenarios.run(main, autostart: false, () => {
     contents = each("", "notes", "\{}")
     write_file("wing.json", contents)
-    result = run_command("wing.json")
+    result = run_command("wing.json wing.su2")
     expect result.exit_code == 1 and result.stderr.contains("can't open the design")
     expect read_file("wing.json") == contents
   })
@@ -105,7 +105,7 @@ test "the wing can come from a file, but a design keeps its own" with scenarios 
     write_file("wedge.dat", "Wedge\n1 0.1\n0 0\n1 -0.1\n")
     for _ in 0..2 { expect quit(start("--outline wedge.dat")) == 0 }
     expect_saved("Wedge at 0°")
-    result = run_command("wing.json --naca 0012")
+    result = run_command("wing.json wing.su2 --naca 0012")
     expect result.exit_code == 1 and result.stderr.contains("for another wing")
   })
 }
@@ -120,8 +120,50 @@ test "it says what's wrong with an outline, the options or the terminal" with sc
       ("", 1, "can't use the terminal"),
     )
 
-    result = run_command("wing.json {options}")
+    result = run_command("wing.json wing.su2 {options}")
     expect result.exit_code == exit_code and result.stderr.contains(message)
     expect read_file("wing.json") is none
+  })
+}
+
+// One named block of a single cell.
+const one_cell = "g0 2\r g1 2\r g1 3\r g0 3\r pc1\rec1\r" + "pnwall\r".repeat(4)
+
+test "only a ready grid is exported, and the last one stays until then" with scenarios {
+  scenarios.run(main, autostart: false, () => {
+    editor = start()
+    press(editor, "x", "Can't export: the grid isn't ready")
+    expect read_file("wing.su2") is none
+
+    press(editor, "{one_cell}x", "Exported 4 points and 1 cell to wing.su2.")
+    exported = read_file("wing.su2") else panic("it was exported")
+    expect exported.starts_with("NDIME= 2\nNELEM= 1\n9 0 1 2 3 0\n")
+
+    press(editor, "g1 2\rmg0.1 2.9\r x", "Can't export: the grid isn't ready")
+    expect read_file("wing.su2") == exported
+    press(editor, "uc2\rx", "Can't export: the grid isn't ready")
+    press(editor, "pc\rx", "Exported 6 points and 2 cells")
+    expect quit(editor) == 0
+  })
+}
+
+test "an export never replaces another kind of file" with scenarios {
+  scenarios.run(main, autostart: false, () => {
+    write_file("wing.su2", each("notes", "a much longer note"))
+    before = read_file("wing.su2")
+    editor = start()
+    press(editor, "{one_cell}x", "something other than a grid")
+    expect quit(editor) == 0 and read_file("wing.su2") == before
+  })
+}
+
+test "an export to a full disk says so, and leaves the last one whole" with scenarios {
+  scenarios.run(main, autostart: false, () => {
+    write_file("wing.su2", "NDIME= 2\n")
+    editor = start()
+    scenarios.set_disk_fault(:full)
+    press(editor, "{one_cell}x", "Can't export")
+    scenarios.set_disk_fault(:ok)
+    expect quit(editor) == 0 and read_file("wing.su2") == "NDIME= 2\n"
   })
 }

@@ -12,12 +12,12 @@ import ./scene
 const muted = Style { dim: true }
 
 // This runs again after every key, so the state changes only inside a handler.
-pub fn show(edit app: App) {
+pub fn show(edit app: App, on_export: fn(edit App)) {
   title_bar(app)
   ui.row(height: :fill, gap: 1, () => {
     ui.with_size((columns, rows) => {
       viewport = app.camera.viewport(columns, rows)
-      ui.intercept_keys(event => handle_key(edit app, event, viewport))
+      ui.intercept_keys(event => handle_key(edit app, event, viewport, on_export))
       ui.canvas((edit frame) => scene.draw(edit frame, app, viewport))
     })
 
@@ -34,7 +34,12 @@ pub fn show(edit app: App) {
 }
 
 // Returns false for an event that's left to the text input or the terminal.
-fn handle_key(edit app: App, event: tui.Event, viewport: Viewport) -> Bool {
+fn handle_key(
+  edit app: App,
+  event: tui.Event,
+  viewport: Viewport,
+  on_export: fn(edit App),
+) -> Bool {
   :key(key, :plain | :shift) = event else return false
   if replace(edit app.shows_help, false) { return true }
 
@@ -44,8 +49,12 @@ fn handle_key(edit app: App, event: tui.Event, viewport: Viewport) -> Bool {
     command.for_key_while_typing(key)
   }
 
-  if chosen is some(:quit) { ui.quit() }
-  app.run(chosen else return false, viewport)
+  match chosen else return false {
+    :quit => ui.quit()
+    :export => on_export(edit app)
+    other => app.run(other, viewport)
+  }
+
   true
 }
 
@@ -98,7 +107,7 @@ fn hints(app: App) -> Text {
     }
     :looking => {
       "Space corner   m move   s snap   c cells   b bunch   n name   u undo\n"
-        + "e next edge   p next problem   + - zoom   ? all keys   q quit"
+        + "e next edge   p next problem   + - zoom   x export   ? all keys   q quit"
     }
   }
 }

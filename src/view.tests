@@ -18,7 +18,11 @@ fn Rig.new() -> Rig {
 
 fn Rig.screen(edit self) -> Text {
   edit app = @app
-  @session.render((edit provider) => with ui.View = edit provider { show(edit app) }).text()
+  @session
+    .render((edit provider) => with ui.View = edit provider {
+      show(edit app, (edit _) => {})
+    })
+    .text()
 }
 
 // Types the keys, and returns what the screen then shows.
