@@ -1,0 +1,30 @@
+"""Types into the built program, $PROGRAM, on a pseudo-terminal."""
+import fcntl
+import os
+import pty
+import struct
+import subprocess
+import termios
+
+
+def run(keys, *options):
+    """Edits wing.json with these keys and quits. Any export goes to wing.su2."""
+    keyboard, terminal = pty.openpty()
+    fcntl.ioctl(terminal, termios.TIOCSWINSZ, struct.pack("4H", 40, 140, 0, 0))
+    command = [os.environ["PROGRAM"], "wing.json", "wing.su2", *options]
+    program = subprocess.Popen(command, stdin=terminal, stdout=terminal, stderr=terminal)
+    os.close(terminal)
+
+    output = b""
+    while b"READY" not in output:
+        output += os.read(keyboard, 65536)
+
+    os.write(keyboard, keys.encode() + b"q")
+    try:
+        while piece := os.read(keyboard, 65536):
+            output += piece
+    except OSError:
+        pass  # This is how Linux says that the program has closed the terminal.
+
+    os.close(keyboard)
+    assert program.wait() == 0 and b"panic" not in output, output[-2000:]

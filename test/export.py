@@ -1,0 +1,114 @@
+#!/usr/bin/env python3
+"""Makes grids with the built program, and checks each exported file as a solver would read it."""
+import math
+import os
+from fractions import Fraction
+
+from driver import run
+
+
+def read_grid():
+    lines = iter(open("wing.su2").read().splitlines())
+
+    def value(name):
+        key, text = next(lines).split("= ")
+        assert key == name, key
+        return text
+
+    def numbered(name):
+        rows = [next(lines).split() for _ in range(int(value(name)))]
+        assert [int(row[-1]) for row in rows] == list(range(len(rows)))
+        return [row[:-1] for row in rows]
+
+    assert value("NDIME") == "2"
+    cells = [tuple(map(int, row[1:])) for row in numbered("NELEM") if row[0] == "9"]
+    points = [(Fraction(x), Fraction(y)) for x, y in numbered("NPOIN")]
+    markers = {}
+    for _ in range(int(value("NMARK"))):
+        name = value("MARKER_TAG")
+        rows = [next(lines).split() for _ in range(int(value("MARKER_ELEMS")))]
+        assert name not in markers and all(row[0] == "3" for row in rows)
+        markers[name] = [(int(a), int(b)) for _, a, b in rows]
+
+    assert next(lines, None) is None
+    return points, cells, markers
+
+
+def check(names, cell_count, air):
+    """`air` is the area that the cells should cover."""
+    points, cells, markers = read_grid()
+    assert set(markers) == set(names.split()) and len(cells) == cell_count, (markers.keys(), len(cells))
+
+    # Each point is there once, and is used.
+    assert len(set(points)) == len(points)
+    assert {number for cell in cells for number in cell} == set(range(len(points)))
+
+    # No cell is inside out.
+    area = 0
+    for cell in cells:
+        for at in range(4):
+            (ax, ay), (bx, by), (cx, cy) = (points[cell[at - back]] for back in (2, 1, 0))
+            turn = (bx - ax) * (cy - by) - (by - ay) * (cx - bx)
+            assert turn > 0, cell
+            area += float(turn) / 4
+
+    assert math.isclose(area, air, abs_tol=0.002), (area, air)
+
+    # A cell's side is either another cell's too, or on exactly one named boundary.
+    sides = {(cell[at - 1], cell[at]) for cell in cells for at in range(4)}
+    outer = sorted((a, b) for a, b in sides if (b, a) not in sides)
+    assert len(sides) == 4 * len(cells)
+    assert outer == sorted(link for links in markers.values() for link in links)
+
+    # By Euler's formula there's one hole, which is the wing.
+    assert len(points) - (len(sides) + len(outer)) // 2 + len(cells) == 0
+    os.remove("wing.su2")
+    return [tuple(map(float, points[a])) for a, _ in markers["wing"]]
+
+
+def thickness(x, last=0.1036):
+    return 0.6 * (0.2969 * math.sqrt(x) - 0.126 * x - 0.3516 * x**2 + 0.2843 * x**3 - last * x**4)
+
+
+WING_AREA = 0.0817
+C_GRID_NAMES = "wing inlet top bottom outlet"
+# The inlet is 32 sides of a polygon whose radius is 2.
+C_GRID_AIR = 64 * math.sin(math.pi / 32) + 3.75 * 4 - WING_AREA
+
+# The C-grid, whose points on the wing have to be on the outline of NACA 0012.
+run("tx")
+for x, y in check(C_GRID_NAMES, 3072, C_GRID_AIR):
+    assert abs(abs(y) - thickness(max(x, 0))) < 1e-5, (x, y)
+
+# The same design, opened again, with more cells in the wake and the nose raised.
+run("g3 0\rc40\ra6\rx")
+check(C_GRID_NAMES, 3840, C_GRID_AIR)
+os.remove("wing.json")
+
+# A blunt trailing edge, from a file.
+with open("blunt.dat", "w") as file:
+    for step in range(201):
+        x = (1 + math.cos(math.pi * step / 100)) / 2
+        print(x, thickness(x, 0.1015) * (1 if step < 100 else -1), file=file)
+
+run("tx", "--outline", "blunt.dat")
+check(C_GRID_NAMES, 3072 + 4 * 24, C_GRID_AIR)
+os.remove("wing.json")
+
+
+def block(*corners):
+    return "".join(f"g{x} {y}\r " for x, y in corners)
+
+
+# A tunnel that's drawn by hand. The two blocks on the wing are snapped to it afterward.
+nose, tail = (-0.1, 0), (1.1, 0)
+keys = ""
+for wall in (1, -1):
+    keys += block((-2, 0), nose, (-0.5, wall), (-2, wall))
+    keys += block(nose, tail, (1, wall), (-0.5, wall))
+    keys += block(tail, (3, 0), (3, wall), (1, wall))
+
+run(keys + "g0.5 0\rc30\rsx")
+assert not os.path.exists("wing.su2"), "its boundaries have no names yet"
+run("pntunnel\r" * 10 + "x")
+check("wing tunnel", 2 * 8 * (8 + 30 + 8), 10 - WING_AREA)
