@@ -91,16 +91,14 @@ fn Picture.tint(edit self, column: Size, row: Size, tint: Tint) {
   if Int(tint) > Int(character.tint) { character.tint = tint }
 }
 
-// Writes text that begins `indent` columns after a point. Each character has to be one column wide.
-pub fn Picture.write(edit self, at: Vec, text: Str, style: Style, indent: Int = 0) {
-  var spot = @viewport.locate(at) + vec(F64(indent), 0.0)
-  for letter in text.chars {
-    if @viewport.character_at(spot) is some((column, row)) {
-      @character(column, row).mark = (letter, style)
-    }
-
-    spot.x += 1.0
-  }
+// Writes text that begins `indent` columns after a point, or ends that far before it if there's no
+// room. Each character has to be one column wide.
+pub fn Picture.write(edit self, at: Vec, text: Str, style: Style, indent: Size = 0) {
+  (column, row) = @viewport.character_at(@viewport.locate(at)) else return
+  fits_after = column + indent + text.char_count() <= @viewport.columns
+  start = if fits_after { column + indent } else { column - indent + 1 - text.char_count() }
+  if start < 0 { return }
+  for offset, letter in text.char_list() { @character(start + offset, row).mark = (letter, style) }
 }
 
 // Returns the part of a line that's in the rectangle from (0, 0) to `size`.

@@ -27,8 +27,11 @@ test "a later ink replaces an earlier one, and text replaces both" {
   var picture = blank()
   picture.line(vec(0.0, 3.9), vec(1.9, 3.9), :edge)
   picture.line(vec(0.0, 2.1), vec(4.0, 2.1), :grid_line)
+  expect picture.rows()[0] == "⠉⠉⣀⣀"
   picture.write(vec(3.5, 3.0), "E12", Style {})
-  expect picture.rows()[0] == "⠉⠉⣀E"
+  expect picture.rows()[0] == "⠉E12"
+  picture.write(vec(4.5, 1.0), "out", Style {})
+  expect picture.rows() == ["⠉E12"]
 }
 
 test "a shade fills a large cell, and still shows for a tiny one" {

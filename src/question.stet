@@ -5,11 +5,11 @@ import ./plane
 import ./wing { Angle }
 
 pub table Question | is_about_edge: Bool | prompt: Str                  | expected: Str {
-  cells            | true                | "Cells"                      | "a whole number from 1 to 10,000,000, or nothing to stop asking"
+  cells            | true                | "Cells"                      | "a whole number up to 10,000,000, or nothing to clear it"
   ratio            | true                | "Largest cell over smallest" | "a number from 1 to 1e9"
   boundary         | true                | "Boundary name"              | "letters, digits, _ and -, or nothing to clear it"
   angle            | false               | "Angle of attack"            | "degrees from -180 to 180"
-  place            | false               | "Go to"                      | "an x and a y in chords, such as -2 1.5, each at most a million"
+  place            | false               | "Go to"                      | "an x and a y within a million chords, such as -2 1.5"
 }
 
 pub type Answer = cells(Cells?) | ratio(Ratio) | boundary(Name?) | angle(Angle) | place(FreePoint)

@@ -21,7 +21,7 @@ pub table OutlineFault | message: LogLine {
   too_few_points       | "it has fewer than three points"
   out_of_range         | "it isn't the size of a wing, one chord long"
   wrong_start          | "it doesn't begin and end at the trailing edge"
-  crosses_itself       | "it crosses itself"
+  crosses_itself       | "it crosses or touches itself"
   clockwise            | "it runs clockwise"
 }
 

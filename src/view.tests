@@ -179,7 +179,9 @@ test "a conflict is traced to the edges that set it, and p visits them" {
   conflict = "tg4 1\rc30\r"
   expect panel_after(conflict)
     .contains("E4 asks for 24 cells and E9 for 30, but they're tied through B1, B2, B3.")
-  expect after(conflict).contains("E4=24") and after(conflict).starts_with(" NOT READY ")
+  expect after(conflict).contains("E4=24")
+    and after(conflict).contains("E9=30")
+    and after(conflict).starts_with(" NOT READY ")
   expect panel_after("{conflict}p").contains("E4: C4-C1, on B1 and B4 Asks for 24, in conflict")
   expect panel_after("{conflict}pp").contains("Asks for 30, in conflict")
   expect after("{conflict}pc\r").starts_with(" READY ")
@@ -229,4 +231,8 @@ test "whatever is pressed, the verdict is about the grid that's shown" (
   }
 
   expect rig.app.review.value == review.Review.of(rig.app.design.value)
+}
+
+test "each question's hint and complaint fit on the screen" {
+  expect not after("{typed_square}{each("c", "r", "n", "a", "g")}{each("", "?\r")}").contains("…")
 }
