@@ -9,6 +9,8 @@
 - **What counts as badly skewed?** A cell is skewed when a corner is more than 45° from square, and
   badly skewed beyond 72° (equiangle skewness 0.5 and 0.8). Skew is colored, and doesn't stop an
   export.
+- **How large can a grid be?** The spec gives no limit. One of more than ten million cells isn't
+  filled or ready, so that a slip in typing a count can't use up the memory and end the session.
 
 ## Rules that must always hold
 1. Opposite sides of a block have the same number of cells.
@@ -16,7 +18,33 @@
    conflict, and the blocks that tie them together.
 3. A point on a shared edge is exported once, and the cells on both sides use it.
 4. A grid with an inside-out cell is never marked ready, and only a ready grid is exported.
-5. A ready grid covers no air twice and doesn't cut through the wing, and every part of its boundary
-   has a name.
+5. A ready grid covers no air twice, has no edge that cuts through the wing, and has a name for every
+   part of its boundary.
 6. What I've drawn isn't lost: it's saved as I work, and a file that isn't my design is never saved
    over.
+
+## Other rules
+- Edges that are tied together have 8 cells if none of them asks for a number.
+- Bunching isn't carried to other edges unless `B` is pressed. Its ratio is the largest cell over the
+  smallest, and `r` on an evenly spaced edge bunches it toward its first corner.
+- A cell that's dented, has a flat corner or has collapsed counts as inside out.
+- Points are rounded to a billionth of a chord before they're checked. Corners lie within a million
+  chords of the wing.
+- Blocks join only along whole edges. A corner that touches the middle of another block's edge keeps
+  the grid from being ready, and a gap beside one shows as edges that need names.
+- A corner that's moved onto another joins it, unless that would merge two edges that ask for
+  different numbers of cells.
+- Snapping a shared edge to the wing opens it into two, one along each surface.
+- An edge can't follow the wing round its trailing edge. That needs a corner, or two if it's blunt.
+- A ready grid needn't surround the wing, so half of a symmetric model can be gridded.
+- An edge on the wing is named `wing` until it's given another name. A name has only letters, digits,
+  `_` and `-`. A shared edge isn't a boundary.
+- Corners, edges and blocks may be numbered afresh when blocks are deleted, joined or opened.
+- An outline from a file is scaled to one chord with its nose at the origin, and its points are joined
+  by straight lines. It has to begin at the trailing edge, and not cross or touch itself.
+- A NACA section has a sharp trailing edge. A design keeps the section that it began with.
+- The wing turns about its quarter chord, and takes along only the corners that are on it.
+- A change is saved within half a second, and on leaving. If that last save fails, the design is
+  printed and the exit code is 1. Undo reaches back to the start of the session.
+- An export replaces only an SU2 grid or an empty file, and an old export stays until the next one.
+- Lines that are too close to tell apart are left off the screen, and a note says so.
