@@ -61,8 +61,9 @@ fn find_chains(layout: Layout) -> List<Size> {
 
   var chains = List.filled_by(layout.edges.size, edge => Size(edge))
   for at, block in layout.blocks {
-    invariant chains.size == layout.edges.size
     invariant every done in layout.blocks[..at] { opposite_sides_agree(done, chains) }
+
+    // Edges are only put in one chain if every solution gives them the same number.
     invariant every solution: List<Int> {
       if is_solution(layout, solution) { is_constant_on_chains(solution, chains) }
     }

@@ -30,7 +30,13 @@ pub type Review {
     every cell in @mesh.cells { quality.is_right_side_out(@mesh.points, cell) }
   }
 
-pub fn Review.is_ready(self) -> Bool { @problems.is_empty() }
+pub fn Review.is_ready(self) -> Bool {
+  claim if result {
+    every cell in @mesh.cells { quality.is_right_side_out(@mesh.points, cell) }
+  }
+
+  @problems.is_empty()
+}
 
 pub fn Review.of(design: Design) -> Review {
   carried = counts.carry(design.layout)
