@@ -60,4 +60,4 @@ Skewed cells are yellow, badly skewed ones red with a `!`, and inside-out ones p
   full disk or a second editor.
 
 The largest grid, of ten million cells, takes about a second to fill, two more to export, and 1.5 GB
-of memory to edit. It's ten times slower if they're all in one row.
+of memory to edit. If they're all in one row, it's ten times slower and needs twice the memory.

@@ -1,6 +1,6 @@
 // The usual first layout for a wing: blocks that wrap round the nose in a C, and trail behind it.
-import arrays
 import ./bunching { Bunching }
+import ./four
 import ./layout { Layout, Place, Settings, Sketch, Stroke }
 import ./plane { vec }
 import ./wing { Station, Wing }
@@ -71,7 +71,7 @@ fn at_outlet(model: Wing, tail: Station) -> Place { :free(vec(outlet_x, model.po
 
 // Turns a clockwise mirror image counterclockwise. Each side still bulges outward if it did.
 fn mirrored(sketch: Sketch) -> Sketch {
-  arrays.map([0, 3, 2, 1], at => {
+  four.map([0, 3, 2, 1], at => {
     side = sketch[(at + 3) % 4].side
     Stroke { corner: sketch[at].corner, side: Settings { ..side.flipped(), bend: side.bend } }
   })

@@ -2,8 +2,8 @@
 //
 // Every layout is built by adding one block after another, and each edit that changes how blocks
 // join builds it again. So sharing is decided in one place, `Layout.add`.
-import arrays
 import ./bunching { Bunching }
+import ./four
 import ./plane { Vec }
 import ./wing { Station }
 
@@ -95,7 +95,7 @@ pub fn Layout.of(sketches: [Sketch]) -> Layout {
 }
 
 pub fn Layout.sketches(self) -> List<Sketch> {
-  @blocks.map(block => arrays.map(block.sides, side => {
+  @blocks.map(block => four.map(block.sides, side => {
     Stroke { corner: @corners[@start_of(side)], side: @settings_of(side) }
   }))
 }
@@ -133,7 +133,7 @@ pub fn Layout.boundary_name(self, edge: Edge) -> Name? {
 // After a failure, this leaves part of the block behind.
 fn Layout.add(edit self, sketch: Sketch) {
   for stroke in sketch { @corners.push_unique(stroke.corner) }
-  corners = arrays.map(sketch, stroke => @corners.find(stroke.corner) else panic("it was added"))
+  corners = four.map(sketch, stroke => @corners.find(stroke.corner) else panic("it was added"))
   if Set.of(corners).size < 4 { fail Refusal.repeated_corner }
 
   var sides = [Side { edge: 0, is_reversed: false }; 4]
@@ -161,7 +161,7 @@ fn Layout.add_side(edit self, from: Size, to: Size, settings: Settings) -> Side 
 }
 
 pub fn Layout.with_block(self, counterclockwise: [Place; 4]) -> Layout {
-  Layout.of(@sketches() + [arrays.map(counterclockwise, corner => Stroke { corner })])
+  Layout.of(@sketches() + [four.map(counterclockwise, corner => Stroke { corner })])
 }
 
 pub fn Layout.without_block(self, block: Size) -> Layout {

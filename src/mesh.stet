@@ -3,10 +3,10 @@
 // Every corner is numbered first, then the points along each edge, and then those inside each
 // block. A block makes no points on its own sides, but takes them from its edges, so two blocks
 // can't disagree about an edge that they share.
-import arrays
 import ./counts { Counts }
 import ./design { Design }
 import ./exact { Link, Point }
+import ./four
 import ./layout { Block, Cells, Edge, Layout }
 import ./plane { Vec }
 
@@ -154,5 +154,5 @@ pub fn Mesh.center(self, cell: Cell) -> Vec {
 }
 
 pub fn Mesh.places(self, cell: Cell) -> [Vec; 4] {
-  arrays.map(cell, number => @points[number].place())
+  four.map(cell, number => @points[number].place())
 }

@@ -1,7 +1,7 @@
 // Line drawings made of braille characters, each of which is two dots across and four down.
-import arrays
 import extra/tui { Color, Frame, Style }
 import ./camera { Viewport }
+import ./four
 import ./plane { Bounds, Vec, vec }
 
 // A character has only one color, so a later ink replaces the dots of an earlier one.
@@ -70,7 +70,7 @@ fn Picture.character(self, column: Size, row: Size) -> edit Character {
 // Tints the characters whose middles are in a polygon, and the one at its own middle however small
 // it is.
 pub fn Picture.shade(edit self, corners: [Vec; 4], tint: Tint) {
-  [a, b, c, d] = arrays.map(corners, corner => @viewport.locate(corner))
+  [a, b, c, d] = four.map(corners, corner => @viewport.locate(corner))
   if @viewport.character_at((a + b + c + d) / 4.0) is some((column, row)) {
     @tint(column, row, tint)
   }

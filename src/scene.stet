@@ -1,8 +1,8 @@
 // Draws the wing, the blocks and the grid.
-import arrays
 import extra/tui { Frame, Style }
 import ./app { App }
 import ./camera { Viewport }
+import ./four
 import ./grid_picture
 import ./layout { block_label, corner_label, edge_label }
 import ./picture { Ink, Picture }
@@ -73,7 +73,7 @@ fn draw_conflicts(edit picture: Picture, app: App) {
   for problem in app.review.problems {
     :conflict(conflict) = problem else continue
     for block in conflict.blocks {
-      [a, b, c, d] = arrays.map(design.layout.blocks[block].sides, side => {
+      [a, b, c, d] = four.map(design.layout.blocks[block].sides, side => {
         design.point_on(design.layout.edges[side.edge], 0.5)
       })
 
