@@ -1,5 +1,6 @@
 import ./counts
 import ./layout { Place }
+import ./outline_file
 import ./plane { vec }
 import ./samples { Tile, free, square, tiled }
 
@@ -61,6 +62,15 @@ test "an edge through the wing, or inside it, is found" {
   expect faults_of([[nose, free(2, -1), free(3, 0), free(2, 1)]]).has(:edge_cuts_wing(0))
 }
 
+test "an edge through the wing is found even if it's shared" {
+  expect faults_of([box(-1.0, -1.0, 0.5, 1.0), box(0.5, -1.0, 2.0, 1.0)]) == [:edge_cuts_wing(1)]
+
+  // Here the outer edges are all in order, and the shared one leaves the nose through the wing.
+  over = [nose, free(2, 0), free(2, 1), free(0, 1)]
+  under = [nose, free(2, 0), free(2, -1), free(0, -1)]
+  expect faults_of([over, under]) == [:edge_cuts_wing(0)]
+}
+
 test "a block that swallows the wing is found" {
   expect faults_of([box(-1.0, -1.0, 2.0, 1.0)]) == [:wing_covered]
   expect faults_of([[tail, free(1, 1), free(-3, 0), free(1, -1)]]) == [:wing_covered]
@@ -71,4 +81,23 @@ test "a block that swallows the wing is found" {
 test "an edge that goes round the trailing edge is found" {
   expect faults_of([[:on_wing(0.1), :on_wing(0.9), free(2, -2), free(2, 2)]])
     == [:edge_rounds_tail(0)]
+}
+
+test "an edge may end at a corner of a blunt trailing edge, but not go round either" {
+  var design = Design(outline_file.parse("1 0.1\n0 0\n1 -0.1"))
+  (upper, lower) = (design.wing.tails[0], design.wing.tails[1])
+  (on_top, behind, underneath) = (0.1, (lower + 1.0) / 2.0, lower - 0.1)
+  (start, end, is_refused) = each(
+    (upper, lower, false),
+    (on_top, upper, false),
+    (lower, underneath, false),
+    (on_top, behind, true),
+    (behind, underneath, true),
+    (upper, underneath, true),
+    (on_top, lower, true),
+  )
+
+  design.layout =
+    design.layout.with_block([:on_wing(start), :on_wing(end), free(2, -2), free(2, 2)])
+  expect faults_in(design).has(:edge_rounds_tail(0)) == is_refused
 }

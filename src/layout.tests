@@ -41,6 +41,26 @@ test "corners that are moved onto others join their blocks, unless that would dr
   expect layout.with_corners_moved(moves) fails :different_demands
 }
 
+test "a join keeps what was asked of either edge" {
+  var layout = row(1).with_block(square(5, 2))
+  upward = Settings { cells: 9, bunching: Bunching { toward: :start }, bend: 30, name: "cut" }
+
+  // E2 runs up, and E8 runs down.
+  for edge in each([1, 1], [7, 7], [1, 7]) {
+    layout.change_edge(edge, stored => stored = if edge == 1 { upward } else { upward.flipped() })
+  }
+
+  joined = layout.with_corners_moved([(4, free(1, 2)), (7, free(1, 3))])
+  expect joined.edges[1] == Edge { from: 1, to: 2, is_shared: true, settings: upward }
+}
+
+test "a block that's drawn against an edge leaves its settings alone" {
+  var layout = row(1)
+  asked = Settings { cells: 9, bunching: Bunching { toward: :end }, bend: -15, name: "cut" }
+  layout.change_edge(1, settings => settings = asked)
+  expect layout.with_block(square(1, 2, each(0..4))).edges[1].settings == asked
+}
+
 test "a shared edge isn't a boundary, even if it was named" {
   var layout = row(1)
   layout.change_edge(1, settings => settings.name = "outlet")

@@ -64,6 +64,35 @@ test "a change survives a power cut a second later" with scenarios {
   })
 }
 
+test "an undo and a redo are saved like any other change" with scenarios {
+  scenarios.run(main, autostart: false, () => {
+    editor = start()
+    steps = [("ta3\r", "at 3°"), ("a5\r", "at 5°"), ("u", "at 3°"), ("U", "at 5°")]
+    last = each(2, 3)
+    for (keys, shown) in steps[..=last] {
+      press(editor, keys, shown)
+      scenarios.wait(1s)
+    }
+
+    scenarios.power_loss()
+    expect_saved(steps[last].1)
+  })
+}
+
+test "a change is saved within half a second, even if the keys keep coming" with scenarios {
+  scenarios.run(main, autostart: false, () => {
+    editor = start()
+    scenarios.wait(each(0ms, 1300ms))
+    for angle in 1..=6 {
+      editor.type_text("a{angle}\r")
+      scenarios.wait(100ms)
+    }
+
+    expect (read_file("wing.json") else "").contains(`"angle": `)
+    expect not (read_file("wing.json") else "").contains(`"angle": 0`)
+  })
+}
+
 test "a full disk is reported, and the design is saved once there's room" with scenarios {
   scenarios.run(main, autostart: false, () => {
     editor = start()

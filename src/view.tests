@@ -199,6 +199,20 @@ test "inside-out cells are counted, and p goes to one" {
   expect after("{typed_square}g1 2\rmg0.2 2.8\r p").lines()[22].starts_with("B1 has ")
 }
 
+// Draws a block that has one row of cells.
+fn typed_block(corners: [Str; 4], middle_of_first_edge: Str, cells: Int) -> Text {
+  corners.map(corner => "g{corner}\r ").join("") + "g{middle_of_first_edge}\rc{cells}\rec1\r"
+}
+
+test "the panel counts the cells of each grade" {
+  square = typed_block(["0 2", "1 2", "1 3", "0 3"], "0.5 2", 7)
+  leaning = typed_block(["0 4", "1 4", "3 5", "2 5"], "0.5 4", 2)
+  nearly_flat = typed_block(["0 6", "1 6", "5 7", "4 7"], "0.5 6", 3)
+  dented = typed_block(["0 8", "4 8", "1 9", "0 12"], "2 8", 1)
+  expect panel_after(square + leaning + nearly_flat + dented)
+    .starts_with("13 cells, worst skew 0.84 2 skewed ! 3 badly skewed X 1 inside out")
+}
+
 const busy_keys = [
   " ", " ", " ", "H", "J", "K", "L", "l", "k", "\t", "\t", "e", "p", "+", "-", "f", "w", "m", "s",
   "d", "u", "U", "b", "B", ")", "(", "\x1b", "\x7f", "c1\r", "c3\r", "c\r", "r1e9\r", "nwall\r",
