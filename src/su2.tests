@@ -1,4 +1,7 @@
 import ./design { Design }
+import ./drawings { Drawing, Model }
+import ./exact { Point }
+import ./plane
 import ./samples { named, row, upright }
 
 test "two blocks are written with their shared points once" {
@@ -46,4 +49,84 @@ expect chords(-5) == "-0.000000005" and chords(-1_250_000_000) == "-1.250000000"
 
 test "a coordinate reads back exactly" (units: Coordinate) {
   expect chords(units).replace(".", "").to_int() == units
+}
+
+// A file as a solver reads it.
+data Exported { cells: List<List<Int>>, points: List<Point>, markers: Map<(Int, Int), Text> }
+
+fn read_back(text: Str) -> Exported {
+  var file = Exported { cells: [], points: [], markers: Map() }, part = "", tag = ""
+  for line in text.lines() {
+    if line.cut('=') is (key, some(value)) {
+      part = key
+      if key == "MARKER_TAG" { tag = value.trim() }
+      continue
+    }
+
+    numbers = line.words().map(word => word.replace(".", "").to_int() else panic("it's a number"))
+    match (part[..], numbers[..]) {
+      ("NELEM", [9, a, b, c, d, n]) if n == file.cells.size => file.cells.push([a, b, c, d])
+      ("NPOIN", [x, y, n]) if n == file.points.size => file.points.push(Point { x, y })
+      ("MARKER_ELEMS", [3, a, b]) if not file.markers.has((a, b)) => file.markers[(a, b)] = tag
+      else => panic("it isn't SU2: {line}")
+    }
+  }
+
+  file
+}
+
+// The number of the file's only point at a place.
+fn Exported.point_at(self, place: plane.Vec) -> Int {
+  wanted = Point.nearest(place)
+  found = @points.filter(point => (point.x - wanted.x).abs() + (point.y - wanted.y).abs() <= 2)
+  expect found.size == 1
+  @points.find(found[0]) else panic("it was found")
+}
+
+// Goes by the file and the design alone, and not by the mesh that the file was written from.
+fn expect_true_to(design: Design, grid: Review) {
+  var text = ""
+  if grid.is_ready() { write(grid, piece => text.add(piece)) }
+  file = read_back(text)
+  expect file.points == grid.mesh.points
+  expect file.cells == grid.mesh.cells.map(cell => cell.map(number => Int(number)))
+
+  // Each point is there once, and is used.
+  expect Set.of(file.points).size == file.points.size
+  expect Set.of(file.cells.join([])) == Set.of(List.filled_by(file.points.size, at => Int(at)))
+
+  // A cell's side has either another cell across it or a name.
+  sides =
+    Set.of(file.cells.flat_map(cell => List.filled_by(4, at => (cell[at], cell[(at + 1) % 4]))))
+  expect sides.size == 4 * file.cells.size
+  expect sides.filter(((a, b)) => not sides.has((b, a))) == Set.of(file.markers.keys())
+
+  // Each edge is divided as it was asked to be, and a shared one has cells on both sides.
+  for index, edge in design.layout.edges {
+    cells = edge.settings.cells else grid.counts.cells[index] else panic("it's ready")
+    numbers =
+      edge.settings.bunching.fractions(cells).map(at => file.point_at(design.point_on(edge, at)))
+    for at in 0..cells {
+      (a, b) = (numbers[at], numbers[at + 1])
+      expect sides.has((a, b)) and sides.has((b, a)) == edge.is_shared
+      name: Text? = if edge.is_shared { none } else { edge.settings.name else "wing" }
+      expect file.markers.get((a, b)) == name
+    }
+  }
+}
+
+test "each usual pattern of blocks is ready, and is exported as it was drawn" {
+  (model, pattern) = (each(Model.all), each(drawings.patterns))
+  design = Drawing { model, pattern }.design()
+  grid = Review.of(design)
+
+  // The teardrop has no corner at the bottom of a blunt trailing edge.
+  expect grid.is_ready() == not (model is :blunt and pattern is :teardrop)
+  if grid.is_ready() { expect_true_to(design, grid) }
+}
+
+test "any grid that's ready is exported as it was drawn" (drawing: Drawing) {
+  design = drawing.design()
+  grid = Review.of(design)
+  if grid.is_ready() { expect_true_to(design, grid) }
 }
