@@ -1,4 +1,5 @@
-import ./samples { Few, Tile, row, tiled, upright, with_demands }
+import ./drawings { Drawing }
+import ./samples { Few, Tile, edge_between, free, row, tiled, upright, with_demands }
 
 test "a conflict names every demand, and the blocks between two that differ" {
   var layout = row(5)
@@ -14,7 +15,31 @@ test "a conflict names every demand, and the blocks between two that differ" {
 }
 
 test "every conflict is traced to edges that set it" (tiles: List<Tile>, demands: List<(u8, Few)>) {
-  layout = with_demands(tiles, demands)
+  expect_traced(with_demands(tiles, demands))
+}
+
+test "conflicts are traced around a wing too" (drawing: Drawing, demands: List<(u8, Few)>) {
+  expect_traced(samples.demanding(drawing.design().layout, demands))
+}
+
+test "a conflict in a ring is traced the short way round" {
+  var layout = Drawing { model: :symmetric, pattern: :o_grid(true, false) }.design().layout
+  (spoke, blocks): (Size, List<Size>) = each((1, [0]), (3, [3]))
+  layout.change_edge(layout.blocks[0].sides[0].edge, settings => settings.cells = 5)
+  layout.change_edge(layout.blocks[spoke].sides[0].edge, settings => settings.cells = 6)
+  expect conflicts(layout, counts.carry(layout)).map(conflict => conflict.blocks) == [blocks]
+}
+
+test "a chain that crosses itself ties together all four sides of a block" {
+  var layout = Drawing { model: :symmetric, pattern: :teardrop }.design().layout
+  layout.change_edge(edge_between(layout, free(2, -1), free(3, 0)), settings => settings.cells = 5)
+  expect counts.carry(layout).cells[..4] == [5, 5, 5, 5]
+
+  layout.change_edge(edge_between(layout, free(3, 0), free(2, 1)), settings => settings.cells = 6)
+  expect conflicts(layout, counts.carry(layout)).map(conflict => conflict.blocks) == [[0, 1, 2, 0]]
+}
+
+fn expect_traced(layout: Layout) {
   carried = counts.carry(layout)
   found = conflicts(layout, carried)
   for index, edge in layout.edges {

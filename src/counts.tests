@@ -1,3 +1,4 @@
+import ./drawings { Drawing }
 import ./samples { Few, Tile, row, upright, with_demands }
 
 test "a demand is carried along a row of blocks, and not around corners" {
@@ -36,7 +37,14 @@ fn demands_reaching(layout: Layout) -> List<Set<Int>> {
 }
 
 test "the counts match a plain model" (tiles: List<Tile>, demands: List<(u8, Few)>) {
-  layout = with_demands(tiles, demands)
+  expect_plain_counts(with_demands(tiles, demands))
+}
+
+test "the counts match it around a wing too" (drawing: Drawing) {
+  expect_plain_counts(drawing.design().layout)
+}
+
+fn expect_plain_counts(layout: Layout) {
   cells = carry(layout).cells
   for at, reached in demands_reaching(layout) {
     match reached.keys() {

@@ -1,7 +1,9 @@
 import ./counts
+import ./drawings { Drawing }
 import ./layout { Place }
 import ./outline_file
 import ./plane { vec }
+import ./quality
 import ./samples { Tile, free, square, tiled }
 
 const tail: Place = :on_wing(0.0)
@@ -100,4 +102,91 @@ test "an edge may end at a corner of a blunt trailing edge, but not go round eit
   design.layout =
     design.layout.with_block([:on_wing(start), :on_wing(end), free(2, -2), free(2, 2)])
   expect faults_in(design).has(:edge_rounds_tail(0)) == is_refused
+}
+
+// The grid, if it's one that `faults` may be asked about.
+fn checkable(design: Design) -> Mesh? {
+  carried = counts.carry(design.layout)
+  grid = mesh.fill(design, carried)
+  if carried.cells.has(none) or quality.assess(grid).inside_out > 0 { none } else { grid }
+}
+
+// Whether all of `other` is to the right of one of a cell's sides, or on its line.
+fn is_beyond_a_side(points: [Point], cell: mesh.Cell, other: mesh.Cell) -> Bool {
+  [0, 1, 2, 3].any(at => {
+    other.all(
+      number => exact.turn(points[cell[at]], points[cell[(at + 1) % 4]], points[number]) <= 0
+    )
+  })
+}
+
+// Whether a corner of `other` is in or on a cell, without being one of its corners.
+fn holds_a_corner(points: [Point], cell: mesh.Cell, other: mesh.Cell) -> Bool {
+  other.any(
+    number => not cell.has(number) and [0, 1, 2, 3].all(at => {
+      exact.turn(points[cell[at]], points[cell[(at + 1) % 4]], points[number]) >= 0
+    })
+  )
+}
+
+// Tries every pair of cells. They may meet only at corners and sides that they both have.
+fn has_cells_that_clash(grid: Mesh) -> Bool {
+  boxes = grid.cells.map(cell => plane.Bounds.around(grid.places(cell)))
+  for at, a in grid.cells {
+    for earlier, b in grid.cells[..at] {
+      (low, high) = (boxes[at].low.max(boxes[earlier].low), boxes[at].high.min(boxes[earlier].high))
+      if low.x > high.x or low.y > high.y { continue }
+      is_apart = is_beyond_a_side(grid.points, a, b) or is_beyond_a_side(grid.points, b, a)
+      if not is_apart or holds_a_corner(grid.points, a, b) or holds_a_corner(grid.points, b, a) {
+        return true
+      }
+    }
+  }
+
+  false
+}
+
+// Two edges of one cell each, over and under the wing, leave it no thickness.
+fn flattens_the_wing(design: Design, grid: Mesh) -> Bool {
+  var ends = List<List<Size>>()
+  for index, edge in design.layout.edges {
+    if design.layout.follows_wing(edge) { ends.push(grid.edge_points[index]) }
+  }
+
+  ends.any(numbers => ends.has(numbers.reversed()))
+}
+
+test "an overlap is found just when comparing every two cells finds one" (drawing: Drawing) {
+  design = drawing.design()
+  grid = checkable(design) else return
+  is_found = faults(design, grid).any(fault => fault is :edges_touch(_, _) | :edge_covered(_))
+  expect is_found == (has_cells_that_clash(grid) or flattens_the_wing(design, grid))
+}
+
+fn is_well_inside(outline: [Vec], place: Vec) -> Bool {
+  var radians = 0.0
+  for at in 1..outline.size {
+    (from, to) = (outline[at - 1] - place, outline[at] - place)
+    radians += from.cross(to).atan2(from.dot(to))
+  }
+
+  radians.abs() > 3.0 and plane.distance_to_path(outline, place) > 1e-5
+}
+
+test "an edge that has a point inside the wing is found" (drawing: Drawing) {
+  design = drawing.design()
+  grid = checkable(design) else return
+  found = faults(design, grid)
+  around = plane.Bounds.around(design.wing.outline)
+  for index, edge in design.layout.edges {
+    if design.layout.follows_wing(edge) { continue }
+    places = grid.links(index).flat_map(link => [0.1, 0.5, 0.9].map(along => {
+      grid.points[link.from].place().mix(grid.points[link.to].place(), along)
+    }))
+
+    near = places.filter(place => place.max(around.low).min(around.high) == place)
+    if near.any(place => is_well_inside(design.wing.outline, place)) {
+      expect found.has(:edge_cuts_wing(index))
+    }
+  }
 }

@@ -1,5 +1,6 @@
 import system { FakeDisk }
 import ./c_grid
+import ./drawings { Drawing }
 import ./layout { Settings }
 import ./outline_file
 import ./samples { Tile, row, tiled }
@@ -25,6 +26,11 @@ test "a design reads back the same" (
   }
 
   design = Design(:naca("2412"), angle, drawn)
+  expect has_same_parts(decode(encode(design)), design)
+}
+
+test "a design on the wing reads back the same" (drawing: Drawing) {
+  design = drawing.design()
   expect has_same_parts(decode(encode(design)), design)
 }
 

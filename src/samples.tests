@@ -49,7 +49,10 @@ pub fn tiled(tiles: [Tile]) -> Layout {
 }
 
 pub fn with_demands(tiles: [Tile], demands: [(u8, Few)]) -> Layout {
-  var drawn = tiled(tiles)
+  demanding(tiled(tiles), demands)
+}
+
+pub fn demanding(take drawn: Layout, demands: [(u8, Few)]) -> Layout {
   if drawn.edges.is_empty() { return drawn }
   for (edge, few) in demands {
     drawn.change_edge(Int(edge) % drawn.edges.size, settings => settings.cells = few + 1)
