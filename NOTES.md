@@ -9,6 +9,9 @@
 - **What counts as badly skewed?** A cell is skewed when a corner is more than 45° from square, and
   badly skewed beyond 72° (equiangle skewness 0.5 and 0.8). Skew is colored, and doesn't stop an
   export.
+- **How few cells may an edge on the wing have?** Its cells have straight sides, so they always shave
+  the wing's curves a little. That keeps a grid from being ready only if they reach the wing's middle,
+  midway between its surfaces at half chord.
 - **How large can a grid be?** The spec gives no limit. One of more than ten million cells isn't
   filled or ready, so that a slip in typing a count can't use up the memory and end the session.
 

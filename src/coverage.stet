@@ -45,10 +45,10 @@ pub fn faults(design: Design, grid: Mesh) -> List<Fault> {
     }
   }
 
-  // If a block stands on the wing, another that covers the wing has been found to overlap it.
-  if found.is_empty() and not design.layout.edges.any(edge => design.layout.follows_wing(edge)) {
-    skin = Segment { from: outline[0], to: outline[1] }
-    if exact.winding_beside(grid.points, boundary, skin) != 0 { found.push(:wing_covered) }
+  // Cells that stand on the wing shave its curves a little, so it's tested well below its skin.
+  core = Segment { from: Point.nearest(design.wing.core), to: Point.nearest(design.wing.core) }
+  if found.is_empty() and exact.winding_beside(grid.points, boundary, core) != 0 {
+    found.push(:wing_covered)
   }
 
   found

@@ -80,6 +80,39 @@ test "a block that swallows the wing is found" {
     is [:edge_covered(4), ..]
 }
 
+fn with_cells(take design: Design, edge: Size, cells: layout.Cells) -> Design {
+  design.layout.change_edge(edge, settings => settings.cells = cells)
+  design
+}
+
+test "a block that stands on the wing is found if it has so few cells that it swallows it" {
+  var design = Design(:naca("0012"))
+  design.layout =
+    design.layout.with_block([:on_wing(0.95), :on_wing(0.05), free(-1, 1), free(-1, -1)])
+  expect faults_in(with_cells(design, 0, 1)) == [:wing_covered]
+}
+
+test "a block that swallows the wing is found even if another stands on it" {
+  var design = Design(outline_file.parse("1 0\n0.5 0.3\n0 0\n0.5 0.2\n1 0"))
+  point = Place.on_wing(design.wing.nose)
+  design.add_block([tail, point, free(0, -1), free(1, -1)])
+
+  // This one slips through the gap that a single cell leaves under the arch.
+  design.add_block([point, :free(vec(0.5, 0.01)), tail, :free(vec(0.5, 1.0))])
+  for edge in [4, 5] {
+    design.layout.change_edge(edge, settings => settings.bend = -15)
+  }
+
+  expect faults_in(with_cells(design, 0, 1)) == [:wing_covered]
+}
+
+test "two cells are enough to follow a surface, at any angle" {
+  var design = Design(:naca(each("0012", "2412", "9401")), each(0.0, 20.0, -20.0))
+  point = Place.on_wing(design.wing.nose)
+  design.add_block([point, tail, free(3, 2), free(-3, 2)])
+  expect faults_in(with_cells(design, 0, 2)).is_empty()
+}
+
 test "an edge that goes round the trailing edge is found" {
   expect faults_of([[:on_wing(0.1), :on_wing(0.9), free(2, -2), free(2, 2)]])
     == [:edge_rounds_tail(0)]

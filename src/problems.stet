@@ -36,7 +36,7 @@ fn describe_fault(fault: Fault) -> Text {
     :edge_cuts_wing(edge) => "{edge_label(edge)} cuts through the wing."
     :edge_rounds_tail(edge) =>
       "{edge_label(edge)} goes round the trailing edge, which needs a corner."
-    :wing_covered => "A block covers the wing."
+    :wing_covered => "A block covers the wing, or an edge on it has too few cells."
   }
 }
 

@@ -1,5 +1,5 @@
 // A wing section as it stands in the tunnel, and the places along its outline.
-import ./plane { Vec, vec }
+import ./plane { Bounds, Vec, vec }
 import ./section { Section }
 
 // The angle of attack, in degrees. A positive one raises the nose.
@@ -20,6 +20,8 @@ pub type Wing {
   pub readonly nose: Station,
   // A sharp trailing edge has one corner. A blunt one has its upper corner and then its lower.
   pub readonly tails: List<Station>,
+  // A place deep inside, midway between the surfaces at half chord.
+  pub readonly core: Vec,
 }
 
 pub fn Wing.new(section: Section, angle: Angle) -> Wing {
@@ -36,11 +38,29 @@ pub fn Wing.new(section: Section, angle: Angle) -> Wing {
   fractions = lengths.map(length => length / lengths[lengths.size - 1])
   nose_index = points.find_min_by(point => point.x) else panic("an outline has points")
   Wing {
-    outline: points.map(point => pivot + plane.rotated(point - pivot, -angle.to_radians())),
+    outline: points.map(point => turned(point, angle)),
+    core: turned(core_of(points), angle),
     nose: station(fractions[nose_index]),
     tails: if is_blunt { [0.0, station(fractions[fractions.size - 2])] } else { [0.0] },
     fractions,
   }
+}
+
+fn turned(point: Vec, angle: Angle) -> Vec {
+  pivot + plane.rotated(point - pivot, -angle.to_radians())
+}
+
+fn core_of(outline: [Vec]) -> Vec {
+  x = Bounds.around(outline).center().x
+  var heights = List<F64>()
+  for end in 1..outline.size {
+    (from, to) = (outline[end - 1], outline[end])
+    if (from.x <= x) != (to.x <= x) { heights.push(from.mix(to, (x - from.x) / (to.x - from.x)).y) }
+  }
+
+  // A closed outline crosses its middle at least twice.
+  in_order = heights.sorted_by(height => height)
+  vec(x, (in_order[0] + in_order[1]) / 2.0)
 }
 
 // Returns the station that's this many times round the outline, in either direction.

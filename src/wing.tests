@@ -24,6 +24,12 @@ test "the nearest place to a point on the outline is that point" (place: Station
   expect distance(model.point_at(model.nearest(point)), point) < 1e-9
 }
 
+test "the core is inside the wing, however it's curved or turned" (angle: Angle) {
+  model = Wing(each(wedge(), :naca("0012"), :naca("9401"), :naca("9940")), angle)
+  expect plane.crossings(model.outline, model.core) % 2 == 1
+  expect plane.distance_to_path(model.outline, model.core) > 0.004
+}
+
 test "going clockwise can pass the trailing edge" {
   model = Wing(wedge(), 0.0)
   expect model.points_passed(0.1, 0.3) == [vec(1.0, 0.1), vec(1.0, -0.1)]
