@@ -1,7 +1,7 @@
 // The blocks, the edges and corners that they share, and what's been asked of each edge.
 //
 // Every layout is built by adding one block after another, and each edit that changes how blocks
-// join builds it again. So sharing is decided in one place, `Layout.add`.
+// join builds it again. So sharing is decided in one place, `add_side`.
 import ./bunching { Bunching }
 import ./four
 import ./plane { Vec }
@@ -75,6 +75,59 @@ pub type Layout {
   claim every block in @blocks {
     every side in block.sides { side.edge < @edges.size }
   }
+  claim every block in @blocks { is_closed(block, @edges) }
+  // Every edge has a block on its left, and it has one on its right just if it's shared.
+  claim every index, edge in @edges {
+    has_side(@blocks, index, false) and has_side(@blocks, index, true) == edge.is_shared
+  }
+
+pub spec fn has_side(blocks: [Block], edge: Int, is_reversed: Bool) -> Bool {
+  any block in blocks {
+    any side in block.sides { side.edge == edge and side.is_reversed == is_reversed }
+  }
+}
+
+// The corners that a side runs from and to, as its block goes round.
+pub spec fn ends_of(side: Side, edges: [Edge]) -> (Size, Size) {
+  edge = edges.get(side.edge) else return (0, 0)
+  if side.is_reversed { (edge.to, edge.from) } else { (edge.from, edge.to) }
+}
+
+// Whether a block's sides are four different edges, each of which ends where the next one starts.
+pub spec fn is_closed(block: Block, edges: [Edge]) -> Bool {
+  every at, side in block.sides {
+    ends_of(side, edges).1 == ends_of(block.sides[(at + 1) % 4], edges).0
+      and every earlier in 0..at { block.sides[earlier].edge != side.edge }
+  }
+}
+
+// Whether a side asks for this number of cells, if there is one.
+spec fn asks_for(edges: [Edge], side: Side, cells: Cells?) -> Bool {
+  edges.get(side.edge) is some(edge) and (cells is none or edge.settings.cells == cells)
+}
+
+spec fn has_demands_of(layout: Layout, block: Int, sketch: Sketch) -> Bool {
+  layout.blocks.get(block) is some(found)
+    and every at, side in found.sides { asks_for(layout.edges, side, sketch[at].side.cells) }
+}
+
+// Whether each side of a block still asks for what it did. The block's number may have changed.
+spec fn keeps_demands(before: Layout, old_number: Int, after: Layout, new_number: Int) -> Bool {
+  before.blocks.get(old_number) is some(was)
+    and after.blocks.get(new_number) is some(now)
+    and every at, side in was.sides {
+      asks_for(after.edges, now.sides[at], before.edges[side.edge].settings.cells)
+    }
+}
+
+// Whether every edge still has its number, its ends and any demand that it had.
+spec fn keeps_edges(before: [Edge], after: [Edge]) -> Bool {
+  every at, was in before {
+    after.get(at) is some(now)
+      and (now.from, now.to) == (was.from, was.to)
+      and (was.settings.cells is none or now.settings.cells == was.settings.cells)
+  }
+}
 
 pub table Refusal   | message: LogLine {
   repeated_corner   | "a block needs four different corners"
@@ -89,12 +142,30 @@ pub Refusal is Shown {
 pub fn Layout.empty() -> Layout { Layout {} }
 
 pub fn Layout.of(sketches: [Sketch]) -> Layout {
+  claim if succeeds {
+    result.blocks.size == sketches.size
+      and every at, sketch in sketches { has_demands_of(result, at, sketch) }
+  }
+
   var layout = Layout {}
-  for sketch in sketches { layout.add(sketch) }
+  for at, sketch in sketches {
+    invariant layout.blocks.size == at
+    invariant every done in 0..at { has_demands_of(layout, done, sketches[done]) }
+
+    layout = layout.plus(sketch)
+  }
+
   layout
 }
 
 pub fn Layout.sketches(self) -> List<Sketch> {
+  claim result.size == @blocks.size
+  claim every index, block in @blocks {
+    every at in 0..4 {
+      result[index][at].side.cells == @edges[block.sides[at].edge].settings.cells
+    }
+  }
+
   @blocks.map(block => four.map(block.sides, side => {
     Stroke { corner: @corners[@start_of(side)], side: @settings_of(side) }
   }))
@@ -120,8 +191,10 @@ pub fn Layout.blocks_on(self, edge: Size) -> List<Size> {
 
 // An edge between two corners on the wing follows its outline, clockwise, since the air is on the
 // edge's left. It's never shared: the block that goes the other way has the rest of the outline.
-pub fn Layout.follows_wing(self, edge: Edge) -> Bool {
-  @corners[edge.from] is :on_wing(_) and @corners[edge.to] is :on_wing(_)
+pub fn Layout.follows_wing(self, edge: Edge) -> Bool { is_on_wing(@corners, edge) }
+
+fn is_on_wing(corners: [Place], edge: Edge) -> Bool {
+  corners[edge.from] is :on_wing(_) and corners[edge.to] is :on_wing(_)
 }
 
 // Only an edge with a block on just one side is a boundary, and has a name.
@@ -130,41 +203,83 @@ pub fn Layout.boundary_name(self, edge: Edge) -> Name? {
   if edge.settings.name is none and @follows_wing(edge) { "wing" } else { edge.settings.name }
 }
 
-// After a failure, this leaves part of the block behind.
-fn Layout.add(edit self, sketch: Sketch) {
-  for stroke in sketch { @corners.push_unique(stroke.corner) }
-  corners = four.map(sketch, stroke => @corners.find(stroke.corner) else panic("it was added"))
-  if Set.of(corners).size < 4 { fail Refusal.repeated_corner }
+fn Layout.plus(take self, sketch: Sketch) -> Layout {
+  claim if succeeds { result.blocks.size == (old @blocks).size + 1 }
+  claim if succeeds { (old @blocks).is_prefix_of(result.blocks) }
+  claim if succeeds { keeps_edges(old @edges, result.edges) }
+  claim if succeeds { has_demands_of(result, (old @blocks).size, sketch) }
 
-  var sides = [Side { edge: 0, is_reversed: false }; 4]
-  for at, stroke in sketch {
-    sides[at] = @add_side(corners[at], corners[(at + 1) % 4], stroke.side)
-  }
+  var corners = take @corners, edges = take @edges, blocks = take @blocks
+  for stroke in sketch { corners.push_unique(stroke.corner) }
+  [a, b, c, d] = four.map(sketch, stroke => corners.find(stroke.corner) else panic("it was added"))
+  if a == b or a == c or a == d or b == c or b == d or c == d { fail Refusal.repeated_corner }
 
-  @blocks.push(Block { sides })
+  sides = [
+    add_side(edit edges, corners, a, b, sketch[0].side),
+    add_side(edit edges, corners, b, c, sketch[1].side),
+    add_side(edit edges, corners, c, d, sketch[2].side),
+    add_side(edit edges, corners, d, a, sketch[3].side),
+  ]
+
+  blocks.push(Block { sides })
+  Layout { corners, edges, blocks }
 }
 
-fn Layout.add_side(edit self, from: Size, to: Size, settings: Settings) -> Side {
-  if @edges.any(edge => edge.from == from and edge.to == to) { fail Refusal.side_taken }
+fn add_side(
+  edit edges: List<Edge>,
+  corners: [Place],
+  from: Size,
+  to: Size,
+  settings: Settings,
+) -> Side {
+  claim if succeeds { ends_of(result, edges) == (from, to) }
+  claim if succeeds {
+    keeps_edges(old edges, edges) and asks_for(edges, result, settings.cells)
+  }
 
-  facing = @edges.find_where(edge => edge.from == to and edge.to == from)
-  if facing is some(index) and not @follows_wing(@edges[index]) {
-    edit edge = @edges[index]
+  // It either shares an edge or adds one, and leaves the others alone.
+  claim if succeeds { edges[result.edge].is_shared == result.is_reversed }
+  claim if succeeds {
+    edges.size == (old edges).size + if result.is_reversed { 0 } else { 1 }
+  }
+
+  claim if succeeds { result.is_reversed or result.edge == (old edges).size }
+  claim if succeeds {
+    every at, was in old edges { at == result.edge or edges[at].is_shared == was.is_shared }
+  }
+
+  if edges.any(edge => edge.from == from and edge.to == to) { fail Refusal.side_taken }
+
+  facing = edges.find_where(edge => edge.from == to and edge.to == from)
+  if facing is some(index) and not is_on_wing(corners, edges[index]) {
+    edit edge = edges[index]
     if edge.is_shared { fail Refusal.side_taken }
     edge.settings = edge.settings.merged(settings.flipped())
     edge.is_shared = true
     return Side { edge: index, is_reversed: true }
   }
 
-  @edges.push(Edge { from, to, settings })
-  Side { edge: @edges.size - 1, is_reversed: false }
+  edges.push(Edge { from, to, settings })
+  Side { edge: edges.size - 1, is_reversed: false }
 }
 
 pub fn Layout.with_block(self, counterclockwise: [Place; 4]) -> Layout {
+  // Drawing a block drops no demand for cells.
+  claim if succeeds {
+    every at in 0..@blocks.size { keeps_demands(self, at, result, at) }
+  }
+
   Layout.of(@sketches() + [four.map(counterclockwise, corner => Stroke { corner })])
 }
 
 pub fn Layout.without_block(self, block: Size) -> Layout {
+  // The other blocks keep their demands, even on an edge that they shared with this one.
+  claim if succeeds {
+    every at in 0..@blocks.size {
+      at == block or keeps_demands(self, at, result, if at < block { at } else { at - 1 })
+    }
+  }
+
   var sketches = @sketches()
   _ = sketches.remove(block)
   Layout.of(sketches)
@@ -172,6 +287,11 @@ pub fn Layout.without_block(self, block: Size) -> Layout {
 
 // Moves each of these corners to its new place. One that lands on another is joined to it.
 pub fn Layout.with_corners_moved(self, moves: [(Size, Place)]) -> Layout {
+  // Joining two edges, or opening one, drops no demand for cells.
+  claim if succeeds {
+    every at in 0..@blocks.size { keeps_demands(self, at, result, at) }
+  }
+
   var moved = copy self
   for (corner, place) in moves { moved.corners[corner] = place }
   Layout.of(moved.sketches())
