@@ -7,14 +7,16 @@ import ./counts { Counts }
 import ./design { Design }
 import ./exact { Link, Point }
 import ./four
+import ./lattice { cell_number, cells_along, crossing, divides, has_cell, is_filled, point_along }
 import ./layout { Block, Cells, Edge, Layout }
 import ./plane { Vec }
 
 // The numbers of a cell's four points, counterclockwise.
 pub type Cell = [Size; 4]
 
-// Where a block's cells are in the mesh: `up` rows of `across` each, from its first corner.
-pub data Patch { block: Size, first_cell: Size, across: Cells, up: Cells }
+// Where a block's cells are in the mesh: `up` rows of `across` each, from its first corner. The
+// points inside it are numbered in rows too.
+pub data Patch { block: Size, first_cell: Size, first_point: Size, across: Cells, up: Cells }
 
 pub data Mesh {
   points: List<Point> = [],
@@ -38,23 +40,76 @@ pub fn cell_count(layout: Layout, counts: Counts) -> i128 {
 }
 
 pub fn fill(design: Design, counts: Counts) -> Mesh {
+  spec layout = design.layout
+
+  // Each edge is divided into the number of cells that it was given.
+  claim result.edge_points.size == layout.edges.size
+  claim every at, edge in layout.edges {
+    counts.cells.get(at) is some(cells) and divides(result.edge_points[at], edge, cells)
+  }
+
+  // A block's cells are as many as its edges have, on opposite sides alike, and use their points.
+  claim every patch in result.patches {
+    layout.blocks.get(patch.block) is some(block)
+      and is_filled(result.cells, result.edge_points, block, patch)
+  }
+
+  // If there's no conflict, every block is filled.
+  claim if not counts.cells.has(none) {
+    result.patches.size == layout.blocks.size
+      and every at, patch in result.patches { patch.block == at }
+  }
+
+  claim lattice.has_nothing_extra(result, layout)
+
   var mesh = Mesh { points: design.layout.corners.map(at => Point.nearest(design.position(at))) }
   var knots = List<List<Knot>>()
   for index, edge in design.layout.edges {
+    invariant knots.size == index and mesh.cells.is_empty() and mesh.patches.is_empty()
+    invariant every done in 0..index {
+      counts.cells.get(done) is some(cells)
+        and divides(numbers_of(knots[done]), layout.edges[done], cells)
+    }
+
+    invariant mesh.points.size == layout.corners.size + knots.sum(along => max(along.size - 2, 0))
+
     knots.push(
       if counts.cells[index] is some(cells) { mesh.divide(design, edge, cells) } else { [] }
     )
   }
 
   mesh.edge_points = knots.map(along => along.map(knot => knot.number))
+  spec edge_points = mesh.edge_points
   for index, block in design.layout.blocks {
+    invariant mesh.edge_points == edge_points
+    invariant every patch in mesh.patches {
+      layout.blocks.get(patch.block) is some(filled)
+        and is_filled(mesh.cells, edge_points, filled, patch)
+    }
+
+    invariant if not counts.cells.has(none) {
+      mesh.patches.size == index and every at, patch in mesh.patches { patch.block == at }
+    }
+
+    invariant every cell in 0..mesh.cells.size {
+      any patch in mesh.patches { lattice.is_in(patch, cell) }
+    }
+
+    invariant mesh.cells.size == mesh.patches.sum(patch => patch.across * patch.up)
+    invariant mesh.points.size
+      == layout.corners.size
+        + lattice.points_inside_edges(edge_points)
+        + lattice.points_inside_blocks(mesh.patches)
+
     if block.sides.all(side => not knots[side.edge].is_empty()) {
-      mesh.fill_block(index, Rim.of(block, knots))
+      mesh.fill_block(index, proof_only(block), Rim.of(block, knots))
     }
   }
 
   mesh
 }
+
+spec fn numbers_of(knots: [Knot]) -> [Size] { knots.map(knot => knot.number) }
 
 fn Mesh.add_point(edit self, place: Vec) -> Size {
   @points.push(Point.nearest(place))
@@ -62,8 +117,17 @@ fn Mesh.add_point(edit self, place: Vec) -> Size {
 }
 
 fn Mesh.divide(edit self, design: Design, edge: Edge, cells: Cells) -> List<Knot> {
+  claim divides(numbers_of(result), edge, cells)
+  claim @points.size == (old @points).size + cells - 1
+  claim self == Mesh { ..old self, points: @points }
+
   var knots = List<Knot>()
   for at, fraction in edge.settings.bunching.fractions(cells) {
+    invariant knots.size == at
+      and (at == 0 or knots[0].number == edge.from)
+      and (at <= cells or knots[cells].number == edge.to)
+    invariant @points.size == (old @points).size + min(max(at, 1), cells) - 1
+
     place = design.point_on(edge, fraction)
     number = if at == 0 { edge.from } else if at == cells { edge.to } else { @add_point(place) }
     knots.push(Knot { number, place, fraction })
@@ -75,6 +139,21 @@ fn Mesh.divide(edit self, design: Design, edge: Edge, cells: Cells) -> List<Knot
 // A block's sides, seen with its first corner at the bottom left. The bottom and the top run to the
 // right, and the other two run up.
 data Rim { bottom: List<Knot>, right: List<Knot>, top: List<Knot>, left: List<Knot> }
+
+spec fn Rim.is_of(self, block: Block, edge_points: [List<Size>]) -> Bool {
+  cells_along(edge_points, block.sides[0]) == @bottom.size - 1
+    and cells_along(edge_points, block.sides[1]) == @right.size - 1
+    and cells_along(edge_points, block.sides[2]) == @top.size - 1
+    and cells_along(edge_points, block.sides[3]) == @left.size - 1
+    and (every at, knot in @bottom { knot.number == point_along(edge_points, block.sides[0], at) })
+    and (every at, knot in @right { knot.number == point_along(edge_points, block.sides[1], at) })
+    and (every at, knot in @top {
+      knot.number == point_along(edge_points, block.sides[2], @top.size - 1 - at)
+    })
+    and (every at, knot in @left {
+      knot.number == point_along(edge_points, block.sides[3], @left.size - 1 - at)
+    })
+}
 
 fn Rim.of(block: Block, knots: [List<Knot>]) -> Rim {
   [bottom, right, top, left] = block.sides
@@ -104,15 +183,40 @@ fn Rim.inner_place(self, column: Size, row: Size) -> Vec {
   bottom.place.mix(top.place, up) + left.place.mix(right.place, across) - low.mix(high, up)
 }
 
-fn Mesh.fill_block(edit self, block: Size, rim: Rim) {
+fn Mesh.fill_block(edit self, block: Size, sides: ProofOnly<Block>, rim: Rim) {
   require rim.bottom.size == rim.top.size, rim.left.size == rim.right.size
+  proved require rim.is_of(sides, @edge_points)
+  claim @edge_points == old @edge_points and (old @cells).is_prefix_of(@cells)
+  claim @patches.last() is some(patch)
+    and @patches == old @patches + [patch]
+    and patch.block == block
+    and patch.first_cell == (old @cells).size
+    and is_filled(@cells, @edge_points, sides, patch)
+    and @cells.size == (old @cells).size + patch.across * patch.up
+    and @points.size == (old @points).size + (patch.across - 1) * (patch.up - 1)
 
   (across, up) = (rim.bottom.size - 1, rim.left.size - 1)
-  @patches.push(Patch { block, first_cell: @cells.size, across, up })
+  patch = Patch { block, first_cell: @cells.size, first_point: @points.size, across, up }
+  @patches.push(patch)
   var below = rim.bottom.map(knot => knot.number)
-  for row in 1..=up {
+  for row in 1..up + 1 {
+    invariant (old @cells).is_prefix_of(@cells) and @cells.size == cell_number(patch, 0, row - 1)
+    invariant @points.size == lattice.inner_number(patch, 1, min(row, up))
+    invariant every column, number in below {
+      number == crossing(@edge_points, sides, patch, column, row - 1)
+    }
+
+    invariant every done in 0..row - 1 {
+      every column in 0..across { has_cell(@cells, @edge_points, sides, patch, column, done) }
+    }
+
     above = if row == up { rim.top.map(knot => knot.number) } else { @add_row(rim, row) }
+
     for at in 0..across {
+      invariant every column in 0..at {
+        has_cell(@cells, @edge_points, sides, patch, column, row - 1)
+      }
+
       @cells.push([below[at], below[at + 1], above[at + 1], above[at]])
     }
 
@@ -122,6 +226,13 @@ fn Mesh.fill_block(edit self, block: Size, rim: Rim) {
 
 // Adds the inner points of a row, and returns the numbers of all of its points.
 fn Mesh.add_row(edit self, rim: Rim, row: Size) -> List<Size> {
+  proved require rim.bottom.size >= 2
+  claim result.size == rim.bottom.size
+  claim result[0] == rim.left[row].number and result[result.size - 1] == rim.right[row].number
+  claim every column in 1..result.size - 1 { result[column] == (old @points).size + column - 1 }
+  claim @points.size == (old @points).size + result.size - 2
+  claim self == Mesh { ..old self, points: @points }
+
   var numbers: List<Size> = [rim.left[row].number]
   for column in 1..rim.bottom.size - 1 { numbers.push(@add_point(rim.inner_place(column, row))) }
   numbers.push(rim.right[row].number)

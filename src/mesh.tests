@@ -38,7 +38,7 @@ test "only the blocks in a conflict are left empty" {
   var layout = row(2).with_block(samples.square(0, 3))
   layout.change_edge(upright(layout, 0), settings => settings.cells = 2)
   layout.change_edge(upright(layout, 2), settings => settings.cells = 3)
-  expect filled(layout).patches == [Patch { block: 2, first_cell: 0, across: 8, up: 8 }]
+  expect filled(layout).patches is [Patch { block: 2, first_cell: 0, across: 8, up: 8, .. }]
 }
 
 test "blocks meet point for point" (tiles: List<Tile>, wishes: List<(u8, Few, Toward)>) {
