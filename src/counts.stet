@@ -19,15 +19,37 @@ spec fn opposite_sides_agree<T: Exact>(block: Block, by_edge: [T]) -> Bool {
 
 // Whether these numbers would give every edge what it asks for, and suit every block.
 spec fn is_solution(layout: Layout, cells: [Int]) -> Bool {
-  cells.size == layout.edges.size
-    and (every block in layout.blocks { opposite_sides_agree(block, cells) })
-    and every at, edge in layout.edges {
-      if edge.settings.cells is some(asked) { cells[at] == asked }
-    }
+  suits_blocks(layout, cells) and every at, edge in layout.edges {
+    if edge.settings.cells is some(asked) { cells[at] == asked }
+  }
 }
 
-spec fn is_constant_on_chains(cells: [Int], chains: [Size]) -> Bool {
+// Whether these numbers, one for each edge, would suit every block.
+pub spec fn suits_blocks(layout: Layout, cells: [Int]) -> Bool {
+  cells.size == layout.edges.size
+    and every block in layout.blocks { opposite_sides_agree(block, cells) }
+}
+
+pub spec fn is_constant_on_chains(cells: [Int], chains: [Size]) -> Bool {
   every at, chain in chains { cells.get(chain) == cells.get(at) }
+}
+
+// Whether the chains are just the edges that are tied together, and a chain has no number just when
+// two of its demands differ.
+pub spec fn is_explained(layout: Layout, counts: Counts) -> Bool {
+  (edges, chains) = (layout.edges, counts.chains)
+  chains.size == counts.cells.size == edges.size
+    and (every block in layout.blocks { opposite_sides_agree(block, chains) })
+    and (every numbers: List<Int> {
+      if suits_blocks(layout, numbers) { is_constant_on_chains(numbers, chains) }
+    })
+    and every at, cells in counts.cells {
+      (cells is none) == any a in 0..edges.size {
+        any b in 0..edges.size {
+          chains[a] == chains[at] == chains[b] and disagree(edges[a], edges[b])
+        }
+      }
+    }
 }
 
 pub fn carry(layout: Layout) -> Counts {
@@ -48,6 +70,9 @@ pub fn carry(layout: Layout) -> Counts {
     }
   }
 
+  // This is what tracing a conflict relies on.
+  claim is_explained(layout, result)
+
   chains = find_chains(layout)
   Counts { cells: chains.map(chain => agreed_cells(layout.edges, chains, chain)), chains }
 }
@@ -56,16 +81,16 @@ fn find_chains(layout: Layout) -> List<Size> {
   claim result.size == layout.edges.size
   claim every block in layout.blocks { opposite_sides_agree(block, result) }
   claim every solution: List<Int> {
-    if is_solution(layout, solution) { is_constant_on_chains(solution, result) }
+    if suits_blocks(layout, solution) { is_constant_on_chains(solution, result) }
   }
 
   var chains = List.filled_by(layout.edges.size, edge => Size(edge))
   for at, block in layout.blocks {
     invariant every done in layout.blocks[..at] { opposite_sides_agree(done, chains) }
 
-    // Edges are only put in one chain if every solution gives them the same number.
+    // Edges are only put in one chain if the blocks force them to have the same number.
     invariant every solution: List<Int> {
-      if is_solution(layout, solution) { is_constant_on_chains(solution, chains) }
+      if suits_blocks(layout, solution) { is_constant_on_chains(solution, chains) }
     }
 
     chains = tied(chains, block.sides[0].edge, block.sides[2].edge)
