@@ -106,3 +106,20 @@ pub spec fn has_nothing_extra(grid: Mesh, layout: Layout) -> Bool {
         + points_inside_edges(grid.edge_points)
         + points_inside_blocks(grid.patches)
 }
+
+// Whether every edge has the number of cells that it asks for, and every block is filled to match.
+pub spec fn fills(grid: Mesh, layout: Layout) -> Bool {
+  grid.edge_points.size == layout.edges.size
+    and grid.patches.size == layout.blocks.size
+    and (every at, edge in layout.edges { is_divided_as_asked(grid.edge_points[at], edge) })
+    and (every at, block in layout.blocks {
+      is_filled(grid.cells, grid.edge_points, block, grid.patches[at])
+    })
+    and has_nothing_extra(grid, layout)
+}
+
+spec fn is_divided_as_asked(numbers: [Size], edge: Edge) -> Bool {
+  numbers.size >= 2
+    and (numbers[0], numbers[numbers.size - 1]) == (edge.from, edge.to)
+    and if edge.settings.cells is some(asked) { numbers.size == asked + 1 }
+}

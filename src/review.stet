@@ -4,7 +4,8 @@ import ./counts { Counts }
 import ./coverage { Fault }
 import ./design { Design }
 import ./exact { Link }
-import ./layout { Name }
+import ./lattice
+import ./layout { Layout, Name }
 import ./mesh { Mesh, Patch }
 import ./quality { Quality }
 
@@ -19,6 +20,8 @@ pub type Problem =
 pub data Boundary { name: Name, links: List<Link> }
 
 pub type Review {
+  // The blocks that were reviewed.
+  pub readonly drawn: ProofOnly<Layout>,
   pub readonly counts: Counts,
   pub readonly mesh: Mesh,
   pub readonly quality: Quality,
@@ -29,8 +32,27 @@ pub type Review {
   claim if @problems.is_empty() {
     every cell in @mesh.cells { quality.is_right_side_out(@mesh.points, cell) }
   }
+  // Nor is one that has no cells, an empty block, or an edge without the cells that it asks for.
+  claim if @problems.is_empty() { not @mesh.cells.is_empty() and lattice.fills(@mesh, @drawn) }
+  // Nor is one with an outer edge that isn't in a named boundary.
+  claim if @problems.is_empty() {
+    every index, edge in @drawn.edges {
+      edge.is_shared or any boundary in @boundaries {
+        @drawn.boundary_name(edge) == boundary.name
+          and has_links(boundary.links, @mesh.edge_points[index])
+      }
+    }
+  }
+
+// Whether there's a link from each of these points to the next.
+pub spec fn has_links(links: [Link], numbers: [Size]) -> Bool {
+  every at in 1..numbers.size { links.has(Link { from: numbers[at - 1], to: numbers[at] }) }
+}
 
 pub fn Review.is_ready(self) -> Bool {
+  // So all that Review claims of a grid with no problems holds of one that is ready.
+  claim if result { @problems.is_empty() }
+
   claim if result {
     every cell in @mesh.cells { quality.is_right_side_out(@mesh.points, cell) }
   }
@@ -39,6 +61,22 @@ pub fn Review.is_ready(self) -> Bool {
 }
 
 pub fn Review.of(design: Design) -> Review {
+  claim identical(result.drawn, design.layout)
+
+  // An edge gets the number that it asks for, or else it's named in a conflict that's traced.
+  claim every at, edge in design.layout.edges {
+    if edge.settings.cells is some(asked) and result.counts.cells[at] != asked {
+      any problem in result.problems {
+        problem is :conflict(conflict)
+          and chain.lists(conflict, at)
+          and chain.is_traced(design.layout, conflict)
+      }
+    }
+  }
+
+  // The check for overlaps and cuts is never skipped. What it finds is only tested.
+  claim if result.problems.is_empty() { coverage.faults(design, result.mesh).is_empty() }
+
   carried = counts.carry(design.layout)
   var problems = chain.conflicts(design.layout, carried).map(conflict => Problem.conflict(conflict))
   if design.layout.blocks.is_empty() { problems.push(:no_blocks) }
@@ -55,13 +93,26 @@ pub fn Review.of(design: Design) -> Review {
   }
 
   for index, edge in design.layout.edges {
+    invariant if problems.is_empty() {
+      every done in design.layout.edges[..index] {
+        done.is_shared or design.layout.boundary_name(done) is not none
+      }
+    }
+
     if not edge.is_shared and design.layout.boundary_name(edge) is none {
       problems.push(:unnamed(index))
     }
   }
 
   boundaries = if problems.is_empty() { named_boundaries(design, grid) } else { [] }
-  Review { counts: carried, mesh: grid, quality: assessed, boundaries, problems }
+  Review {
+    drawn: proof_only(design.layout),
+    counts: carried,
+    mesh: grid,
+    quality: assessed,
+    boundaries,
+    problems,
+  }
 }
 
 fn inside_out_blocks(grid: Mesh, assessed: Quality) -> List<Problem> {
@@ -84,8 +135,23 @@ fn inside_out_blocks(grid: Mesh, assessed: Quality) -> List<Problem> {
 
 // Edges that have the same name make one boundary.
 fn named_boundaries(design: Design, grid: Mesh) -> List<Boundary> {
+  proved require grid.edge_points.size == design.layout.edges.size
+  claim every index, edge in design.layout.edges {
+    if design.layout.boundary_name(edge) is some(name) {
+      any boundary in result {
+        boundary.name == name and has_links(boundary.links, grid.edge_points[index])
+      }
+    }
+  }
+
   var by_name = Map<Name, List<Link>>()
   for index, edge in design.layout.edges {
+    invariant every done in 0..index {
+      if design.layout.boundary_name(design.layout.edges[done]) is some(name) {
+        by_name.get(name) is some(links) and has_links(links, grid.edge_points[done])
+      }
+    }
+
     if design.layout.boundary_name(edge) is some(name) {
       by_name.get_or_insert(name, []).append(grid.links(index))
     }

@@ -244,7 +244,11 @@ test "whatever is pressed, the verdict is about the grid that's shown" (
     if screen.starts_with(" READY ") { expect has_positive_cells(rig.app) }
   }
 
-  expect rig.app.review.value == review.Review.of(rig.app.design.value)
+  (shown, fresh) = (rig.app.review.value, review.Review.of(rig.app.design.value))
+  expect shown.counts == fresh.counts
+    and shown.mesh == fresh.mesh
+    and shown.quality == fresh.quality
+  expect shown.boundaries == fresh.boundaries and shown.problems == fresh.problems
 }
 
 test "each question's hint and complaint fit on the screen" {
