@@ -34,7 +34,6 @@ pub type Mode =
 
 pub type App {
   pub readonly design: Frozen<Design>,
-  // This is always the review of `design`, since only `App.adopt` changes either.
   pub readonly review: Frozen<Review>,
   earlier: List<Frozen<Design>> = [],
   undone: List<Frozen<Design>> = [],
@@ -46,10 +45,18 @@ pub type App {
   // What's being typed in, if anything is.
   pub readonly question: Question? = none,
   pub typed: Text = "",
-  pub save_status: SaveStatus,
+  pub readonly save_status: SaveStatus,
   pub notice: Notice = :nothing,
   pub shows_help: Bool = false,
 }
+  // The grid that's shown and exported, and its verdict, are never those of an earlier design.
+  claim identical(@review.value, Review.of(@design.value))
+  // A design that has changed counts as unsaved until `note_saved` is called.
+  claim every method except [note_saved] {
+    if @save_status is :saved {
+      old @save_status is :saved and identical(@design, old @design)
+    }
+  }
 
 pub fn App.new(take design: Design, is_saved: Bool) -> App {
   App {
@@ -59,6 +66,10 @@ pub fn App.new(take design: Design, is_saved: Bool) -> App {
     design: Frozen.of(design),
   }
 }
+
+pub fn App.note_saved(edit self) { @save_status = :saved }
+
+pub fn App.note_failed_save(edit self, reason: Str) { @save_status = :failed(reason) }
 
 fn overview(design: Design) -> Camera {
   Camera.fitted(if design.layout.blocks.is_empty() { first_view } else { design.bounds() })

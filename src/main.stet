@@ -34,6 +34,10 @@ const time_to_stop = 5s
 // How soon a change is saved, and how often a save that failed is tried again.
 const save_interval = 500ms
 
+// Nothing else marks the design as saved, or changes a file.
+claim never uses App.note_saved except [State.save]
+claim never uses files except [files.read, DesignFile.save, grid_file.export]
+
 data Failure { message: LogLine }
 
 type State { app: App, file: DesignFile }
@@ -63,9 +67,16 @@ fn load(options: Options) -> State {
 }
 
 fn State.save(edit self) {
+  // A design only counts as saved once that very design has been written.
+  claim before App.note_saved(editor) {
+    last DesignFile.save(_, written) returned _ and identical(written, editor.design.value)
+  }
+
+  claim if succeeds { @app.save_status is :saved }
+
   if @app.save_status is :saved { return }
   @file.save(@app.design.value)
-  @app.save_status = :saved
+  @app.note_saved()
 }
 
 fn export(edit app: App, path: Path) {
@@ -83,7 +94,7 @@ fn export(edit app: App, path: Path) {
 fn show(edit state: State, grid_path: Path) {
   view.show(edit state.app, on_export: (edit app) => export(edit app, grid_path))
   if state.app.save_status is not :saved and ui.every("save", save_interval) {
-    state.save() catch e { state.app.save_status = :failed("{e}") }
+    state.save() catch e { state.app.note_failed_save("{e}") }
   }
 }
 
