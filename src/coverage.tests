@@ -54,6 +54,12 @@ test "blocks that overlap are found" {
     is [:edge_covered(4), ..]
 }
 
+test "the two edges that cross are the ones that are named" {
+  spike = [free(1, 5), :free(vec(1.5, 2.5)), free(3, 5), free(2, 6)]
+  expect faults_of([box(0.0, 2.0, 4.0, 3.0), spike]) is [:edges_touch(2, 4 | 5)]
+  expect faults_of([spike, box(0.0, 2.0, 4.0, 3.0)]) is [:edges_touch(0 | 1, 6)]
+}
+
 test "blocks that meet along part of an edge don't match, and are found" {
   expect faults_of([box(0.0, 2.0, 2.0, 3.0), square(0, 3)]) is [:edges_touch(_, _)]
 }
@@ -62,6 +68,20 @@ test "an edge through the wing, or inside it, is found" {
   expect faults_of([box(0.3, -1.0, 2.0, 1.0)]) == [:edge_cuts_wing(3)]
   expect faults_of([box(0.3, -0.01, 0.4, 0.01)]).size == 4
   expect faults_of([[nose, free(2, -1), free(3, 0), free(2, 1)]]).has(:edge_cuts_wing(0))
+}
+
+test "an edge that stands on the wing may not pass through it, at its start or at its end" {
+  expect faults_of([[nose, free(2, 0), free(2, 1), free(0, 1)]]) == [:edge_cuts_wing(0)]
+  expect faults_of([[free(2, 0), nose, free(0, -1), free(2, -1)]]) == [:edge_cuts_wing(0)]
+}
+
+test "an edge that only nicks the wing beside its own corner is found" {
+  // Across the wedge's tip, this one is inside for a thousandth of a chord.
+  var design = Design(outline_file.parse("1 0.1\n0 0\n1 -0.1"))
+  near_tip = Place.on_wing(design.wing.value.nearest(vec(0.005, 0.0005)))
+  far_side = each(-1, 1)
+  design.add_block([near_tip, free(0, -1), free(2 * far_side, -2), free(2 * far_side, 2)])
+  expect faults_in(design).has(:edge_cuts_wing(if far_side == 1 { 0 } else { 3 }))
 }
 
 test "an edge through the wing is found even if it's shared" {
