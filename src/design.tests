@@ -32,6 +32,12 @@ test "corners on the wing move with it, and the others stay" {
   expect design.corner_position(2) == vec(1.0, 1.0)
 }
 
+test "a new angle gives the wing that a design at that angle has" (angle: Angle) {
+  var design = over_the_wing()
+  design.set_angle(angle)
+  expect design.angle == angle and design.wing.outline == Design(:naca("0012"), angle).wing.outline
+}
+
 test "a bent edge is an arc, with its points evenly spaced" {
   var design = Design(:naca("0012"), layout: row(1))
   design.layout.change_edge(0, settings => settings.bend = 180)
@@ -44,6 +50,19 @@ test "the edge and the block at a point are found by their true shapes" {
   design = over_the_wing()
   expect design.nearest_edge(vec(0.3, 0.1)) == 0 and design.nearest_edge(vec(0.3, 5.0)) == 2
   expect design.block_at(vec(0.3, 0.07)) == 0 and design.block_at(vec(0.3, 0.05)) is none
+}
+
+test "where blocks overlap, the one that was drawn last is found" {
+  var design = Design(:naca("0012"), layout: row(1))
+  design.add_block([free(-1, 1), free(2, 1), free(2, 4), free(-1, 4)])
+  expect design.block_at(vec(0.5, 2.5)) == 1
+}
+
+test "snapping leaves a corner that's on the wing where it is, even beside a landmark" {
+  var design = Design(:naca("0012"))
+  design.add_block([:on_wing(0.495), :free(vec(0.5, 0.2)), free(1, 1), free(0, 1)])
+  design.snap_edge(design.layout.edges[0])
+  expect design.layout.corners[..2] is [:on_wing(station), :on_wing(_)] and station == 0.495
 }
 
 test "a snapped edge goes to the nearest places on the wing, or to a landmark beside them" {

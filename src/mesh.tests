@@ -24,6 +24,24 @@ test "bunching on two opposite sides holds all the way across" {
   expect distance(middle[2], vec(2.0 / 3.0, 2.0 + 3.0 / 7.0)) < 1e-9
 }
 
+test "a square's lines are straight, however its four sides are bunched" (towards: [Toward; 4]) {
+  var layout = row(1)
+  for edge, toward in towards {
+    layout.change_edge(edge, settings => settings.bunching = Bunching { toward, ratio: 9.0 })
+  }
+
+  mesh = filled(layout)
+  patch = mesh.patches[0]
+  for column in 1..8 {
+    for line in 1..8 {
+      upward = [mesh.node(patch, column, 0), mesh.node(patch, column, 8)]
+      across = [mesh.node(patch, 0, line), mesh.node(patch, 8, line)]
+      expect plane.distance_to_path(upward, mesh.node(patch, column, line)) < 1e-8
+      expect plane.distance_to_path(across, mesh.node(patch, column, line)) < 1e-8
+    }
+  }
+}
+
 test "a quarter of a ring is filled with circles" {
   var layout = Layout.empty().with_block([free(2, 0), free(4, 0), free(0, 4), free(0, 2)])
   layout.change_edge(1, settings => settings.bend = 90)

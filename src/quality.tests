@@ -19,6 +19,14 @@ test "one bad corner is enough, and a long thin rectangle isn't skewed" {
   expect one_cell([(0, 0), (100, 0), (55, 55), (0, 100)]).grades == [:badly_skewed]
 }
 
+test "the worst skew is that of the worst cell, wherever it comes" {
+  places = [(0, 0), (9, 0), (9, 9), (0, 9), (18, 9)]
+  (square, slanted): (Cell, Cell) = ([0, 1, 2, 3], [0, 1, 4, 2])
+  cells: List<Cell> = each([square, slanted], [slanted, square])
+  expect assess(Mesh { points: places.map(((x, y)) => Point { x, y }), cells }).worst_skew
+    .is_near(0.5, 1e-9)
+}
+
 test "a cell is inside out if it's clockwise, twisted, dented, flat at a corner or collapsed" {
   corners: [(Coordinate, Coordinate); 4] = each(
     [(0, 0), (0, 9), (9, 9), (9, 0)],

@@ -19,3 +19,12 @@ test "a NACA outline passes the checks on one from a file" (digits: u16) {
   code = NacaCode.of((Int(digits) % 10_000).zero_pad(4)) else "9199"
   expect outline_fault(Section.naca(code).outline()) is none
 }
+
+test "an outline is refused if it's clockwise, far too large, or doesn't end at the tail" {
+  (top, nose, bottom) = (vec(1.0, 0.1), vec(0.0, 0.0), vec(1.0, -0.1))
+  expect outline_fault([top, nose, bottom]) is none
+  expect outline_fault([bottom, nose, top]) == :clockwise
+  expect outline_fault([top, vec(-2e6, 0.0), bottom]) == :out_of_range
+  expect outline_fault([top, nose, vec(0.5, -0.1)]) == :wrong_start
+  expect outline_fault([vec(0.5, 0.1), nose, bottom]) == :wrong_start
+}

@@ -56,13 +56,25 @@ data Exported { cells: List<List<Int>>, points: List<Point>, markers: Map<(Int, 
 
 fn read_back(text: Str) -> Exported {
   var file = Exported { cells: [], points: [], markers: Map() }, part = "", tag = ""
+
+  // How many of the rows and of the markers that were announced are still to come.
+  var rows = 0, markers = 0
   for line in text.lines() {
     if line.cut('=') is (key, some(value)) {
+      expect rows == 0
       part = key
-      if key == "MARKER_TAG" { tag = value.trim() }
+      count = value.trim().to_int() else -1
+      match key {
+        "NDIME" => expect count == 2
+        "NMARK" => markers = count
+        "MARKER_TAG" => (tag, markers) = (value.trim(), markers - 1)
+        else => rows = count
+      }
+
       continue
     }
 
+    rows -= 1
     numbers = line.words().map(word => word.replace(".", "").to_int() else panic("it's a number"))
     match (part[..], numbers[..]) {
       ("NELEM", [9, a, b, c, d, n]) if n == file.cells.size => file.cells.push([a, b, c, d])
@@ -72,6 +84,7 @@ fn read_back(text: Str) -> Exported {
     }
   }
 
+  expect rows == 0 and markers == 0
   file
 }
 
