@@ -64,3 +64,31 @@ test "the second of two editors doesn't save over the first" {
   expect second.save(with_blocks(3)) fails io.Error { reason: :changed, .. }
   expect Fs.files["wing.json"] == encode(with_blocks(2))
 }
+
+test "a design that can't be read isn't taken for a new one" {
+  Fs.files["wing.json"] = encode(with_blocks(1))
+  Fs.denied = ["wing.json"]
+  expect open("wing.json") fails io.Error { reason: :denied, .. }
+}
+
+test "wherever a save fails, the file is whole, and the next save works" {
+  var (file, _) = open("wing.json")
+  file.save(with_blocks(1))
+  before = Fs.changes_tried
+  file.save(with_blocks(2))
+  Fs.failing_changes = [each(0..Fs.changes_tried - before)]
+  file.save(with_blocks(3)) catch _ {}
+  expect [2, 3].any(count => Fs.files["wing.json"] == encode(with_blocks(count)))
+
+  file.save(with_blocks(4))
+  expect Fs.files["wing.json"] == encode(with_blocks(4))
+}
+
+test "an earlier version that someone has put back isn't saved over" {
+  var (file, _) = open("wing.json")
+  file.save(with_blocks(1))
+  file.save(with_blocks(2))
+  Fs.files["wing.json"] = encode(with_blocks(1))
+  expect file.save(with_blocks(3)) fails io.Error { reason: :changed, .. }
+  expect Fs.files["wing.json"] == encode(with_blocks(1))
+}
