@@ -39,6 +39,23 @@ test "bad cells are colored and marked, and good ones aren't" {
     and drawn(leaning).0.text().contains("!")
 }
 
+test "a cell that's only skewed is colored, and not marked" {
+  leaning = square_of(4).with_corners_moved([(2, :free(vec(1.6, 2.4))), (3, :free(vec(0.6, 2.4)))])
+  (frame, _) = drawn(leaning)
+  expect colors(frame) == Set.of([Tint.clear.background, Tint.mild.background])
+  expect not frame.text().contains("!") and not frame.text().contains("X")
+}
+
+test "an inside-out cell is marked even if badly skewed ones share its character" {
+  var picture = Picture(Viewport { center: vec(0.0, 0.0), column_width: 50.0, columns: 1, rows: 1 })
+  dented = square_of(8).with_corners_moved([(2, :free(vec(0.3, 2.3)))])
+  grid = Review.of(Design(:naca("0012"), layout: dented))
+  _ = draw(edit picture, grid)
+  var frame = Frame.new((1, 1))
+  picture.paint(edit frame)
+  expect grid.quality.badly_skewed > 0 and frame.text().trim() == "X"
+}
+
 fn colors(frame: Frame) -> Set<tui.Color> {
   Set.of(frame.runs().flat_map(runs => runs.map(run => run.style.background)))
 }

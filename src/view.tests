@@ -113,6 +113,10 @@ test "undo and redo step through the changes, and a new change ends redo" {
     and after("tuu").contains("nothing to undo")
 }
 
+test "a change that's redone can be undone again" {
+  expect layout_after("{one_block}HsuUu") == layout_after(one_block)
+}
+
 // Draws a square by its coordinates, and selects its bottom edge, E1.
 const typed_square = "g0 2\r g1 2\r g1 3\r g0 3\r g0.5 2\r"
 
@@ -137,12 +141,29 @@ test "b goes through the kinds of bunching, and r sets how strong it is" {
   expect settings_after("bb").bunching.toward is :end
     and settings_after("bbbbb") == layout.Settings {}
   expect settings_after("r20\r").bunching == bunching.Bunching { toward: :start, ratio: 20.0 }
+  expect settings_after("bbr20\r").bunching == bunching.Bunching { toward: :end, ratio: 20.0 }
   expect layout_after("{typed_square}bB").edges[2].settings.bunching.toward is :end
 }
 
 test "an edge bends as far as a half circle, unless it's on the wing" {
   expect settings_after(")))(").bend == 30 and settings_after(")".repeat(14)).bend == 180
   expect after("tg0.1 0.05\r)").contains("that edge follows the wing")
+}
+
+test "an edge stays selected when it bends away from the cursor" {
+  thin = "g0 2\r g1 2\r g1 2.1\r g0 2.1\r g0.5 2\r"
+  expect layout_after(thin + ")".repeat(8)).edges.map(edge => edge.settings.bend) == [120, 0, 0, 0]
+}
+
+test "an edge or a corner that's picked is let go when the blocks are numbered afresh" {
+  two = "{typed_square}g2 2\r g3 2\r g3 3\r g2 3\r "
+
+  // The cursor is sent to an edge of the second block, which is then undone.
+  expect layout_after("{two}g2.5 2\reuc5\r").edges.map(edge => edge.settings.cells)
+    == [none, 5, none, none]
+
+  // A corner of the first block is picked up, and that block is deleted from under it.
+  expect layout_after("{two}g0 2\rmg0.5 2.5\rd ") == layout_after("{two}g0.5 2.5\rd")
 }
 
 test "a shared edge can't be named" { expect after("tg-1 0\rn").contains("isn't a boundary") }
@@ -172,6 +193,7 @@ test "the panel says where an edge's count comes from" {
   expect panel_after(typed_square).contains("E1: C1-C2, on B1 8 cells, by default Evenly spaced")
   expect panel_after("{typed_square}c3\rr4\r")
     .contains("3 cells, asked here Bunched 4:1 at C1 First 0.14, last 0.57")
+  expect panel_after("{typed_square}bb").contains("Bunched 5:1 at C2")
   expect panel_after("{typed_square}c3\ree").contains("3 cells, from E1")
 }
 
@@ -189,6 +211,7 @@ test "a conflict is traced to the edges that set it, and p visits them" {
 }
 
 test "naming each edge that p goes to makes a grid ready" {
+  expect panel_after(typed_square).contains("E1 needs a boundary name. E2 needs a boundary name.")
   expect after(typed_square + "pnwall\r".repeat(3)).contains("E4 needs a boundary name.")
   expect after(typed_square + "pnwall\r".repeat(4)).starts_with(" READY ")
   expect after("tp").contains("there's no problem to go to")
@@ -197,6 +220,14 @@ test "naming each edge that p goes to makes a grid ready" {
 test "inside-out cells are counted, and p goes to one" {
   expect panel_after("{typed_square}g1 2\rmg0.2 2.8\r ").contains("inside-out cells.")
   expect after("{typed_square}g1 2\rmg0.2 2.8\r p").lines()[22].starts_with("B1 has ")
+}
+
+test "p puts the cursor on a cell that's inside out" {
+  var rig = Rig()
+  _ = rig.press("{typed_square}g1 3\rmg0.2 2.2\r p")
+  grid = rig.app.review.value
+  expect grid.mesh.cells.find_where(cell => grid.mesh.center(cell) == rig.app.cursor.at) is some(at)
+    and grid.quality.grades[at] is :inside_out
 }
 
 // Draws a block that has one row of cells.
