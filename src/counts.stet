@@ -12,7 +12,7 @@ pub data Counts {
   cells: List<Cells?>,
 }
 
-spec fn opposite_sides_agree<T: Exact>(block: Block, by_edge: [T]) -> Bool {
+pub spec fn opposite_sides_agree<T: Exact>(block: Block, by_edge: [T]) -> Bool {
   by_edge.get(block.sides[0].edge) == by_edge.get(block.sides[2].edge)
     and by_edge.get(block.sides[1].edge) == by_edge.get(block.sides[3].edge)
 }

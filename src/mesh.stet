@@ -3,7 +3,7 @@
 // Every corner is numbered first, then the points along each edge, and then those inside each
 // block. A block makes no points on its own sides, but takes them from its edges, so two blocks
 // can't disagree about an edge that they share.
-import ./counts { Counts }
+import ./counts { Counts, opposite_sides_agree }
 import ./design { Design }
 import ./exact { Link, Point }
 import ./four
@@ -41,6 +41,8 @@ pub fn cell_count(layout: Layout, counts: Counts) -> i128 {
 
 pub fn fill(design: Design, counts: Counts) -> Mesh {
   spec layout = design.layout
+
+  proved require every block in layout.blocks { opposite_sides_agree(block, counts.cells) }
 
   // Each edge is divided into the number of cells that it was given.
   claim result.edge_points.size == layout.edges.size
@@ -184,7 +186,7 @@ fn Rim.inner_place(self, column: Size, row: Size) -> Vec {
 }
 
 fn Mesh.fill_block(edit self, block: Size, sides: ProofOnly<Block>, rim: Rim) {
-  require rim.bottom.size == rim.top.size, rim.left.size == rim.right.size
+  proved require rim.bottom.size == rim.top.size, rim.left.size == rim.right.size
   proved require rim.is_of(sides, @edge_points)
   claim @edge_points == old @edge_points and (old @cells).is_prefix_of(@cells)
   claim @patches.last() is some(patch)
