@@ -41,23 +41,56 @@ The nearest edge is bright green, the edges tied to it are green, and edges with
 Skewed cells are yellow, badly skewed ones red with a `!`, and inside-out ones purple with an `X`.
 
 ## What's proved
-- Opposite sides of a block are given the same number of cells, and no edge is given a number other
-  than the one it asks for. If the demands can all be met, every edge gets a number. That the blocks
-  are then filled with those numbers, and the tracing of a conflict, are only tested.
-- Every cell is checked after each change, and a grid isn't ready unless they all pass. The check is
-  exact: it passes just the cells that turn counterclockwise at all four corners, and those have a
-  positive area.
+These hold for every drawing. They speak of calls that return, so they don't rule out a crash.
+
+**Numbers of cells**
+- Opposite sides of a block have the same number of cells, both in the counts and in the cells that
+  fill it. No edge is given a number other than the one it asks for, and if the demands can all be
+  met, every edge gets a number.
+- An edge that doesn't get what it asks for is named in a conflict. A conflict lists only real
+  demands, and its blocks lead from one of them to another that differs. How that's worded and drawn
+  is only tested.
+- When a block is added or deleted, or corners are moved, joined or opened, each block that remains
+  keeps its demands. That such an edit is accepted when it should be is only tested.
+
+**A ready grid**
+- It has at least one cell, every block is filled, and every edge has the cells that it asks for.
+- None of its cells is inside out. The check is exact: it passes just the cells that turn
+  counterclockwise at all four corners, and those have a positive area.
+- The cells on both sides of a shared edge use that edge's points. The grid has as many points as it
+  has corners, divisions of edges and crossings inside blocks, with a shared edge counted once. This
+  is about the points' numbers. Where they lie, and that no two lie in one place, is only tested.
+- Across every side of every cell there's another cell or a named boundary. Which name it gets, and
+  that a boundary has nothing else in it, is only tested.
+- It has passed the check for overlaps and cuts. What that check finds is only tested, and so is the
+  converse of all this: that a sound grid is called ready.
+
+**Files**
+- The editor's grid and verdict are always those of its present design. That the screen shows them
+  and `x` exports them is only tested.
 - Only a ready grid can be written out, and trying to export one that isn't ready writes nothing.
+  The file's text is only tested.
+- A design that has changed, by undo or redo too, counts as unsaved until a save of that very design
+  has succeeded. When a save is made, and what it writes, is only tested.
+- Nothing but saving and exporting changes a file.
+
+## What's checked at run time
+- After each change that leaves no conflict and no inside-out cell: that no blocks overlap, that no
+  edge cuts through the wing or goes round its trailing edge, and that no block covers the wing.
+- After each change: that the grid has no more than ten million cells.
+- On opening: that the design's file is one, and that an outline is a wing's.
+- Before a save, that nobody else has changed the design's file. Before an export, that its file is
+  missing, empty or an SU2 grid.
 
 ## What's only tested
-- Points on a shared edge are exported once. This is tested on generated layouts, and by a separate
-  reader of the built program's files. No SU2 solver has been run on them.
-- The exported text has the very points and cells that were checked, and the screen's verdict is
-  about the grid that it shows.
-- The checks for overlaps, for edges through the wing and for unnamed boundaries, which also run
-  after each change.
-- The shapes of the wing and the edges, bunching, skew, the keys, and saving through a power cut, a
-  full disk or a second editor.
+The tests generate C-grids and O-grids around sharp and blunt wings, and fans of blocks, and then
+bend, snap, join, move and extend them at random.
+- The checks above. The search for overlaps is compared with trying every two cells.
+- The exported text. It's read back and compared with the drawing, and a separate reader checks the
+  built program's files. No SU2 solver has been run on them.
+- Saving: within half a second, on leaving, and through a power cut, a full disk or a second editor.
+  A saved design reads back the same.
+- The shapes of the wing and the edges, bunching, skew, the keys, the picture and the panel.
 
 The largest grid, of ten million cells, takes about a second to fill, two more to export, and 1.5 GB
 of memory to edit. If they're all in one row, it's ten times slower and needs twice the memory.
