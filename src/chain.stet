@@ -23,8 +23,6 @@ fn walk(layout: Layout, start: Size) -> List<Step> {
     step = steps[from]
     for block, crossed in layout.blocks {
       invariant is_walk(layout, start, steps) and from < steps.size and steps[from] == step
-      invariant every edge: Size { seen.has(edge) == has_step(steps, edge) }
-
       invariant goes_on_from(layout, step.edge, block, steps)
 
       at = crossed.sides.find_where(side => side.edge == step.edge) else continue

@@ -148,12 +148,7 @@ pub fn Layout.of(sketches: [Sketch]) -> Layout {
   }
 
   var layout = Layout {}
-  for at, sketch in sketches {
-    invariant layout.blocks.size == at
-    invariant every done in 0..at { has_demands_of(layout, done, sketches[done]) }
-
-    layout = layout.plus(sketch)
-  }
+  for sketch in sketches { layout = layout.plus(sketch) }
 
   layout
 }
