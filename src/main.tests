@@ -93,6 +93,17 @@ test "a change is saved within half a second, even if the keys keep coming" with
   })
 }
 
+test "a change is saved before Ctrl-Z suspends the editor" with scenarios {
+  scenarios.run(main, autostart: false, () => {
+    editor = start()
+    scenarios.wait(1s)
+    editor.type_text("a3\r\x1a")
+    scenarios.wait(100ms)
+    scenarios.power_loss()
+    expect_saved("at 3°")
+  })
+}
+
 test "a full disk is reported, and the design is saved once there's room" with scenarios {
   scenarios.run(main, autostart: false, () => {
     editor = start()
