@@ -104,6 +104,23 @@ test "a change is saved before Ctrl-Z suspends the editor" with scenarios {
   })
 }
 
+test "whatever key follows a change, the change is saved first" with scenarios {
+  scenarios.run(main, autostart: false, () => {
+    editor = start()
+    scenarios.wait(1s)
+    (change, shown) =
+      each(("a3\r", "at 3°"), ("a3\ra5\ru", "at 3°"), ("a3\ruU", "at 3°"), ("t", "3,072 cells"))
+
+    next_key = each("\x1a", "\x0c", "\x1b[C", "\x1b[200~pasted\x1b[201~", "x", "b", "g", "?", "z")
+    editor.type_text(change + next_key)
+
+    // The power fails before a timer could save it.
+    scenarios.wait(200ms)
+    scenarios.power_loss()
+    expect_saved(shown)
+  })
+}
+
 test "a full disk is reported, and the design is saved once there's room" with scenarios {
   scenarios.run(main, autostart: false, () => {
     editor = start()
