@@ -47,7 +47,8 @@
   by straight lines. It has to begin at the trailing edge, and not cross or touch itself.
 - A NACA section has a sharp trailing edge. A design keeps the section that it began with.
 - The wing turns about its quarter chord, and takes along only the corners that are on it.
-- A change is saved within half a second, and on leaving. If that last save fails, the design is
-  printed and the exit code is 1. Undo reaches back to the start of the session.
+- A change is saved within half a second of being shown, or sooner if another key comes, and on
+  leaving. If that last save fails, the design is printed and the exit code is 1. Undo reaches back
+  to the start of the session.
 - An export replaces only an SU2 grid or an empty file, and an old export stays until the next one.
 - Lines that are too close to tell apart are left off the screen, and a note says so.

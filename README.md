@@ -88,7 +88,8 @@ bend, snap, join, move and extend them at random.
 - The checks above. The search for overlaps is compared with trying every two cells.
 - The exported text. It's read back and compared with the drawing, and a separate reader checks the
   built program's files. No SU2 solver has been run on them.
-- Saving: within half a second, on leaving, and through a power cut, a full disk or a second editor.
+- Saving: within half a second, before the next key, on leaving, and through a power cut, a full disk
+  or a second editor. slow/hang_up.py closes the terminal while a large grid is being filled.
   A saved design reads back the same.
 - The shapes of the wing and the edges, bunching, skew, the keys, the picture and the panel.
 

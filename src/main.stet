@@ -91,10 +91,21 @@ fn export(edit app: App, path: Path) {
   )
 }
 
+// A signal doesn't cancel this, since the rest of a slow key may use up the time to stop.
+fn State.save_or_warn(edit self) {
+  as_cleanup(() => @save()) catch e { @app.note_failed_save("{e}") }
+}
+
 fn show(edit state: State, grid_path: Path) {
+  // The timer stands still while a key suspends the editor or fills a large grid.
+  ui.intercept_keys(_ => {
+    if state.app.save_status is :due { state.save_or_warn() }
+    false
+  })
+
   view.show(edit state.app, on_export: (edit app) => export(edit app, grid_path))
   if state.app.save_status is not :saved and ui.every("save", save_interval) {
-    state.save() catch e { state.app.note_failed_save("{e}") }
+    state.save_or_warn()
   }
 }
 

@@ -7,18 +7,28 @@ import subprocess
 import termios
 
 
-def run(keys, *options):
-    """Edits wing.json with these keys and quits. Any export goes to wing.su2."""
+def wait_for(keyboard, text):
+    output = b""
+    while text not in output:
+        output += os.read(keyboard, 65536)
+
+    return output
+
+
+def start(*options):
+    """Opens wing.json, and returns the program and its terminal. Any export goes to wing.su2."""
     keyboard, terminal = pty.openpty()
     fcntl.ioctl(terminal, termios.TIOCSWINSZ, struct.pack("4H", 40, 140, 0, 0))
     command = [os.environ["PROGRAM"], "wing.json", "wing.su2", *options]
     program = subprocess.Popen(command, stdin=terminal, stdout=terminal, stderr=terminal)
     os.close(terminal)
+    return program, keyboard
 
-    output = b""
-    while b"READY" not in output:
-        output += os.read(keyboard, 65536)
 
+def run(keys, *options):
+    """Edits wing.json with these keys and quits."""
+    program, keyboard = start(*options)
+    output = wait_for(keyboard, b"READY")
     os.write(keyboard, keys.encode() + b"q")
     try:
         while piece := os.read(keyboard, 65536):
