@@ -1,7 +1,11 @@
+import ./counts
+import ./coverage
 import ./design { Design }
 import ./exact
+import ./mesh
 import ./outline_file
 import ./review { Review }
+import ./samples { Few, free }
 import ./section { Section }
 
 fn reviewed(section: Section, angle: wing.Angle) -> Review {
@@ -54,4 +58,54 @@ test "a blunt trailing edge keeps both corners, even if its file closes the outl
   result = reviewed(outline_file.parse(text), 0.0)
   expect result.is_ready()
   expect result.mesh.points.has(exact.Point.nearest(vec(1.0, each(0.0013, -0.0013))))
+}
+
+// One of the ways to list a wing whose trailing edge is `2 * height` hundredths of a chord high.
+data Listed { height: Few, points_between: Few, start: u8, is_closed: Bool, is_clockwise: Bool }
+
+// From the upper one to the lower, if there are two.
+fn Listed.corners(self) -> List<plane.Vec> {
+  y = F64(@height) / 100.0
+  if @height == 0 { [vec(1.0, 0.0)] } else { [vec(1.0, y), vec(1.0, -y)] }
+}
+
+fn Listed.section(self) -> Section {
+  y = F64(@height) / 100.0
+  steps = if @height == 0 { 0 } else { @points_between + 1 }
+  behind = List.filled_by(steps, at => vec(1.0, y * (2.0 * F64(at) / F64(steps) - 1.0)))
+  upper = [vec(0.97, y + 0.004), vec(0.93, y + 0.009), vec(0.3, 0.07), vec(0.05, 0.04)]
+  lower = upper.map(point => vec(point.x, -point.y)).reversed()
+  ring = [lower[3]] + behind + [vec(1.0, y)] + upper + [vec(0.0, 0.0)] + lower[..3]
+
+  // It begins at any point of the trailing edge, or at one beside it.
+  start = Int(@start) % (steps + 3)
+  var points = ring[start..] + ring[..start]
+  if @is_closed { points.push(points[0]) }
+  if @is_clockwise { points.reverse() }
+  outline_file.parse(points.map(point => "{point.x} {point.y}").join("\n"))
+}
+
+test "a trailing edge has the same corners however it's listed" (listed: Listed, turn: Few) {
+  (section, angle) = (listed.section(), 4.0 * F64(turn))
+  level = Wing(section, 0.0)
+  expect level.tails.map(tail => level.point_at(tail)) == listed.corners()
+
+  // The C-grid has a point on each of them, and a block behind them only if there are two.
+  (model, result) = (Wing(section, angle), reviewed(section, angle))
+  expect result.is_ready() and result.mesh.patches.size == 5 + listed.corners().size
+  expect level.tails.all(tail => result.mesh.points.has(exact.Point.nearest(model.point_at(tail))))
+}
+
+test "an edge may not go round a corner of the trailing edge, however it's listed" (
+  listed: Listed,
+) {
+  var design = Design(listed.section())
+  for corner in listed.corners() {
+    at = design.wing.value.nearest(corner)
+    (after, before) = (wing.station(at + 0.001), wing.station(at - 0.001))
+    design.layout =
+      Layout.empty().with_block([:on_wing(after), :on_wing(before), free(2, -2), free(2, 2)])
+    expect coverage.faults(design, mesh.fill(design, counts.carry(design.layout)))
+      .has(:edge_rounds_tail(0))
+  }
 }
