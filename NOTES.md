@@ -39,6 +39,8 @@
   different numbers of cells.
 - Snapping a shared edge to the wing opens it into two, one along each surface.
 - An edge can't follow the wing round its trailing edge. That needs a corner, or two if it's blunt.
+- The trailing edge's corners are the points in the last tenth of the chord where the outline turns
+  by over 50°, or over 20° at an end of its file. If there are none, it's the file's first point.
 - A ready grid needn't surround the wing, so half of a symmetric model can be gridded.
 - An edge on the wing is named `wing` until it's given another name. A name has only letters, digits,
   `_` and `-`. A shared edge isn't a boundary.

@@ -12,9 +12,9 @@ const outlet_x = 4.0
 
 pub fn around(model: Wing) -> Layout {
   (upper_tail, lower_tail) = (model.tails[0], model.tails[model.tails.size - 1])
-  lower_length = wing.station(lower_tail - model.nose)
-  upper = half(model, wing.station(model.nose * 0.75), upper_tail, half_height, "top")
-  lower_shoulder = wing.station(model.nose + lower_length * 0.25)
+  upper_shoulder = wing.station(model.nose - wing.station(model.nose - upper_tail) * 0.25)
+  lower_shoulder = wing.station(model.nose + wing.station(lower_tail - model.nose) * 0.25)
+  upper = half(model, upper_shoulder, upper_tail, half_height, "top")
   lower = half(model, lower_shoulder, lower_tail, -half_height, "bottom")
 
   var sketches = upper + lower.map(mirrored)

@@ -5,12 +5,20 @@ import ./section { Section }
 // The angle of attack, in degrees. A positive one raises the nose.
 pub type Angle = F64 where -180.0 <= it <= 180.0
 
-// A place on the outline, as the fraction of the way round it, counterclockwise from the top of the
-// trailing edge. It stays with the wing when the angle changes.
+// A place on the outline, as the fraction of the way round it, counterclockwise from its first
+// point. It stays with the wing when the angle changes.
 pub type Station = F64 where 0.0 <= it < 1.0
 
 // The wing turns about its quarter chord.
 const pivot = vec(0.25, 0.0)
+
+// The share of the chord in which the trailing edge's corners are looked for.
+const tail_length = 0.1
+
+// In degrees, how far the outline has to turn at a corner. Rounding in a file's last digit can make
+// turns of 45 between close points. A file's own ends are likely to be corners, so they need less.
+const corner_turn = 50.0
+const listed_end_turn = 20.0
 
 pub type Wing {
   // The last point is the first again.
@@ -26,8 +34,8 @@ pub type Wing {
 
 pub fn Wing.new(section: Section, angle: Angle) -> Wing {
   var points = section.outline()
-  is_blunt = points.first() != points.last()
-  if is_blunt { points.push(points[0]) }
+  is_open = points.first() != points.last()
+  if is_open { points.push(points[0]) }
 
   // These are measured before the wing is turned, so that the angle can't change their rounding.
   var lengths: List<F64> = [0.0]
@@ -37,13 +45,32 @@ pub fn Wing.new(section: Section, angle: Angle) -> Wing {
 
   fractions = lengths.map(length => length / lengths[lengths.size - 1])
   nose_index = points.find_min_by(point => point.x) else panic("an outline has points")
+  nose = station(fractions[nose_index])
   Wing {
     outline: points.map(point => turned(point, angle)),
     core: turned(core_of(points), angle),
-    nose: station(fractions[nose_index]),
-    tails: if is_blunt { [0.0, station(fractions[fractions.size - 2])] } else { [0.0] },
+    nose,
+    tails: tail_corners(points, is_open)
+      .map(at => station(fractions[at]))
+      .sorted_by(tail => station(nose - tail)),
     fractions,
   }
+}
+
+// Returns the positions of the trailing edge's corners in a closed outline. One that's rounded has
+// none, so the first point stands for it.
+fn tail_corners(outline: [Vec], was_open: Bool) -> List<Size> {
+  (bounds, count) = (Bounds.around(outline), outline.size - 1)
+  var corners = List<Size>()
+  for at, point in outline[..count] {
+    (coming, going) = (point - outline[(at + count - 1) % count], outline[at + 1] - point)
+    degrees = coming.cross(going).atan2(coming.dot(going)).to_degrees()
+    is_listed_end = at == 0 or (was_open and at == count - 1)
+    is_sharp = degrees > if is_listed_end { listed_end_turn } else { corner_turn }
+    if is_sharp and bounds.high.x - point.x <= tail_length * bounds.size().x { corners.push(at) }
+  }
+
+  if corners.is_empty() { [0] } else { corners }
 }
 
 fn turned(point: Vec, angle: Angle) -> Vec {

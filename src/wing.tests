@@ -12,6 +12,35 @@ test "the landmarks are the nose and each corner of the trailing edge" {
     == [vec(1.0, 0.1), vec(1.0, -0.1), vec(0.0, 0.0)]
 }
 
+fn tails_of(section: Section) -> List<Vec> {
+  model = Wing(section, 0.0)
+  model.tails.map(tail => model.point_at(tail))
+}
+
+test "a file's ends are corners even if the trailing edge between them slants" {
+  slanting = outline_file.parse("1 0.002\n0.3 0.06\n0 0\n0.3 -0.06\n0.995 -0.002")
+  expect tails_of(slanting) == [vec(1.0, 0.002), vec(0.995, -0.002)]
+}
+
+test "a rounded trailing edge is where its file begins" {
+  circle = List.filled_by(each(36, 37), at => {
+    vec(0.5, 0.0) + plane.rotated(vec(0.5, 0.0), (10.0 * F64(at)).to_radians())
+  })
+
+  expect tails_of(outline_file.parse(circle.map(point => "{point.x} {point.y}").join("\n")))
+    == [vec(1.0, 0.0)]
+}
+
+test "rounding in a file's last digit makes no corners" {
+  upper = "1 0.0013\n0.9999 0.0013\n0.9998 0.0014\n0.9997 0.0014\n0.3 0.06"
+  expect tails_of(outline_file.parse("{upper}\n0 0\n0.3 -0.06\n1 -0.0013")).size == 2
+}
+
+test "a NACA section of any usual thickness has one trailing edge" (digits: u16) {
+  code = section.NacaCode.of((Int(digits) % 100 * 100 + Int(digits) / 100 % 40 + 1).zero_pad(4))
+  expect Wing(:naca(code else "9940"), 0.0).tails == [0.0]
+}
+
 test "a positive angle raises the nose, and its station stays the same" {
   (level, raised) = (Wing(wedge(), 0.0), Wing(wedge(), 90.0))
   expect distance(raised.point_at(level.nose), vec(0.25, 0.25)) < 1e-12
