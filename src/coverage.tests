@@ -126,6 +126,12 @@ test "a block that swallows the wing is found even if another stands on it" {
   expect faults_in(with_cells(design, 0, 1)) == [:wing_covered]
 }
 
+test "one cell from the tail to the nose reaches the middle of a symmetric wing" {
+  var design = Design(:naca("0012"))
+  design.add_block([tail, nose, free(0, -1), free(1, -1)])
+  expect faults_in(with_cells(design, 0, 1)) == [:wing_covered]
+}
+
 test "two cells are enough to follow a surface, at any angle" {
   var design = Design(:naca(each("0012", "2412", "9401")), each(0.0, 20.0, -20.0))
   point = Place.on_wing(design.wing.nose)
