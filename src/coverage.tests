@@ -132,6 +132,23 @@ test "one cell from the tail to the nose reaches the middle of a symmetric wing"
   expect faults_in(with_cells(design, 0, 1)) == [:wing_covered]
 }
 
+test "whether cells cover a symmetric wing depends on neither its side nor its angle" (
+  angle: wing.Angle,
+  few: samples.Few,
+) {
+  var design =
+    Design(each(:naca("0012"), outline_file.parse("1 0\n0.5 0.1\n0 0\n0.5 -0.1\n1 0")), angle)
+  side = each(1.0, -1.0)
+  [behind, ahead] = [1.0, 0.0].map(x => {
+    Place.free(vec(0.25, 0.0) + plane.rotated(vec(x - 0.25, side), -angle.to_radians()))
+  }) else panic("there are two")
+
+  design.add_block([:on_wing(design.wing.nose), tail, behind, ahead])
+  edge = samples.edge_between(design.layout, :on_wing(design.wing.nose), tail)
+  expected: List<Fault> = if few == 0 { [:wing_covered] } else { [] }
+  expect faults_in(with_cells(design, edge, few + 1)) == expected
+}
+
 test "two cells are enough to follow a surface, at any angle" {
   var design = Design(:naca(each("0012", "2412", "9401")), each(0.0, 20.0, -20.0))
   point = Place.on_wing(design.wing.nose)
