@@ -3,11 +3,14 @@ import ./design { Design }
 import ./exact { Link, Point, Segment }
 import ./layout { Edge }
 import ./mesh { Mesh }
-import ./plane { Vec }
+import ./plane { Vec, vec }
 import ./wing
 
 // How far from a corner on the wing an edge has to be clear of the outline.
 const lift_off = 1e-6
+
+// Further than rounding can move a point.
+const past_rounding = 1e-8
 
 pub type Fault =
   // Two boundary edges cross or touch, or one does so with itself.
@@ -46,12 +49,17 @@ pub fn faults(design: Design, grid: Mesh) -> List<Fault> {
   }
 
   // Cells that stand on the wing shave its curves a little, so it's tested well below its skin.
-  core = Segment { from: Point.nearest(design.wing.core), to: Point.nearest(design.wing.core) }
-  if found.is_empty() and exact.winding_beside(grid.points, boundary, core) != 0 {
-    found.push(:wing_covered)
-  }
+  if found.is_empty() and reaches(grid, boundary, design.wing.core) { found.push(:wing_covered) }
 
   found
+}
+
+// Whether a place is in a cell or on one's side. It's tried all round, so rounding can't decide.
+fn reaches(grid: Mesh, boundary: [Link], place: Vec) -> Bool {
+  [vec(1.0, 0.0), vec(0.0, 1.0), vec(-1.0, 0.0), vec(0.0, -1.0)].any(direction => {
+    point = Point.nearest(place + direction * past_rounding)
+    exact.winding_beside(grid.points, boundary, Segment { from: point, to: point }) != 0
+  })
 }
 
 fn rounds_tail(design: Design, edge: Edge) -> Bool {

@@ -2,7 +2,6 @@ import ./counts
 import ./drawings { Drawing }
 import ./layout { Place }
 import ./outline_file
-import ./plane { vec }
 import ./quality
 import ./samples { Tile, free, square, tiled }
 
