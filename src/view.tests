@@ -1,5 +1,7 @@
 import ./bunching
 import ./design { Design }
+import ./drawings { Drawing }
+import ./problems
 import ./review
 import ./samples
 
@@ -227,6 +229,28 @@ test "p goes to a covered wing, a count that's too large, or an edge that bulges
 
   lines = after("{keys}p").lines().map(line => "{line}")
   expect lines[22].starts_with(message) and lines[0].ends_with(place)
+}
+
+test "p goes round every problem, and is only refused if the grid is ready" (
+  drawing: Drawing,
+  is_huge: Bool,
+) {
+  var design = drawing.design()
+  if is_huge {
+    for edge in 0..design.layout.edges.size {
+      design.layout.change_edge(edge, settings => settings.cells = layout.max_cells)
+    }
+  }
+
+  var app = App(design, is_saved: true), told = Set<Text>()
+  for _ in 0..2 * design.layout.edges.size + app.review.problems.size + 1 {
+    app.run(:next_problem, app.camera.viewport(80, 24))
+    if app.notice is :warning(text) { told.add(text) }
+  }
+
+  expected = app.review.problems.map(problems.describe)
+  refusal: List<Text> = ["Can't do that: there's no problem to go to."]
+  expect told == Set.of(if app.review.value.is_ready() { refusal } else { expected })
 }
 
 test "inside-out cells are counted, and p goes to one" {
