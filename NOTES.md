@@ -53,4 +53,6 @@
   leaving. If that last save fails, the design is printed and the exit code is 1. Undo reaches back
   to the start of the session.
 - An export replaces only an SU2 grid or an empty file, and an old export stays until the next one.
+- `p` goes to each edge at fault, to a block's first inside-out cell, to the middle of a covered wing,
+  and to the edge that asks for the most cells if there are too many.
 - Lines that are too close to tell apart are left off the screen, and a note says so.

@@ -128,7 +128,7 @@ fn App.point(edit self, moved: Cursor?, viewport: Viewport) {
   @camera.follow(@cursor.at, viewport)
 }
 
-// Visits each edge that's at fault, and the first inside-out cell of each block.
+// Visits each place of each problem in turn.
 fn App.next_problem(edit self, viewport: Viewport) {
   visits = @review.problems.flat_map(problem => {
     @places_of(problem).map(place => (place, problems.describe(problem)))
@@ -141,19 +141,26 @@ fn App.next_problem(edit self, viewport: Viewport) {
   (@last_visit, @notice) = (next, :warning(description))
 }
 
-fn App.places_of(self, problem: Problem) -> List<Cursor?> {
-  if problem is :inside_out(_, cell, _) {
-    return [Cursor.sent_to(@review.mesh.center(@review.mesh.cells[cell]))]
+fn App.places_of(self, problem: Problem) -> List<Cursor> {
+  match problem {
+    :no_blocks => [@cursor]
+    :too_many_cells => {
+      largest = @design.layout.edges.find_max_by(edge => edge.settings.cells else 0)
+      [Cursor.on_edge(@design.value, largest else panic("cells need edges"))]
+    }
+    :inside_out(_, cell, _) => [Cursor.sent_to(@review.mesh.center(@review.mesh.cells[cell]))]
+    :coverage(:wing_covered) => [Cursor.sent_to(@design.wing.core)]
+    :conflict(_) | :coverage(_) | :unnamed(_) => {
+      problems.edges_at_fault(problem).map(edge => Cursor.on_edge(@design.value, edge))
+    }
   }
-
-  problems.edges_at_fault(problem).map(edge => Cursor.on_edge(@design.value, edge))
 }
 
 // Changes the view, and brings the cursor along if it would be left out of sight.
 fn App.look(edit self, camera: Camera, viewport: Viewport) {
   @camera = camera
   if not camera.viewport(viewport.columns, viewport.rows).is_near(@cursor.at, 0.0) {
-    @cursor = Cursor.sent_to(camera.center) else @cursor
+    @cursor = Cursor.sent_to(camera.center)
   }
 }
 

@@ -19,9 +19,10 @@ pub data Cursor {
   edge: Size? = none,
 }
 
-// Returns none if the point is out of range.
-pub fn Cursor.sent_to(point: Vec, edge: Size? = none) -> Cursor? {
-  Cursor { at: try FreePoint.of(point), is_exact: true, edge }
+// An arc can bulge out of the cursor's range, and then it goes as near as it can.
+pub fn Cursor.sent_to(point: Vec, edge: Size? = none) -> Cursor {
+  limit = vec(plane.max_coordinate, plane.max_coordinate)
+  Cursor { at: point.max(-limit).min(limit), is_exact: true, edge }
 }
 
 // Moves by whole steps to the right and up. The steps are round numbers, so that corners line up.
@@ -91,7 +92,7 @@ pub fn Cursor.at_next_stop(self, design: Design, steps: Int) -> Cursor? {
   Cursor.sent_to(points[next])
 }
 
-pub fn Cursor.on_edge(design: Design, edge: Size) -> Cursor? {
+pub fn Cursor.on_edge(design: Design, edge: Size) -> Cursor {
   Cursor.sent_to(design.point_on(design.layout.edges[edge], 0.5), edge)
 }
 

@@ -21,7 +21,7 @@ test "the cursor snaps to a corner, a landmark or the outline, if one is near" {
 }
 
 test "a cursor that was sent somewhere snaps only to what's exactly there" {
-  beside = Cursor.sent_to(vec(1.001, 0.0)) else panic("it's in range")
+  beside = Cursor.sent_to(vec(1.001, 0.0))
   expect beside.target(one_block(), viewport) == :free(vec(1.001, 0.0))
   expect Cursor { ..beside, at: vec(1.0, 0.0) }.target(one_block(), viewport) == :on_wing(0.0)
 }

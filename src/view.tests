@@ -222,7 +222,7 @@ test "naming each edge that p goes to makes a grid ready" {
 test "p goes to a covered wing, a count that's too large, or an edge that bulges out of range" {
   far = "g0 1e6\r g0 9e5\r g1e5 9e5\r g1e5 1e6\r g5e4 1e6\r)" + "enwall\r".repeat(3)
   (keys, message, place) = each(
-    ("g-1 -1\r g2 -1\r g2 1\r g-1 1\r " + "pnwall\r".repeat(4), "A block covers", "x 0.5  y 0"),
+    ("g-1 -1\r g2 -1\r g2 1\r g-1 1\r " + "enwall\r".repeat(4), "A block covers", "x 0.5  y 0"),
     ("tg3.5 0\rc9999999\r", "That's over 10,000,000 cells", "x 2.5  y 0"),
     (far, "E4 needs a boundary name.", "x 50000  y 1000000"),
   )
