@@ -109,3 +109,7 @@ test "an edge may not go round a corner of the trailing edge, however it's liste
       .has(:edge_rounds_tail(0))
   }
 }
+
+test "a C-grid is refused if it would be out of range" {
+  expect around(Wing(outline_file.parse("1 1e6\n0 0\n1 -1e6"), 90.0)) fails _
+}
