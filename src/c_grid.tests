@@ -113,3 +113,8 @@ test "an edge may not go round a corner of the trailing edge, however it's liste
 test "a C-grid is refused if it would be out of range" {
   expect around(Wing(outline_file.parse("1 1e6\n0 0\n1 -1e6"), 90.0)) fails _
 }
+
+test "any outline that's accepted gets a C-grid or a refusal, without a panic" (angle: wing.Angle) {
+  (top, bottom) = (each(1e-9, 0.1, 1e6), each(0.0, -0.1, -1e6))
+  _ = reviewed(outline_file.parse("1 {top}\n0 0\n1 {bottom}"), each(angle, 90.0, -90.0)) catch _ {}
+}
