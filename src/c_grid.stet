@@ -1,8 +1,8 @@
 // The usual first layout for a wing: blocks that wrap round the nose in a C, and trail behind it.
 import ./bunching { Bunching }
 import ./four
-import ./layout { Layout, Place, Settings, Sketch, Stroke }
-import ./plane { vec }
+import ./layout { FreePoint, Layout, Place, Settings, Sketch, Stroke }
+import ./plane { Vec, vec }
 import ./wing { Station, Wing }
 
 // In chords from the nose. The inlet is a half circle that ends above and below the shoulders.
@@ -35,7 +35,7 @@ fn half(
 ) -> List<Sketch> {
   (nose, ahead) = (Place.on_wing(model.nose), Place.free(vec(shoulder_x - half_height, 0.0)))
   over_shoulder = Place.free(vec(shoulder_x, wall_y))
-  over_tail = Place.free(vec(model.point_at(tail).x + 0.25, wall_y))
+  over_tail = in_range(vec(model.point_at(tail).x + 0.25, wall_y))
   outward = Settings { bunching: Bunching { toward: :start, ratio: 30.0 } }
   inward = outward.flipped()
   front = [
@@ -67,7 +67,11 @@ fn half(
 
 fn downstream(ratio: bunching.Ratio) -> Bunching { Bunching { toward: :start, ratio } }
 
-fn at_outlet(model: Wing, tail: Station) -> Place { :free(vec(outlet_x, model.point_at(tail).y)) }
+fn at_outlet(model: Wing, tail: Station) -> Place {
+  in_range(vec(outlet_x, model.point_at(tail).y))
+}
+
+fn in_range(point: Vec) -> Place { :free(FreePoint.of(point) else fail layout.Refusal.too_far) }
 
 // Turns a clockwise mirror image counterclockwise. Each side still bulges outward if it did.
 fn mirrored(sketch: Sketch) -> Sketch {

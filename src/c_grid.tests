@@ -111,7 +111,7 @@ test "an edge may not go round a corner of the trailing edge, however it's liste
 }
 
 test "a C-grid is refused if it would be out of range" {
-  expect around(Wing(outline_file.parse("1 1e6\n0 0\n1 -1e6"), 90.0)) fails _
+  expect around(Wing(outline_file.parse("1 1e6\n0 0\n1 -1e6"), 90.0)) fails :too_far
 }
 
 test "any outline that's accepted gets a C-grid or a refusal, without a panic" (angle: wing.Angle) {

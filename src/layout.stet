@@ -133,6 +133,7 @@ pub table Refusal   | message: LogLine {
   repeated_corner   | "a block needs four different corners"
   side_taken        | "there's already a block on that side of an edge"
   different_demands | "that would join two edges that ask for different numbers of cells"
+  too_far           | "a corner would be over a million chords from the wing"
 }
 
 pub Refusal is Shown {
