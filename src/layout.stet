@@ -80,6 +80,26 @@ pub type Layout {
   claim every index, edge in @edges {
     has_side(@blocks, index, false) and has_side(@blocks, index, true) == edge.is_shared
   }
+  // Blocks that meet use the same corners and the same edge, so they can't each have their own.
+  claim are_distinct(@corners) and has_no_twins(@edges, @corners)
+
+spec fn are_distinct(corners: [Place]) -> Bool {
+  every at, corner in corners {
+    every earlier in 0..at { corners[earlier] != corner }
+  }
+}
+
+// Whether no two edges join the same corners, unless they go round opposite sides of the wing.
+spec fn has_no_twins(edges: [Edge], corners: [Place]) -> Bool {
+  every at, edge in edges {
+    every earlier in 0..at {
+      (edges[earlier].from, edges[earlier].to) != (edge.from, edge.to)
+        and if (edges[earlier].to, edges[earlier].from) == (edge.from, edge.to) {
+          corners.get(edge.from) is some(:on_wing(_)) and corners.get(edge.to) is some(:on_wing(_))
+        }
+    }
+  }
+}
 
 pub spec fn has_side(blocks: [Block], edge: Int, is_reversed: Bool) -> Bool {
   any block in blocks {
@@ -154,7 +174,10 @@ pub fn Layout.of(sketches: [Sketch]) -> Layout {
   layout
 }
 
-pub fn Layout.sketches(self) -> List<Sketch> {
+pub fn Layout.sketches(self) -> List<Sketch> { @sketches_at(@corners) }
+
+// The blocks, as they'd be with their corners at these places.
+fn Layout.sketches_at(self, places: [Place]) -> List<Sketch> {
   claim result.size == @blocks.size
   claim every index, block in @blocks {
     every at in 0..4 {
@@ -163,7 +186,7 @@ pub fn Layout.sketches(self) -> List<Sketch> {
   }
 
   @blocks.map(block => four.map(block.sides, side => {
-    Stroke { corner: @corners[@start_of(side)], side: @settings_of(side) }
+    Stroke { corner: places[@start_of(side)], side: @settings_of(side) }
   }))
 }
 
@@ -229,6 +252,7 @@ fn add_side(
   settings: Settings,
 ) -> Side {
   claim if succeeds { ends_of(result, edges) == (from, to) }
+  claim if has_no_twins(old edges, corners) { has_no_twins(edges, corners) }
   claim if succeeds {
     keeps_edges(old edges, edges) and asks_for(edges, result, settings.cells)
   }
@@ -288,9 +312,9 @@ pub fn Layout.with_corners_moved(self, moves: [(Size, Place)]) -> Layout {
     every at in 0..@blocks.size { keeps_demands(self, at, result, at) }
   }
 
-  var moved = copy self
-  for (corner, place) in moves { moved.corners[corner] = place }
-  Layout.of(moved.sketches())
+  var places = copy @corners
+  for (corner, place) in moves { places[corner] = place }
+  Layout.of(@sketches_at(places))
 }
 
 pub fn Layout.change_edge<E>(edit self, edge: Size, change: fn(edit Settings) fails E) {
