@@ -74,7 +74,8 @@ These hold for every drawing. They speak of calls that return, so they don't rul
 - Only a ready grid can be written out, and trying to export one that isn't ready writes nothing.
   The file's text is only tested.
 - A design that has changed, by undo or redo too, counts as unsaved until a save of that very design
-  has succeeded. When a save is made, and what it writes, is only tested.
+  has succeeded, and leaving the editor fails unless the design is saved. How that failure is
+  reported, when the other saves are made, and what a save writes, is only tested.
 - Nothing but saving and exporting changes a file.
 
 ## What's checked at run time

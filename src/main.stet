@@ -125,9 +125,11 @@ fn run_on_screen(edit state: State, grid_path: Path) -> ui.Ending {
   ending
 }
 
-fn run(options: Options) -> ui.Ending {
-  var state = load(options)
-  ending = run_on_screen(edit state, options.grid.path())
+fn run_and_save(edit state: State, grid_path: Path) -> ui.Ending {
+  // However the editor is left, it's reported as a failure unless the last change is saved.
+  claim if succeeds { state.app.save_status is :saved }
+
+  ending = run_on_screen(edit state, grid_path)
   state.save() catch e {
     design_file.print(state.app.design.value) catch _ {
       fail Failure { message: "can't save the design, or print it: {e}" }
@@ -137,6 +139,11 @@ fn run(options: Options) -> ui.Ending {
   }
 
   ending
+}
+
+fn run(options: Options) -> ui.Ending {
+  var state = load(options)
+  run_and_save(edit state, options.grid.path())
 }
 
 fn main() -> u8 {
