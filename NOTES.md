@@ -11,7 +11,12 @@
   export.
 - **How few cells may an edge on the wing have?** Its cells have straight sides, so they always shave
   the wing's curves a little. That keeps a grid from being ready only if they reach the wing's middle,
-  midway between its surfaces at half chord.
+  midway between its surfaces at half chord. So a grid is ready although a single cell cuts off the
+  front 40% of the wing, or the underside of a cambered one. The alternative is a limit on how far a
+  cell's side may stray from the outline, such as 1% of the chord, which would refuse coarse grids.
+- **Should two arcs be able to join the same two corners?** Here they're always one shared edge, so an
+  O-grid needs at least three blocks round the wing, and one of two halves is inside out. The
+  alternative is a key that splits a shared edge in two.
 - **How large can a grid be?** The spec gives no limit. One of more than ten million cells isn't
   filled or ready, so that a slip in typing a count can't use up the memory and end the session.
 
@@ -46,7 +51,8 @@
   `_` and `-`. A shared edge isn't a boundary.
 - Corners, edges and blocks may be numbered afresh when blocks are deleted, joined or opened.
 - An outline from a file is scaled to one chord with its nose at the origin, and its points are joined
-  by straight lines. It has to begin at the trailing edge, and not cross or touch itself.
+  by straight lines. It has to begin and end in the last tenth of the chord, and not cross or touch
+  itself.
 - A NACA section has a sharp trailing edge. A design keeps the section that it began with.
 - The wing turns about its quarter chord, and takes along only the corners that are on it.
 - A change is saved within half a second of being shown, or sooner if another key comes, and on

@@ -80,7 +80,8 @@ These hold for every drawing. They speak of calls that return, so they don't rul
 
 ## What's checked at run time
 - After each change that leaves no conflict and no inside-out cell: that no blocks overlap, that no
-  edge cuts through the wing or goes round its trailing edge, and that no block covers the wing.
+  edge cuts through the wing or goes round its trailing edge, and that no cell reaches the wing's
+  middle. Cells that stand on the wing can still cut off other parts of it, if they're very few.
 - After each change: that the grid has no more than ten million cells.
 - On opening: that the design's file is one, and that an outline is a wing's.
 - Before a save, that nobody else has changed the design's file. Before an export, that its file is
@@ -95,7 +96,9 @@ bend, snap, join, move and extend them at random.
 - Saving: within half a second, before the next key, on leaving, and through a power cut, a full disk
   or a second editor. slow/hang_up.py closes the terminal while a large grid is being filled.
   A saved design reads back the same.
-- The shapes of the wing and the edges, bunching, skew, the keys, the picture and the panel.
+- The shapes of the wing and the edges, finding the trailing edge's corners, bunching, skew, the keys,
+  the picture and the panel.
 
 The largest grid, of ten million cells, takes about a second to fill, two more to export, and 1.5 GB
-of memory to edit. If they're all in one row, it's ten times slower and needs twice the memory.
+of memory to edit. If they're all in one row, it's ten times slower and needs twice the memory,
+and any key takes about three seconds.

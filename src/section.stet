@@ -10,7 +10,7 @@ const naca_points_per_surface = 500
 pub type NacaCode = Text where is_naca_code(it), "must be a four-digit NACA section, such as 2412"
 
 // An outline runs counterclockwise, from the trailing edge over the top to the nose and back
-// underneath. It ends where it began unless the trailing edge is blunt.
+// underneath. If it doesn't end where it began, a straight line closes it.
 pub type Outline = List<Vec> where outline_fault(it) is none, "isn't the outline of a wing"
 
 pub data Listing { name: Text, points: Outline }

@@ -26,7 +26,7 @@ pub type Wing {
   // How far round each of those points is, from 0 to 1.
   fractions: List<F64>,
   pub readonly nose: Station,
-  // A sharp trailing edge has one corner. A blunt one has its upper corner and then its lower.
+  // A sharp trailing edge has one corner. A blunt one has several, from the upper to the lower.
   pub readonly tails: List<Station>,
   // A place deep inside, midway between the surfaces at half chord.
   pub readonly core: Vec,
