@@ -24,7 +24,8 @@ fn demands_reaching(layout: Layout) -> List<Set<Int>> {
     if edge.settings.cells is some(asked) { reached[at].add(asked) }
   }
 
-  for _ in layout.blocks {
+  // Each pass reaches at least one more edge, until there are no more.
+  for _ in layout.edges {
     for block in layout.blocks {
       for at, side in block.sides {
         across = copy reached[block.sides[(at + 2) % 4].edge]
@@ -41,6 +42,12 @@ test "the counts match a plain model" (tiles: List<Tile>, demands: List<(u8, Few
 }
 
 test "the counts match it around a wing too" (drawing: Drawing) {
+  expect_plain_counts(drawing.design().layout)
+}
+
+test "a chain may cross every block twice" {
+  drawing = Drawing { model: :blunt, pattern: :teardrop, edits: [:join(29, 170), :ask(151, 0)] }
+  expect carry(drawing.design().layout).cells.all(cells => cells == 1)
   expect_plain_counts(drawing.design().layout)
 }
 
