@@ -51,8 +51,7 @@ These hold for every drawing. They speak of calls that return, so they don't rul
   demands, and its blocks lead from one of them to another that differs. How that's worded and drawn
   is only tested.
 - Blocks that have a side between the same two corners share one edge, unless both corners are on the
-  wing. No two corners are given the same place. That a cursor near a corner snaps to it is only
-  tested.
+  wing, and no corner is listed twice. That a cursor near a corner snaps to it is only tested.
 - When a block is added or deleted, or corners are moved, joined or opened, each block that remains
   keeps its demands. That such an edit is accepted when it should be is only tested.
 
