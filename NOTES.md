@@ -1,24 +1,7 @@
 # Notes
 
 ## Open questions about the spec
-- **Which file format does the solver read?** The spec asks for numbered points and cells with
-  boundary names, and names no format. The program writes SU2's, which is plain text and has just
-  those.
-- **Should a conflicting demand be refused?** Here it's kept and traced, since only the researcher
-  knows which of the two is the wrong one. The blocks that depend on it stay empty until she decides.
-- **What counts as badly skewed?** A cell is skewed when a corner is more than 45° from square, and
-  badly skewed beyond 72° (equiangle skewness 0.5 and 0.8). Skew is colored, and doesn't stop an
-  export.
-- **How few cells may an edge on the wing have?** Its cells have straight sides, so they always shave
-  the wing's curves a little. That keeps a grid from being ready only if they reach the wing's middle,
-  midway between its surfaces at half chord. So a grid is ready although a single cell cuts off the
-  front 40% of the wing, or the underside of a cambered one. The alternative is a limit on how far a
-  cell's side may stray from the outline, such as 1% of the chord, which would refuse coarse grids.
-- **Should two arcs be able to join the same two corners?** Here they're always one shared edge, so an
-  O-grid needs at least three blocks round the wing, and one of two halves is inside out. The
-  alternative is a key that splits a shared edge in two.
-- **How large can a grid be?** The spec gives no limit. One of more than ten million cells isn't
-  filled or ready, so that a slip in typing a count can't use up the memory and end the session.
+There are none.
 
 ## Rules that must always hold
 1. Opposite sides of a block have the same number of cells.
@@ -30,18 +13,56 @@
    part of its boundary.
 6. What I've drawn isn't lost: it's saved as I work, and a file that isn't my design is never saved
    over.
+7. In a ready grid, every cell that I gave a size has it, apart from the rounding of points, whatever
+   I've changed since. If it can't, I'm shown the edge.
+8. A size never changes a number of cells.
+9. A design without sizes, however old, opens and exports exactly as it did before there were sizes.
 
 ## Other rules
+- The export is in SU2's format.
+- A conflicting demand is kept and traced. The blocks that depend on it stay empty until it's settled.
+- A cell is skewed when a corner is more than 45° from square, and badly skewed beyond 72°
+  (equiangle skewness 0.5 and 0.8). Skew is colored, and doesn't stop an export.
+- A coarse wall may be ready. Its cells may shave any amount off the wing, unless they reach the
+  wing's middle, midway between its surfaces at half chord.
+- Two arcs that join the same two corners are one shared edge, so an O-grid needs three blocks.
+- A grid of more than ten million cells isn't filled or ready.
 - Edges that are tied together have 8 cells if none of them asks for a number.
 - Bunching isn't carried to other edges unless `B` is pressed. Its ratio is the largest cell over the
   smallest, and `r` on an evenly spaced edge bunches it toward its first corner.
+- `z` takes two entries, for an edge's first and last cells: a positive number of chords, `y` and a
+  positive y+, or `-` for a free end. Nothing, or `- -`, spaces it evenly. All else is refused.
+- Sizes and growth are measured along the edge, so on an arc or the wing they follow the curve.
+- With one size, each cell is the same factor times the one before. With two, that factor itself
+  changes by a constant factor from cell to cell.
+- A size stays with its corner through every edit, and an edge that's opened gives its sizes to both
+  halves.
+- An edge has sizes or bunching, never both. `z` replaces its bunching. `b` and `r` drop its sizes,
+  say so, and act as on an evenly spaced edge. `B` replaces whichever the tied edges had.
+- Edges that join keep the sizes of both, in place of any bunching.
+- A Reynolds number is from 1e3 to 1e9, and only undo takes it away. A y+ is
+  y+ / (Re × √(0.013 / Re^(1/7))) chords, and is refused until there's a Reynolds number.
+- An edge can't have its sizes if together they reach its length (to the nearest billionth of a
+  chord), if it has no more cells than sizes, or if one is under 1e-7 chords. Nor can it if its file
+  was edited to give it a y+ and no Reynolds number. The demand is kept, the edge is at fault, and
+  only the blocks on that edge stay empty.
+- Sizes that can be had, but leave the other cells too thin to export, show as inside-out cells.
+- An edge's growth is the largest ratio of two neighboring cells' lengths, longer over shorter. It's
+  1.00 for a single cell, and isn't shown for an edge that isn't divided.
+- A jump is the larger area over the smaller of two cells that share a side, within a block or across
+  blocks, leaving out inside-out cells. It's measured on the rounded points, so one that's shown as
+  2.00 may be just over 2.
+- Every cell in a jump over 2 is counted, but a skewed one keeps its own color and mark. `v` is
+  refused if no two cells make a jump. Growth and jumps never stop an export.
+- At 80 by 24, the help shows every key, and the panel its first problem.
 - A cell that's dented, has a flat corner or has collapsed counts as inside out.
 - Points are rounded to a billionth of a chord before they're checked. Corners lie within a million
   chords of the wing.
 - Blocks join only along whole edges. A corner that touches the middle of another block's edge keeps
   the grid from being ready, and a gap beside one shows as edges that need names.
 - A corner that's moved onto another joins it, unless that would merge two edges that ask for
-  different numbers of cells.
+  different numbers of cells, or for different sizes at one corner. A y+ always differs from a size
+  in chords.
 - Snapping a shared edge to the wing opens it into two, one along each surface.
 - An edge can't follow the wing round its trailing edge. That needs a corner, or two if it's blunt.
 - The trailing edge's corners are the points in the last tenth of the chord where the outline turns
