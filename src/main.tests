@@ -224,3 +224,30 @@ test "an export to a full disk says so, and leaves the last one whole" with scen
     expect quit(editor) == 0 and read_file("wing.su2") == "NDIME= 2\n"
   })
 }
+
+// As the program wrote it before there were sizes, apart from the spaces.
+const old_design = `{"section":{"naca":"0012"},"angle":3,"blocks":[[`
+  + `{"corner":{"free":{"x":0,"y":2}},`
+  + `"side":{"cells":3,"bunching":{"toward":"start","ratio":4},"bend":15,"name":"wall"}},`
+  + `{"corner":{"free":{"x":1,"y":2}},`
+  + `"side":{"cells":1,"bunching":{"toward":"nowhere","ratio":5},"bend":0,"name":"wall"}},`
+  + `{"corner":{"free":{"x":1,"y":3}},`
+  + `"side":{"bunching":{"toward":"nowhere","ratio":5},"bend":0,"name":"wall"}},`
+  + `{"corner":{"free":{"x":0,"y":3}},`
+  + `"side":{"bunching":{"toward":"nowhere","ratio":5},"bend":0,"name":"wall"}}]]}`
+
+test "a design from before there were sizes is exported and saved as it was" with scenarios {
+  scenarios.run(main, autostart: false, () => {
+    write_file("wing.json", old_design)
+    editor = start()
+    press(editor, "a5\rux", "Exported 8 points and 3 cells")
+    expect quit(editor) == 0
+    expect (read_file("wing.json") else "").words().list().join("") == old_design
+    expect (read_file("wing.su2") else "").contains("""
+      0.142356806 1.983960240 4
+      0.428371210 1.967898016 5
+      0.666666667 3.000000000 6
+      0.333333333 3.000000000 7
+      """)
+  })
+}

@@ -1,5 +1,6 @@
 #!/usr/bin/env python3
 """Makes grids with the built program, and checks each exported file as a solver would read it."""
+import hashlib
 import math
 import os
 from fractions import Fraction
@@ -77,6 +78,10 @@ C_GRID_AIR = 64 * math.sin(math.pi / 32) + 3.75 * 4 - WING_AREA
 
 # The C-grid, whose points on the wing have to be on the outline of NACA 0012.
 run("tx")
+
+# It has no sizes, so it's exported byte for byte as it was before there were any.
+digest = hashlib.sha256(open("wing.su2", "rb").read()).hexdigest()
+assert digest == "a5d37393e52859a00f48e6bd38ff452514d2d6aaf2da45a7b1685843cbd29034"
 for x, y in check(C_GRID_NAMES, 3072, C_GRID_AIR):
     assert abs(abs(y) - thickness(max(x, 0))) < 1e-5, (x, y)
 
