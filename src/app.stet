@@ -169,7 +169,12 @@ fn App.selected_edge(self) -> Size { @cursor.selected_edge(@design.value) else f
 fn App.change<E>(edit self, edit_design: fn(edit Design) fails E) {
   var changed = copy @design.value
   edit_design(edit changed)
-  if changed.layout == @design.layout and changed.angle == @design.angle { return }
+  if changed.layout == @design.layout
+      and changed.angle == @design.angle
+      and changed.reynolds == @design.reynolds {
+    return
+  }
+
   @earlier.push(@design)
   @undone.clear()
   @adopt(Frozen.of(changed))
@@ -302,6 +307,7 @@ fn App.submit(edit self, viewport: Viewport) {
     })
     :boundary(name) => @change_edge(settings => settings.name = name)
     :angle(angle) => @change(design => design.set_angle(angle))
+    :reynolds(reynolds) => @change(design => design.reynolds = reynolds)
     :place(point) => @point(Cursor.sent_to(point), viewport)
   }
 

@@ -69,6 +69,7 @@ pub table for_key(key: Key, has_shift: Bool) -> Command? {
   :char('r')               | _     => :ask(:ratio)
   :char('n')               | _     => :ask(:boundary)
   :char('a')               | _     => :ask(:angle)
+  :char('R')               | _     => :ask(:reynolds)
   :char('b')               | _     => :next_bunching
   :char('B')               | _     => :spread_bunching
   :char(')')               | _     => :bend(bend_step)
@@ -116,6 +117,7 @@ pub const help: [(Topic, Str, Str)] = [
   (:edges, "( )", "bend it into an arc"),
   (:edges, "n", "name it as a boundary"),
   (:whole, "a", "set the angle of attack"),
+  (:whole, "R", "set the Reynolds number"),
   (:whole, "u U", "undo, redo"),
   (:whole, "x", "export it, if it's ready"),
   (:whole, "q", "quit"),

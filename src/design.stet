@@ -2,6 +2,7 @@
 import ./layout { Edge, Layout, Place }
 import ./plane { Bounds, Vec }
 import ./section { Section }
+import ./sizes { Reynolds }
 import ./wing { Angle, Station, Wing }
 
 // How many straight pieces stand for an arc when it's drawn or searched.
@@ -16,14 +17,22 @@ pub type Design {
   pub readonly angle: Angle,
   pub readonly wing: Frozen<Wing>,
   pub layout: Layout,
+  pub reynolds: Reynolds?,
 }
 
 pub fn Design.new(
   section: Section,
   angle: Angle = 0.0,
   take layout: Layout = Layout.empty(),
+  reynolds: Reynolds? = none,
 ) -> Design {
-  Design { section: Frozen.of(section), angle, wing: Frozen.of(Wing(section, angle)), layout }
+  Design {
+    section: Frozen.of(section),
+    angle,
+    wing: Frozen.of(Wing(section, angle)),
+    layout,
+    reynolds,
+  }
 }
 
 pub fn Design.set_angle(edit self, angle: Angle) {

@@ -8,7 +8,8 @@ import ./samples { Tile, row, tiled }
 with Fs, Disk, FileInfo, FileControl = FakeDisk.new()
 
 fn has_same_parts(a: Design, b: Design) -> Bool {
-  (a.section.value, a.angle, a.layout) == (b.section.value, b.angle, b.layout)
+  (a.section.value, a.angle, a.layout, a.reynolds)
+    == (b.section.value, b.angle, b.layout, b.reynolds)
 }
 
 fn with_blocks(count: Size) -> Design { Design(:naca("2412"), layout: row(count)) }
@@ -16,6 +17,7 @@ fn with_blocks(count: Size) -> Design { Design(:naca("2412"), layout: row(count)
 test "a design reads back the same" (
   tiles: List<Tile>,
   angle: Angle,
+  reynolds: Reynolds?,
   changes: List<(u8, Settings)>,
 ) {
   var drawn = tiled(tiles)
@@ -25,7 +27,7 @@ test "a design reads back the same" (
     }
   }
 
-  design = Design(:naca("2412"), angle, drawn)
+  design = Design(:naca("2412"), angle, drawn, reynolds)
   expect has_same_parts(decode(encode(design)), design)
 }
 
@@ -45,6 +47,7 @@ test "a file that was edited into nonsense is refused" {
   (from, to) = each(
     (`"2412"`, `"24"`),
     (`"angle": 0`, `"angle": 200`),
+    (`"angle": 0`, `"angle": 0, "reynolds": 999`),
     (`"bend": 0`, `"bend": 0, "cells": 0`),
     (`"bend": 0`, `"bend": 0, "name": "two words"`),
     (`"bend": 0`, `"bend": 0, "cels": 4`),

@@ -5,6 +5,7 @@ import ./app { App }
 import ./camera { Viewport }
 import ./command { Topic }
 import ./layout
+import ./notation
 import ./panel
 import ./question { Question }
 import ./scene
@@ -81,6 +82,7 @@ fn title_bar(app: App) {
       width: :fixed(verdict.size),
     )
     ui.label("{app.design.section.value.title()} at {app.design.angle}°", width: :fill)
+    if app.design.reynolds is some(reynolds) { ui.label("Re {notation.scientific(reynolds)}") }
     ui.label(
       "x {app.cursor.at.x.round_to(7) + 0.0}  y {app.cursor.at.y.round_to(7) + 0.0}",
       style: muted,

@@ -175,6 +175,13 @@ test "the wing turns, and the grid goes with it" {
   expect after("ta90\r").starts_with(" NOT READY ") and after("ta90\ru").starts_with(" READY ")
 }
 
+test "the Reynolds number is shown, and can be undone" {
+  expect after("R6e6\r").lines()[0].contains("Re 6e6")
+  expect after("R6e6\rR250000\r").lines()[0].contains("Re 2.5e5")
+  expect after("R6e6\rR250000\ru") == after("R6e6\r") and after("R6e6\ru") == after("")
+  expect after("R999\r").contains("Can't do that: type a number from 1e3 to 1e9.")
+}
+
 // The panel's text, with its lines run together.
 fn panel_after(keys: Str) -> Text {
   var rig = Rig()
@@ -319,5 +326,6 @@ test "whatever is pressed, the verdict is about the grid that's shown" (
 }
 
 test "each question's hint and complaint fit on the screen" {
-  expect not after("{typed_square}{each("c", "r", "n", "a", "g")}{each("", "?\r")}").contains("…")
+  expect not after("{typed_square}{each("c", "r", "n", "a", "R", "g")}{each("", "?\r")}")
+    .contains("…")
 }
