@@ -51,6 +51,8 @@ test "a file that was edited into nonsense is refused" {
     (`"bend": 0`, `"bend": 0, "cells": 0`),
     (`"bend": 0`, `"bend": 0, "name": "two words"`),
     (`"bend": 0`, `"bend": 0, "cels": 4`),
+    (`"bend": 0`, `"bend": 0, "sizes": {}`),
+    (`"bend": 0`, `"bend": 0, "sizes": {"first": {"chords": 0}}`),
     (`"y": 3`, `"y": 3e9`),
     (`"y": 3`, `"y": 2`),
   )
@@ -58,6 +60,12 @@ test "a file that was edited into nonsense is refused" {
   text = encode(with_blocks(1)).utf8_lossy()
   expect text.contains(from)
   expect decode(text.replace(from, to)) fails _
+}
+
+test "a file that was edited to give an edge both sizes and bunching is refused" {
+  drawn = samples.sized(row(1), 0, :chords(0.1), none)
+  text = encode(Design(:naca("0012"), layout: drawn)).utf8_lossy()
+  expect decode(text).layout == drawn and decode(text.replace("nowhere", "start")) fails _
 }
 
 test "the second of two editors doesn't save over the first" {

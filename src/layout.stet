@@ -5,6 +5,7 @@
 import ./bunching { Bunching }
 import ./four
 import ./plane { Vec }
+import ./sizes { CellSize, Sizes }
 import ./wing { Station }
 
 pub type FreePoint = Vec where plane.is_in_range(it), "is too far from the wing"
@@ -31,26 +32,51 @@ fn is_name(text: Str) -> Bool {
 pub data Settings {
   cells: Cells? = none,
   bunching: Bunching = Bunching {},
+  sizes: Sizes? = none,
   bend: Bend = 0,
   name: Name? = none,
-}
+} where sizes is none or bunching.toward is :nowhere, "can't have both sizes and bunching"
 
 pub fn Settings.flipped(self) -> Settings {
-  Settings { ..self, bunching: @bunching.flipped(), bend: -@bend }
+  Settings {
+    ..self,
+    bunching: @bunching.flipped(),
+    sizes: @sizes.map(sizes => sizes.flipped()),
+    bend: -@bend,
+  }
 }
 
-// Combines the settings of two edges that become one. A demand for cells is never dropped.
+// These sizes take the place of any others, and of any bunching. With none, it's evenly spaced.
+pub fn Settings.with_sizes(self, sizes: Sizes?) -> Settings {
+  Settings { ..self, bunching: Bunching {}, sizes }
+}
+
+// Combines the settings of two edges that become one. A demand for cells or for a size is never
+// dropped.
 fn Settings.merged(self, other: Settings) -> Settings {
   if @cells is some(mine) and other.cells is some(theirs) and mine != theirs {
     fail Refusal.different_demands
   }
 
+  // An edge with sizes has no bunching, and that wins over the other's.
+  keeps_bunching = @sizes is not none or (other.sizes is none and @bunching.toward is not :nowhere)
   Settings {
     cells: @cells else other.cells,
-    bunching: if @bunching.toward is :nowhere { other.bunching } else { @bunching },
+    bunching: if keeps_bunching { @bunching } else { other.bunching },
+    sizes: merged_sizes(@sizes, other.sizes),
     bend: if @bend == 0 { other.bend } else { @bend },
     name: @name else other.name,
   }
+}
+
+fn merged_sizes(mine: Sizes?, theirs: Sizes?) -> Sizes? {
+  (some(a), some(b)) = (mine, theirs) else return mine else theirs
+  Sizes { first: agreed_size(a.first, b.first), last: agreed_size(a.last, b.last) }
+}
+
+fn agreed_size(mine: CellSize?, theirs: CellSize?) -> CellSize? {
+  if mine is some(a) and theirs is some(b) and a != b { fail Refusal.different_sizes }
+  mine else theirs
 }
 
 // One block by itself: each of its corners counterclockwise, with the side that starts there.
@@ -153,6 +179,7 @@ pub table Refusal   | message: LogLine {
   repeated_corner   | "a block needs four different corners"
   side_taken        | "there's already a block on that side of an edge"
   different_demands | "that would join two edges that ask for different numbers of cells"
+  different_sizes   | "that would join two edges that ask for different sizes at one corner"
   too_far           | "a corner would be over a million chords from the wing"
 }
 

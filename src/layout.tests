@@ -1,4 +1,4 @@
-import ./samples { Few, Tile, edge_between, free, row, square, tiled }
+import ./samples { Few, Tile, edge_between, free, row, sized, square, tiled }
 
 test "neighbors share an edge and its corners" {
   layout = row(2)
@@ -67,6 +67,51 @@ test "a shared edge isn't a boundary, even if it was named" {
   expect layout.boundary_name(layout.edges[1]) == "outlet"
   layout = layout.with_block(square(1, 2))
   expect layout.boundary_name(layout.edges[1]) is none
+}
+
+// Each size, with the corner that it's at and the one at the other end of its edge.
+fn Layout.sizes_by_place(self) -> List<(Place, Place, CellSize)> {
+  var found = List<(Place, Place, CellSize)>()
+  for edge in @edges {
+    (from, to) = (@corners[edge.from], @corners[edge.to])
+    if edge.settings.sizes?.first is some(size) { found.push((from, to, size)) }
+    if edge.settings.sizes?.last is some(size) { found.push((to, from, size)) }
+  }
+
+  found
+}
+
+test "a size stays with its corner when a neighbor is added, or either block is deleted" {
+  layout = sized(row(1), 1, :chords(0.1), none).with_block(square(1, 2, each(0..4)))
+  expect each(layout, layout.without_block(0), layout.without_block(1)).sizes_by_place()
+    == [(free(1, 2), free(1, 3), :chords(0.1))]
+}
+
+test "an edge that's opened gives its sizes to both halves" {
+  (tail, nose) = (Place.on_wing(0.0), Place.on_wing(0.5))
+  layout = sized(row(2), 1, :y_plus(1.0), none).with_corners_moved([(1, tail), (2, nose)])
+  expect layout.sizes_by_place() == [(tail, nose, :y_plus(1.0)), (tail, nose, :y_plus(1.0))]
+}
+
+// Two squares apart. E2 runs up, and E8, which `joined` puts on it, runs down.
+fn apart() -> Layout { row(1).with_block(square(5, 2)) }
+
+fn joined(layout: Layout) -> Settings {
+  layout.with_corners_moved([(4, free(1, 2)), (7, free(1, 3))]).edges[1].settings
+}
+
+test "a join keeps the sizes of both edges, unless they differ at one corner" {
+  layout = sized(apart(), 1, :chords(0.1), none)
+  expect joined(sized(layout, 7, :chords(0.2), each(none, :chords(0.1)))).sizes
+    == Sizes { first: :chords(0.1), last: :chords(0.2) }
+  expect joined(sized(layout, 7, none, each(:chords(0.2), :y_plus(0.1)))) fails :different_sizes
+}
+
+test "a join keeps sizes in place of bunching, whichever edge had which" {
+  (with_sizes, bunched) = each((1, 7), (7, 1))
+  var layout = sized(apart(), with_sizes, :chords(0.1), :chords(0.1))
+  layout.change_edge(bunched, settings => settings.bunching = Bunching { toward: :end, ratio: 9.0 })
+  expect joined(layout) == Settings { sizes: Sizes { first: :chords(0.1), last: :chords(0.1) } }
 }
 
 expect Name.of(each("", "far field", "a,b", "é")) is none

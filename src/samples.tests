@@ -1,6 +1,7 @@
 // Small layouts for the tests of several modules.
 import ./layout { Layout, Place }
 import ./plane { vec }
+import ./sizes { CellSize, Sizes }
 
 pub fn free(x: Int, y: Int) -> Place { :free(vec(F64(x), F64(y))) }
 
@@ -63,5 +64,10 @@ pub fn demanding(take drawn: Layout, demands: [(u8, Few)]) -> Layout {
 
 pub fn named(take drawn: Layout) -> Layout {
   for edge in 0..drawn.edges.size { drawn.change_edge(edge, settings => settings.name = "wall") }
+  drawn
+}
+
+pub fn sized(take drawn: Layout, edge: Size, first: CellSize?, last: CellSize?) -> Layout {
+  drawn.change_edge(edge, settings => settings = settings.with_sizes(Sizes { first, last }))
   drawn
 }
