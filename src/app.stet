@@ -150,7 +150,7 @@ fn App.places_of(self, problem: Problem) -> List<Cursor> {
     }
     :inside_out(_, cell, _) => [Cursor.sent_to(@review.mesh.center(@review.mesh.cells[cell]))]
     :coverage(:wing_covered) => [Cursor.sent_to(@design.wing.core)]
-    :conflict(_) | :coverage(_) | :unnamed(_) => {
+    :conflict(_) | :unmet_sizes(_, _) | :coverage(_) | :unnamed(_) => {
       problems.edges_at_fault(problem).map(edge => Cursor.on_edge(@design.value, edge))
     }
   }

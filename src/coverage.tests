@@ -181,9 +181,12 @@ test "an edge may end at a corner of a blunt trailing edge, but not go round eit
 
 // The grid, if it's one that `faults` may be asked about.
 fn checkable(design: Design) -> Mesh? {
-  carried = counts.carry(design.layout)
-  grid = mesh.fill(design, carried)
-  if carried.cells.has(none) or quality.assess(grid).inside_out > 0 { none } else { grid }
+  grid = mesh.fill(design, counts.carry(design.layout))
+  if grid.patches.size < design.layout.blocks.size or quality.assess(grid).inside_out > 0 {
+    none
+  } else {
+    grid
+  }
 }
 
 // Whether all of `other` is to the right of one of a cell's sides, or on its line.

@@ -1,8 +1,9 @@
 // A wing with blocks around it, and where in the plane each corner and edge is.
-import ./layout { Edge, Layout, Place }
+import ./layout { Cells, Edge, Layout, Place }
 import ./plane { Bounds, Vec }
+import ./progression { Progression }
 import ./section { Section }
-import ./sizes { Reynolds }
+import ./sizes { Reynolds, SizeFault }
 import ./wing { Angle, Station, Wing }
 
 // How many straight pieces stand for an arc when it's drawn or searched.
@@ -99,6 +100,26 @@ pub fn Design.point_on(self, edge: Edge, fraction: F64) -> Vec {
   half_bend = F64(edge.settings.bend).to_radians() / 2.0
   shortened = (to - from) * ((fraction * half_bend).sin() / half_bend.sin())
   from + plane.rotated(shortened, (fraction - 1.0) * half_bend)
+}
+
+// In chords, along the edge's curve.
+pub fn Design.length(self, edge: Edge) -> F64 {
+  if @stretch(edge) is some(stretch) { return stretch.span * @wing.perimeter }
+  straight = plane.distance(@corner_position(edge.from), @corner_position(edge.to))
+  if edge.settings.bend == 0 { return straight }
+  half_bend = F64(edge.settings.bend).to_radians() / 2.0
+  straight * half_bend / half_bend.sin()
+}
+
+pub fn Design.size_fault(self, edge: Edge, cells: Cells?) -> SizeFault? {
+  (try edge.settings.sizes).fault(@reynolds, @length(edge), cells)
+}
+
+// Returns how far along an edge each of its points is. It must be able to have its sizes.
+pub fn Design.fractions(self, edge: Edge, cells: Cells) -> List<F64> {
+  sizes = edge.settings.sizes else return edge.settings.bunching.fractions(cells)
+  ends = sizes.in_chords(@reynolds) else panic("the sizes have no fault")
+  Progression(ends, @length(edge), cells).fractions()
 }
 
 // Returns a path that has the edge's shape, whatever its number of cells.

@@ -7,6 +7,7 @@ import ./outline_file
 import ./plane { vec }
 import ./samples { Few, edge_between, free }
 import ./section { Section }
+import ./sizes { CellSize, Sizes }
 import ./wing { Wing }
 
 pub type Model = symmetric | cambered | blunt
@@ -22,10 +23,20 @@ pub type Pattern =
 
 pub type Offset = Int where -4 <= it <= 4
 
+pub table Wish | size: CellSize? {
+  free         | none
+  tiny         | :chords(1e-7)
+  small        | :chords(0.01)
+  large        | :chords(0.3)
+  at_wall      | :y_plus(30.0)
+}
+
 // Each `u8` picks a block, a corner or an edge.
 pub type Edit =
   | ask(u8, Few)
   | bunch(u8, Toward)
+  | size(u8, first: Wish, last: Wish)
+  | reynolds(Offset)
   | bend(u8, Offset)
   | snap(u8)
   | nudge(u8, right: Offset, up: Offset)
@@ -40,7 +51,7 @@ pub data Drawing { model: Model, pattern: Pattern, edits: Edits = [] }
 
 // Every edge is named, and an edit that's refused is left out.
 pub fn Drawing.design(self) -> Design {
-  var design = Design(section_of(@model))
+  var design = Design(section_of(@model), reynolds: 1e6)
   design.layout = laid_out(@pattern, design.wing.value) catch _ { panic("the patterns fit") }
   for step in @edits {
     if not design.layout.blocks.is_empty() {
@@ -148,8 +159,16 @@ fn apply(edit design: Design, step: Edit) {
   match step {
     :ask(edge, few) => design.layout.change_edge(Int(edge) % edges, asked => asked.cells = few + 1)
     :bunch(edge, toward) => {
-      design.layout.change_edge(Int(edge) % edges, asked => asked.bunching = Bunching { toward })
+      design.layout.change_edge(Int(edge) % edges, asked => {
+        asked.sizes = none
+        asked.bunching = Bunching { toward }
+      })
     }
+    :size(_, :free, :free) => {}
+    :size(edge, first, last) => {
+      design.layout = samples.sized(design.layout, Int(edge) % edges, first.size, last.size)
+    }
+    :reynolds(power) => design.reynolds = 1e6 * 5.0.powi(power)
     :bend(edge, by) => design.layout.change_edge(Int(edge) % edges, asked => asked.bend = 30 * by)
     :snap(edge) => design.snap_edge(design.layout.edges[Int(edge) % edges])
     :nudge(pick, right, up) => {

@@ -21,9 +21,10 @@ pub data Patch { block: Size, first_cell: Size, first_point: Size, across: Cells
 pub data Mesh {
   points: List<Point> = [],
   cells: List<Cell> = [],
-  // For each edge, its points' numbers from start to end. An edge in a conflict has none.
+  // For each edge, its points' numbers from start to end. An edge that's in a conflict, or can't
+  // have its sizes, has none.
   edge_points: List<List<Size>> = [],
-  // One for each block that has no edge in a conflict.
+  // One for each block whose edges all have points.
   patches: List<Patch> = [],
 }
 
@@ -76,7 +77,11 @@ pub fn fill(design: Design, counts: Counts) -> Mesh {
     invariant mesh.points.size == layout.corners.size + knots.sum(along => max(along.size - 2, 0))
 
     knots.push(
-      if counts.cells[index] is some(cells) { mesh.divide(design, edge, cells) } else { [] }
+      if usable_cells(design, edge, counts.cells[index]) is some(cells) {
+        mesh.divide(design, edge, cells)
+      } else {
+        []
+      }
     )
   }
 
@@ -111,6 +116,11 @@ pub fn fill(design: Design, counts: Counts) -> Mesh {
   mesh
 }
 
+// An edge that can't have its sizes isn't divided at all.
+fn usable_cells(design: Design, edge: Edge, cells: Cells?) -> Cells? {
+  if design.size_fault(edge, cells) is none { cells } else { none }
+}
+
 spec fn numbers_of(knots: [Knot]) -> [Size] { knots.map(knot => knot.number) }
 
 fn Mesh.add_point(edit self, place: Vec) -> Size {
@@ -124,7 +134,7 @@ fn Mesh.divide(edit self, design: Design, edge: Edge, cells: Cells) -> List<Knot
   claim self == Mesh { ..old self, points: @points }
 
   var knots = List<Knot>()
-  for at, fraction in edge.settings.bunching.fractions(cells) {
+  for at, fraction in design.fractions(edge, cells) {
     invariant knots.size == at
       and (at == 0 or knots[0].number == edge.from)
       and (at <= cells or knots[cells].number == edge.to)
@@ -176,8 +186,13 @@ fn in_order(knots: [Knot], is_backward: Bool) -> List<Knot> {
 fn Rim.inner_place(self, column: Size, row: Size) -> Vec {
   (bottom, top, left, right) = (@bottom[column], @top[column], @left[row], @right[row])
   (lean, tilt) = (top.fraction - bottom.fraction, right.fraction - left.fraction)
-  across = (bottom.fraction + left.fraction * lean) / (1.0 - lean * tilt)
-  up = (left.fraction + bottom.fraction * tilt) / (1.0 - lean * tilt)
+  determinant = 1.0 - lean * tilt
+
+  // Sizes can squeeze all four points into two opposite corners. Both lines are then the diagonal,
+  // and the cells around them have collapsed wherever they're taken to cross.
+  if determinant == 0.0 { return bottom.place.mix(top.place, 0.5) }
+  across = (bottom.fraction + left.fraction * lean) / determinant
+  up = (left.fraction + bottom.fraction * tilt) / determinant
 
   last = @bottom.size - 1
   low = @bottom[0].place.mix(@bottom[last].place, across)

@@ -3,11 +3,13 @@ import ./chain { Conflict }
 import ./coverage { Fault }
 import ./layout { block_label, edge_label }
 import ./review { Problem }
+import ./sizes { SizeFault }
 
 pub fn describe(problem: Problem) -> Text {
   match problem {
     :no_blocks => "There are no blocks yet."
     :conflict(conflict) => describe_conflict(conflict)
+    :unmet_sizes(edge, fault) => "{edge_label(edge)} can't have its sizes: {reason_for(fault)}."
     :too_many_cells => "That's over {layout.max_cells.with_commas()} cells, too many to fill in."
     :inside_out(block, _, cells) => {
       "{block_label(block)} has {cells.with_noun("inside-out cell", "inside-out cells")}."
@@ -28,6 +30,15 @@ fn describe_conflict(conflict: Conflict) -> Text {
     + "but they're tied through {conflict.blocks.map(block_label).join(", ")}.{others.join("")}"
 }
 
+fn reason_for(fault: SizeFault) -> Text {
+  match fault {
+    :no_reynolds => "a y+ needs a Reynolds number"
+    :too_small => "one is under {sizes.min_size} chords"
+    :reach_length(length) => "they reach its length, {length.round_to(7)}"
+    :too_few_cells(cells) => "it has only {cells.with_noun("cell", "cells")}"
+  }
+}
+
 fn describe_fault(fault: Fault) -> Text {
   match fault {
     :edges_touch(a, b) if a == b => "{edge_label(a)} runs over itself."
@@ -46,7 +57,7 @@ pub fn edges_at_fault(problem: Problem) -> List<Size> {
     :conflict(conflict) => conflict.demands.map(demand => demand.edge)
     :coverage(:edges_touch(a, b)) => if a == b { [a] } else { [a, b] }
     :coverage(:edge_covered(edge) | :edge_cuts_wing(edge) | :edge_rounds_tail(edge)) => [edge]
-    :unnamed(edge) => [edge]
+    :unmet_sizes(edge, _) | :unnamed(edge) => [edge]
     :no_blocks | :too_many_cells | :inside_out(_, _, _) | :coverage(:wing_covered) => []
   }
 }

@@ -19,6 +19,14 @@ test "a problem is told by the labels of the edges that are at fault" {
       "E5 goes round the trailing edge, which needs a corner.",
       [4],
     ),
+    (
+      :unmet_sizes(0, :reach_length(15.0)),
+      "E1 can't have its sizes: they reach its length, 15.",
+      [0],
+    ),
+    (:unmet_sizes(1, :too_few_cells(2)), "E2 can't have its sizes: it has only 2 cells.", [1]),
+    (:unmet_sizes(2, :too_small), "E3 can't have its sizes: one is under 1e-7 chords.", [2]),
+    (:unmet_sizes(3, :no_reynolds), "E4 can't have its sizes: a y+ needs a Reynolds number.", [3]),
     (:unnamed(5), "E6 needs a boundary name.", [5]),
     (:inside_out(1, 70, 3), "B2 has 3 inside-out cells.", []),
     (:too_many_cells, "That's over 10,000,000 cells, too many to fill in.", []),

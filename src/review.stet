@@ -8,10 +8,12 @@ import ./lattice
 import ./layout { Layout, Name }
 import ./mesh { Mesh, Patch }
 import ./quality { Quality }
+import ./sizes { SizeFault }
 
 pub type Problem =
   | no_blocks
   | conflict(Conflict)
+  | unmet_sizes(edge: Size, SizeFault)
   | too_many_cells
   | inside_out(block: Size, first_cell: Size, cells: Size)
   | coverage(Fault)
@@ -79,6 +81,7 @@ pub fn Review.of(design: Design) -> Review {
 
   carried = counts.carry(design.layout)
   var problems = chain.conflicts(design.layout, carried).map(conflict => Problem.conflict(conflict))
+  problems.append(unmet_sizes(design, carried))
   if design.layout.blocks.is_empty() { problems.push(:no_blocks) }
 
   is_too_large = mesh.cell_count(design.layout, carried) > layout.max_cells
@@ -113,6 +116,17 @@ pub fn Review.of(design: Design) -> Review {
     boundaries,
     problems,
   }
+}
+
+fn unmet_sizes(design: Design, carried: Counts) -> List<Problem> {
+  var problems = List<Problem>()
+  for index, edge in design.layout.edges {
+    if design.size_fault(edge, carried.cells[index]) is some(fault) {
+      problems.push(:unmet_sizes(index, fault))
+    }
+  }
+
+  problems
 }
 
 fn inside_out_blocks(grid: Mesh, assessed: Quality) -> List<Problem> {

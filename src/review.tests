@@ -1,6 +1,7 @@
-import ./layout { Layout }
-import ./plane { vec }
-import ./samples { free, named, row, upright }
+import ./drawings { Drawing, Wish }
+import ./layout { Edge, Layout }
+import ./plane { Vec, distance, vec }
+import ./samples { free, named, row, sized, upright }
 
 fn problems_of(drawn: Layout) -> List<Problem> {
   Review.of(Design(:naca("0012"), layout: drawn)).problems
@@ -87,4 +88,91 @@ test "a conflict doesn't let a huge count be filled in" {
   }
 
   expect problems_of(drawn) is [:conflict(_), :conflict(_), :too_many_cells]
+}
+
+test "sizes that can't be had leave only the blocks on their edge empty" {
+  drawn = sized(named(row(3)), upright(row(3), 1), :chords(1.0), none)
+  grid = Review.of(Design(:naca("0012"), layout: drawn))
+  expect grid.problems == [:unmet_sizes(upright(drawn, 1), :reach_length(1.0))]
+  expect grid.mesh.patches is [Patch { block: 2, across: 8, up: 8, .. }]
+}
+
+test "sizes that leave no room for the other cells give inside-out ones, at any ends" {
+  var drawn = named(row(1))
+  for edge in 0..4 {
+    drawn.change_edge(edge, settings => settings.cells = 12)
+    drawn = sized(drawn, edge, :chords(0.999), none)
+  }
+
+  for edge in 0..4 {
+    if each(false, true) { drawn = sized(drawn, edge, none, :chords(0.999)) }
+  }
+
+  expect problems_of(drawn) is [:inside_out(0, _, _)]
+}
+
+// How far along an edge a point is from one of its ends. This doesn't use the edge's length.
+fn measured(design: Design, edge: Edge, point: Vec, from_start: Bool) -> F64 {
+  path = if from_start { design.shape(edge) } else { design.shape(edge).reversed() }
+  if edge.settings.bend != 0 and not design.layout.follows_wing(edge) {
+    half_bend = F64(edge.settings.bend.abs()).to_radians() / 2.0
+    diameter = distance(path[0], path[path.size - 1]) / half_bend.sin()
+    return diameter * (distance(path[0], point) / diameter).asin()
+  }
+
+  (end, _) = plane.nearest_on_path(path, point)
+  var length = distance(path[end - 1], point)
+  for at in 1..end { length += distance(path[at - 1], path[at]) }
+  length
+}
+
+// Either an edge is named as at fault and has no points, or each of its ends has its size.
+fn expect_sizes_met_or_shown(design: Design) {
+  grid = Review.of(design)
+  for index, edge in design.layout.edges {
+    numbers = grid.mesh.edge_points[index]
+    is_shown = grid.problems.any(problem => problem is :unmet_sizes(at, _) and at == index)
+    expect numbers.is_empty() == (is_shown or grid.counts.cells[index] is none)
+    if numbers.is_empty() { continue }
+
+    ends = [
+      (edge.settings.sizes?.first, numbers[1], true),
+      (edge.settings.sizes?.last, numbers[numbers.size - 2], false),
+    ]
+
+    for (size, number, from_start) in ends {
+      asked = (size else continue).in_chords(design.reynolds) else panic("it has a number")
+      expect measured(design, edge, grid.mesh.points[number].place(), from_start)
+        .is_near(asked, 2e-9)
+    }
+  }
+}
+
+test "each edge of the usual patterns can be given a size, whatever its shape" {
+  var design =
+    Drawing { model: each(drawings.Model.all), pattern: each(drawings.patterns) }.design()
+  design.set_angle(7.0)
+  for edge in 0..design.layout.edges.size {
+    design.layout = sized(design.layout, edge, :chords(0.005), :y_plus(100.0))
+  }
+
+  expect not Review.of(design).problems.any(problem => problem is :unmet_sizes(_, _))
+  expect_sizes_met_or_shown(design)
+}
+
+test "after any edits, a cell has its size or its edge is shown, and no count has changed" (
+  drawing: Drawing,
+  wishes: [(u8, Wish, Wish); 3],
+) {
+  first = wishes.map(((edge, first, last)) => drawings.Edit.size(edge, first, last))
+  edits = [first, copy drawing.edits.first_items(5)].join([])
+  design = Drawing { ..drawing, edits }.design()
+  expect_sizes_met_or_shown(design)
+
+  var plain = copy design
+  for edge in 0..plain.layout.edges.size {
+    plain.layout.change_edge(edge, settings => settings.sizes = none)
+  }
+
+  expect Review.of(design).counts == Review.of(plain).counts
 }

@@ -44,17 +44,15 @@ fn draw_edges(edit picture: Picture, app: App) {
 
     middle = design.point_on(edge, 0.5)
     length = plane.distance(shape[0], shape[shape.size - 1]) / picture.viewport.column_width
+    alarm = Style { ..Ink.fault.style, reverse: true }
     if counts.cells[index] is some(cells) {
-      if is_tied and length >= min_labeled_length {
+      if design.size_fault(edge, cells) is not none {
+        picture.write(middle, edge_label(index), alarm, indent: 1)
+      } else if is_tied and length >= min_labeled_length {
         picture.write(middle, "{cells}", ink.style, indent: 1)
       }
     } else if edge.settings.cells is some(asked) {
-      picture.write(
-        middle,
-        "{edge_label(index)}={asked}",
-        Style { ..Ink.fault.style, reverse: true },
-        indent: 1,
-      )
+      picture.write(middle, "{edge_label(index)}={asked}", alarm, indent: 1)
     }
   }
 }

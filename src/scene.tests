@@ -39,6 +39,15 @@ test "the nearest edge, those tied to it and one that's at fault each have their
   expect style_at(frame, vec(2.0, 2.75)) == Ink.edge.style
 }
 
+test "an edge that can't have its sizes is red, and is named in red even if it's the nearest" {
+  (edge, label) = each((upright(row(3), 2), "E6"), (0, "E1"))
+  frame = drawn(samples.sized(named(row(3)), edge, :chords(1.0), none))
+  expect frame.runs()
+    .join([])
+    .any(run => run.text == label and run.style.color == Ink.fault.style.color)
+  expect (style_at(frame, vec(2.0, 2.75)) == Ink.fault.style) == (edge != 0)
+}
+
 test "the nearest edge and those tied to it show their number of cells" {
   text = drawn(asking(asking(row(3), 0, 37), upright(row(3), 0), 59)).text()
   expect text.count("37") == 2 and not text.contains("59")

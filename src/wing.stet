@@ -25,6 +25,7 @@ pub type Wing {
   pub readonly outline: List<Vec>,
   // How far round each of those points is, from 0 to 1.
   fractions: List<F64>,
+  pub readonly perimeter: F64,
   pub readonly nose: Station,
   // A sharp trailing edge has one corner. A blunt one has several, from the upper to the lower.
   pub readonly tails: List<Station>,
@@ -43,7 +44,8 @@ pub fn Wing.new(section: Section, angle: Angle) -> Wing {
     lengths.push(lengths[at - 1] + plane.distance(points[at - 1], points[at]))
   }
 
-  fractions = lengths.map(length => length / lengths[lengths.size - 1])
+  perimeter = lengths[lengths.size - 1]
+  fractions = lengths.map(length => length / perimeter)
   nose_index = points.find_min_by(point => point.x) else panic("an outline has points")
   nose = station(fractions[nose_index])
   Wing {
@@ -54,6 +56,7 @@ pub fn Wing.new(section: Section, angle: Angle) -> Wing {
       .map(at => station(fractions[at]))
       .sorted_by(tail => station(nose - tail)),
     fractions,
+    perimeter,
   }
 }
 
