@@ -1,6 +1,6 @@
 // The state of the editor, and what each command does to it. There are no ports here.
 import ./c_grid
-import ./bunching { Toward }
+import ./bunching { Bunching, Toward }
 import ./camera { Camera, Viewport }
 import ./chain
 import ./command { Command }
@@ -11,6 +11,7 @@ import ./plane { Bounds, vec }
 import ./problems
 import ./question { Question }
 import ./review { Problem, Review }
+import ./sizes { Sizes }
 
 const zoom_factor = 1.6
 
@@ -110,8 +111,8 @@ fn App.carry_out(edit self, command: Command, viewport: Viewport) {
     :delete_block => @delete_block()
     :lay_c_grid => @lay_c_grid(viewport)
     :ask(question) => @ask(question)
-    :next_bunching => @change_edge(settings => {
-      settings.bunching.toward = Toward.all[(Int(settings.bunching.toward) + 1) % Toward.all.size]
+    :next_bunching => @change_bunching(bunching => {
+      bunching.toward = Toward.all[(Int(bunching.toward) + 1) % Toward.all.size]
     })
     :spread_bunching => @spread_bunching()
     :bend(degrees) => @bend(degrees)
@@ -267,6 +268,28 @@ fn App.change_edge<E>(edit self, edit_settings: fn(edit Settings) fails E) {
   @cursor.edge = edge
 }
 
+// An edge that has sizes loses them, and starts from even spacing.
+fn App.change_bunching(edit self, edit_bunching: fn(edit Bunching)) {
+  edge = @selected_edge()
+  has_sizes = @design.layout.edges[edge].settings.sizes is not none
+  @change_edge(settings => {
+    if has_sizes { settings = settings.with_sizes(none) }
+    edit_bunching(edit settings.bunching)
+  })
+
+  if has_sizes {
+    @notice = :done("{edge_label(edge)}'s sizes were dropped. Press u to undo.")
+  }
+}
+
+fn App.set_sizes(edit self, sizes: Sizes?) {
+  if sizes is some(asked) and asked.in_chords(@design.reynolds) is none {
+    fail Refused { reason: "a y+ needs a Reynolds number. Press Esc, and R to set one" }
+  }
+
+  @change_edge(settings => settings = settings.with_sizes(sizes))
+}
+
 fn App.bend(edit self, degrees: Int) {
   if @design.layout.follows_wing(@design.layout.edges[@selected_edge()]) {
     fail Refused { reason: "that edge follows the wing" }
@@ -281,7 +304,9 @@ fn App.bend(edit self, degrees: Int) {
 fn App.spread_bunching(edit self) {
   edge = @selected_edge()
   @change(design => chain.spread_bunching(edit design.layout, edge))
-  @notice = :done("The edges that are tied to {edge_label(edge)} are bunched as it is.")
+  has_sizes = @design.layout.edges[edge].settings.sizes is not none
+  outcome = if has_sizes { "have its sizes" } else { "are bunched as it is" }
+  @notice = :done("The edges that are tied to {edge_label(edge)} {outcome}.")
 }
 
 fn App.ask(edit self, question: Question) {
@@ -301,10 +326,11 @@ fn App.submit(edit self, viewport: Viewport) {
   answer = question.read(@typed) else fail Refused { reason: "type {question.expected}" }
   match answer {
     :cells(cells) => @change_edge(settings => settings.cells = cells)
-    :ratio(ratio) => @change_edge(settings => {
-      settings.bunching.ratio = ratio
-      if settings.bunching.toward is :nowhere { settings.bunching.toward = :start }
+    :ratio(ratio) => @change_bunching(bunching => {
+      bunching.ratio = ratio
+      if bunching.toward is :nowhere { bunching.toward = :start }
     })
+    :sizes(sizes) => @set_sizes(sizes)
     :boundary(name) => @change_edge(settings => settings.name = name)
     :angle(angle) => @change(design => design.set_angle(angle))
     :reynolds(reynolds) => @change(design => design.reynolds = reynolds)

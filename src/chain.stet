@@ -1,8 +1,8 @@
-// Walks along a chain of tied edges, to trace a conflict or to spread an edge's bunching.
+// Walks along a chain of tied edges, to trace a conflict or to spread an edge's spacing.
 part proofs/chain
 
 import ./counts { Counts, is_explained }
-import ./layout { Cells, Layout }
+import ./layout { Cells, Layout, Settings }
 
 // How a walk got to an edge: across `block`, from the step at position `from`.
 data Crossing { from: Size, block: Size }
@@ -163,11 +163,14 @@ fn trace_from(layout: Layout, carried: ProofOnly<Counts>, first: Demand) -> Conf
   Conflict { demands: others + [rival], blocks: blocks.reversed() }
 }
 
-// Gives an edge's bunching to the rest of its chain, so that their cells crowd the same way.
+// Gives an edge's bunching or sizes to the rest of its chain, so that their cells crowd the same
+// way.
 pub fn spread_bunching(edit layout: Layout, edge: Size) {
-  bunching = layout.edges[edge].settings.bunching
+  source = layout.edges[edge].settings
   for step in walk(layout, edge) {
-    turned = if step.is_flipped { bunching.flipped() } else { bunching }
-    layout.change_edge(step.edge, settings => settings.bunching = turned)
+    turned = if step.is_flipped { source.flipped() } else { source }
+    layout.change_edge(step.edge, settings => {
+      settings = Settings { ..settings, bunching: turned.bunching, sizes: turned.sizes }
+    })
   }
 }

@@ -67,6 +67,7 @@ pub table for_key(key: Key, has_shift: Bool) -> Command? {
   :char('g')               | _     => :ask(:place)
   :char('c')               | _     => :ask(:cells)
   :char('r')               | _     => :ask(:ratio)
+  :char('z')               | _     => :ask(:sizes)
   :char('n')               | _     => :ask(:boundary)
   :char('a')               | _     => :ask(:angle)
   :char('R')               | _     => :ask(:reynolds)
@@ -113,7 +114,8 @@ pub const help: [(Topic, Str, Str)] = [
   (:edges, "c", "ask for a number of cells"),
   (:edges, "b", "change where its cells bunch"),
   (:edges, "r", "set how strongly they bunch"),
-  (:edges, "B", "bunch its tied edges alike"),
+  (:edges, "z", "size its first and last cells"),
+  (:edges, "B", "space its tied edges alike"),
   (:edges, "( )", "bend it into an arc"),
   (:edges, "n", "name it as a boundary"),
   (:whole, "a", "set the angle of attack"),

@@ -111,7 +111,8 @@ test "whatever key follows a change, the change is saved first" with scenarios {
     (change, shown) =
       each(("a3\r", "at 3°"), ("a3\ra5\ru", "at 3°"), ("a3\ruU", "at 3°"), ("t", "3,072 cells"))
 
-    next_key = each("\x1a", "\x0c", "\x1b[C", "\x1b[200~pasted\x1b[201~", "x", "b", "g", "?", "z")
+    next_key =
+      each("\x1a", "\x0c", "\x1b[C", "\x1b[200~pasted\x1b[201~", "x", "b", "g", "?", "z", "y")
     editor.type_text(change + next_key)
 
     // The power fails before a timer could save it.
@@ -249,5 +250,27 @@ test "a design from before there were sizes is exported and saved as it was" wit
       0.666666667 3.000000000 6
       0.333333333 3.000000000 7
       """)
+  })
+}
+
+test "sizes and the Reynolds number are saved, and give the same export again" with scenarios {
+  scenarios.run(main, autostart: false, () => {
+    editor = start()
+    press(editor, "tR6e6\rg-1 0\rc80\rz- y1\rBR1e6\ra10\rc60\rx", "and 7,680 cells to wing.su2")
+    expect quit(editor) == 0
+    exported = read_file("wing.su2")
+    write_file("wing.su2", "")
+
+    again = start()
+    press(again, "x", "and 7,680 cells to wing.su2")
+    expect quit(again) == 0 and read_file("wing.su2") == exported
+  })
+}
+
+test "a grid isn't exported while an edge can't have its sizes" with scenarios {
+  scenarios.run(main, autostart: false, () => {
+    editor = start()
+    press(editor, "{one_cell}z0.5 -\rx", "Can't export: the grid isn't ready")
+    expect quit(editor) == 0 and read_file("wing.su2") is none
   })
 }

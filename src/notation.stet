@@ -1,9 +1,10 @@
 // Writes numbers that are too large or too small to read in full.
 
-// Writes a positive number with a power of ten, and with no more figures than it needs.
+// Writes a number with a power of ten, and with no more figures than it needs.
 pub fn scientific(number: F64, max_figures: Size = 17) -> Text {
-  require number > 0.0, max_figures >= 1
+  require number >= 0.0, max_figures >= 1
 
+  if number == 0.0 { return "0" }
   (digits, exponent) = number.decimal_digits() else panic("it's finite")
   dropped = max("{digits}".size - max_figures, 0)
   kept = "{(digits + 10.pow(dropped) / 2) / 10.pow(dropped)}"

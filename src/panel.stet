@@ -6,11 +6,13 @@ import ./design { Design }
 import ./exact
 import ./grid_picture
 import ./layout { Edge, block_label, corner_label, edge_label }
+import ./notation
 import ./picture { Ink }
 import ./plane
 import ./problems
 import ./quality { Grade }
 import ./review { Review }
+import ./sizes { CellSize }
 
 const width = 29
 
@@ -59,8 +61,14 @@ fn edge_details(design: Design, grid: Review, index: Size) {
   ends = "{corner_label(edge.from)}-{corner_label(edge.to)}"
   ui.label("{edge_label(index)}: {ends}, on {blocks}", style: Ink.selected.style)
   ui.label(count_line(design, grid, index))
-  ui.label(bunching_line(edge))
-  if end_sizes(grid, index) is some((first, last)) { ui.label("First {first}, last {last}") }
+  if edge.settings.sizes is some(sizes) {
+    if sizes.first is some(size) { ui.text(size_line(design, size, edge.from)) }
+    if sizes.last is some(size) { ui.text(size_line(design, size, edge.to)) }
+  } else {
+    ui.label(bunching_line(edge))
+  }
+
+  if end_sizes(grid, index) is some((first, last)) { ui.text("First {first}, last {last}") }
   if design.layout.follows_wing(edge) {
     ui.label("Follows the wing")
   } else if edge.settings.bend != 0 {
@@ -85,6 +93,17 @@ fn count_line(design: Design, grid: Review, index: Size) -> Text {
   }
 
   "{count}, by default"
+}
+
+fn size_line(design: Design, size: CellSize, corner: Size) -> Text {
+  match size {
+    :chords(chords) => "Size {chords} at {corner_label(corner)}"
+    :y_plus(y_plus) => {
+      asked = "y+ {y_plus} at {corner_label(corner)}"
+      chords = size.in_chords(design.reynolds) else return asked
+      "{asked} is {notation.scientific(chords, max_figures: 4)}"
+    }
+  }
 }
 
 fn bunching_line(edge: Edge) -> Text {

@@ -108,7 +108,7 @@ fn hints(app: App) -> Text {
       "arrows move   Space put a corner   t start from a C-grid   ? all keys   q quit"
     }
     :looking => {
-      "Space corner   m move   s snap   c cells   b bunch   n name   u undo\n"
+      "Space corner   m move   s snap   c cells   b bunch   z sizes   n name   u undo\n"
         + "e next edge   p next problem   + - zoom   x export   ? all keys   q quit"
     }
   }
