@@ -32,6 +32,16 @@ pub fn Bunching.fractions(self, cells: Size) -> List<F64> {
   lengths.map(length => length / lengths[cells])
 }
 
+// The largest ratio of two neighboring cells' lengths.
+pub fn Bunching.growth(self, cells: Size) -> F64 {
+  require cells >= 1
+
+  // The largest cell is at an end or in the middle.
+  steps = [0, cells / 2, cells - 1].map(cell => @steps_from_smallest(cell, cells))
+  most_steps = max(steps[0], max(steps[1], steps[2]))
+  if most_steps == 0 { 1.0 } else { @ratio.pow(1.0 / F64(most_steps)) }
+}
+
 // How many cells there are between this one and the nearest of the smallest.
 fn Bunching.steps_from_smallest(self, cell: Int, cells: Int) -> Int {
   from_end = cells - 1 - cell

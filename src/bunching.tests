@@ -1,3 +1,5 @@
+import ./samples
+
 type Few = Int where 1 <= it <= 200
 
 fn sizes(bunching: Bunching, cells: Size) -> List<F64> {
@@ -37,4 +39,9 @@ test "a flipped bunching puts the points in the same places" (bunching: Bunching
   for at in 0..=cells {
     expect forward[at].is_near(1.0 - backward[cells - at], 1e-12)
   }
+}
+
+test "growth is the largest ratio of two neighbors" (bunching: Bunching, cells: Few) {
+  expect bunching.growth(cells)
+    .is_near(samples.growth_of(bunching.fractions(cells)), bunching.growth(cells) * 1e-4)
 }

@@ -115,11 +115,23 @@ pub fn Design.size_fault(self, edge: Edge, cells: Cells?) -> SizeFault? {
   (try edge.settings.sizes).fault(@reynolds, @length(edge), cells)
 }
 
-// Returns how far along an edge each of its points is. It must be able to have its sizes.
-pub fn Design.fractions(self, edge: Edge, cells: Cells) -> List<F64> {
-  sizes = edge.settings.sizes else return edge.settings.bunching.fractions(cells)
+pub data Spacing {
+  // How far along the edge each of its points is.
+  fractions: List<F64>,
+  // The largest ratio of two neighboring cells' lengths, longer over shorter.
+  growth: F64,
+}
+
+// The edge must be able to have its sizes.
+pub fn Design.spacing(self, edge: Edge, cells: Cells) -> Spacing {
+  sizes = edge.settings.sizes else {
+    bunching = edge.settings.bunching
+    return Spacing { fractions: bunching.fractions(cells), growth: bunching.growth(cells) }
+  }
+
   ends = sizes.in_chords(@reynolds) else panic("the sizes have no fault")
-  Progression(ends, @length(edge), cells).fractions()
+  progression = Progression(ends, @length(edge), cells)
+  Spacing { fractions: progression.fractions(), growth: progression.growth() }
 }
 
 // Returns a path that has the edge's shape, whatever its number of cells.

@@ -24,6 +24,8 @@ pub data Mesh {
   // For each edge, its points' numbers from start to end. An edge that's in a conflict, or can't
   // have its sizes, has none.
   edge_points: List<List<Size>> = [],
+  // For each edge that has points, the largest ratio of two neighboring cells' lengths along it.
+  growths: List<F64?> = [],
   // One for each block whose edges all have points.
   patches: List<Patch> = [],
 }
@@ -76,13 +78,14 @@ pub fn fill(design: Design, counts: Counts) -> Mesh {
 
     invariant mesh.points.size == layout.corners.size + knots.sum(along => max(along.size - 2, 0))
 
-    knots.push(
-      if usable_cells(design, edge, counts.cells[index]) is some(cells) {
-        mesh.divide(design, edge, cells)
-      } else {
-        []
-      }
-    )
+    if usable_cells(design, edge, counts.cells[index]) is some(cells) {
+      spacing = design.spacing(edge, cells)
+      knots.push(mesh.divide(design, edge, cells, spacing.fractions))
+      mesh.growths.push(spacing.growth)
+    } else {
+      knots.push([])
+      mesh.growths.push(none)
+    }
   }
 
   mesh.edge_points = knots.map(along => along.map(knot => knot.number))
@@ -128,13 +131,20 @@ fn Mesh.add_point(edit self, place: Vec) -> Size {
   @points.size - 1
 }
 
-fn Mesh.divide(edit self, design: Design, edge: Edge, cells: Cells) -> List<Knot> {
+fn Mesh.divide(
+  edit self,
+  design: Design,
+  edge: Edge,
+  cells: Cells,
+  fractions: [F64],
+) -> List<Knot> {
+  proved require fractions.size == cells + 1
   claim divides(numbers_of(result), edge, cells)
   claim @points.size == (old @points).size + cells - 1
-  claim self == Mesh { ..old self, points: @points }
+  claim identical(self, Mesh { ..old self, points: @points })
 
   var knots = List<Knot>()
-  for at, fraction in design.fractions(edge, cells) {
+  for at, fraction in fractions {
     invariant knots.size == at
       and (at == 0 or knots[0].number == edge.from)
       and (at <= cells or knots[cells].number == edge.to)
@@ -248,7 +258,7 @@ fn Mesh.add_row(edit self, rim: Rim, row: Size) -> List<Size> {
   claim result[0] == rim.left[row].number and result[result.size - 1] == rim.right[row].number
   claim every column in 1..result.size - 1 { result[column] == (old @points).size + column - 1 }
   claim @points.size == (old @points).size + result.size - 2
-  claim self == Mesh { ..old self, points: @points }
+  claim identical(self, Mesh { ..old self, points: @points })
 
   var numbers: List<Size> = [rim.left[row].number]
   for column in 1..rim.bottom.size - 1 { numbers.push(@add_point(rim.inner_place(column, row))) }

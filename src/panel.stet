@@ -69,6 +69,7 @@ fn edge_details(design: Design, grid: Review, index: Size) {
   }
 
   if end_sizes(grid, index) is some((first, last)) { ui.text("First {first}, last {last}") }
+  if grid.mesh.growths.get(index) is some(some(growth)) { ui.label("Growth {growth.to_fixed(2)}") }
   if design.layout.follows_wing(edge) {
     ui.label("Follows the wing")
   } else if edge.settings.bend != 0 {

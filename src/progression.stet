@@ -93,3 +93,10 @@ pub fn Progression.fractions(self) -> List<F64> {
     if at == to { high } else { low + (high - low) * (totals[at - from] / totals[to - from]) }
   })
 }
+
+// The largest ratio of two neighboring cells' lengths. It changes steadily, so that's at an end.
+pub fn Progression.growth(self) -> F64 {
+  at_start = @log_length(1) - @log_length(0)
+  at_end = @log_length(@cells - 1) - @log_length(@cells - 2)
+  max(at_start.abs(), at_end.abs()).exp()
+}

@@ -1,3 +1,5 @@
+import ./samples
+
 fn points(ends: Ends, length: F64, cells: Size) -> List<F64> {
   Progression(ends, length, cells).fractions().map(fraction => fraction * length)
 }
@@ -58,6 +60,25 @@ test "the ends have their lengths, and the factor between cells changes steadily
   for change in changes {
     expect (change / if given is :both { changes[0] } else { 1.0 }).is_near(1.0, 1e-5)
   }
+}
+
+test "growth is the largest ratio of two neighbors" (
+  given: Given,
+  first: u8,
+  last: u8,
+  extra_cells: u8,
+) {
+  ends = given.ends(share(first), share(last))
+  progression = Progression(ends, 1.0, ends.count() + 1 + Int(extra_cells))
+  fractions = progression.fractions()
+
+  // As above, the thinnest cells can't be measured.
+  is_measurable = every at in 1..fractions.size { fractions[at] - fractions[at - 1] > 1e-9 }
+  if is_measurable {
+    expect (progression.growth() / samples.growth_of(fractions)).is_near(1.0, 1e-5)
+  }
+
+  expect 1.0 <= progression.growth() < F64.infinity()
 }
 
 test "the points are in order, however little or much room the ends leave" {

@@ -71,3 +71,14 @@ pub fn sized(take drawn: Layout, edge: Size, first: CellSize?, last: CellSize?) 
   drawn.change_edge(edge, settings => settings = settings.with_sizes(Sizes { first, last }))
   drawn
 }
+
+// Compares every two neighboring cells between these points along an edge.
+pub fn growth_of(points: [F64]) -> F64 {
+  var growth = 1.0
+  for at in 2..points.size {
+    (before, after) = (points[at - 1] - points[at - 2], points[at] - points[at - 1])
+    growth = max(growth, max(before, after) / min(before, after))
+  }
+
+  growth
+}

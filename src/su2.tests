@@ -117,7 +117,8 @@ fn expect_true_to(design: Design, grid: Review) {
   // Each edge is divided as it was asked to be, and a shared one has cells on both sides.
   for index, edge in design.layout.edges {
     cells = edge.settings.cells else grid.counts.cells[index] else panic("it's ready")
-    numbers = design.fractions(edge, cells).map(at => file.point_at(design.point_on(edge, at)))
+    numbers =
+      design.spacing(edge, cells).fractions.map(at => file.point_at(design.point_on(edge, at)))
     for at in 0..cells {
       (a, b) = (numbers[at], numbers[at + 1])
       expect sides.has((a, b)) and sides.has((b, a)) == edge.is_shared

@@ -392,6 +392,25 @@ test "a viscous grid keeps its y+ as the Reynolds number, the angle and the coun
   expect rig.app.review.problems.count(problem => problem is :unmet_sizes(_, :too_small)) == 7
 }
 
+test "the panel shows the growth of the nearest edge" {
+  (keys, growth) = each(
+    ("{strip}z1 -\r", "2.00"),
+    ("{strip}c5\rz1 2\r", "2.98"),
+    ("{strip}r27\r", "3.00"),
+    ("{strip}r27\rc1\r", "1.00"),
+    ("tg-1 0\r", "1.16"),
+    ("tg-1 0\re", "1.00"),
+    (viscous, "1.15"),
+    ("{viscous}R1e6\ra10\rc60\r", "1.17"),
+  )
+
+  expect panel_after(keys).contains("Growth {growth}")
+}
+
+test "an edge that isn't divided has no growth" {
+  expect not panel_after(strip + each("z7 8\r", "eec5\r", "c9999999\r")).contains("Growth")
+}
+
 test "edges join only if their sizes agree, and the shared edge keeps those of both" {
   var rig = Rig()
   _ = rig.press(
