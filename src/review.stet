@@ -4,6 +4,7 @@ import ./counts { Counts }
 import ./coverage { Fault }
 import ./design { Design }
 import ./exact { Link }
+import ./jumps { Jumps }
 import ./lattice
 import ./layout { Layout, Name }
 import ./mesh { Mesh, Patch }
@@ -27,6 +28,7 @@ pub type Review {
   pub readonly counts: Counts,
   pub readonly mesh: Mesh,
   pub readonly quality: Quality,
+  pub readonly jumps: Jumps,
   pub readonly boundaries: List<Boundary>,
   pub readonly problems: List<Problem>,
 }
@@ -111,6 +113,7 @@ pub fn Review.of(design: Design) -> Review {
   Review {
     drawn: proof_only(design.layout),
     counts: carried,
+    jumps: jumps.find(design.layout, grid, assessed.grades),
     mesh: grid,
     quality: assessed,
     boundaries,

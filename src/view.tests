@@ -463,6 +463,7 @@ test "whatever is pressed, the verdict is about the grid that's shown" (
   expect shown.counts == fresh.counts
     and shown.mesh == fresh.mesh
     and shown.quality == fresh.quality
+    and shown.jumps == fresh.jumps
   expect shown.boundaries == fresh.boundaries and shown.problems == fresh.problems
 }
 
