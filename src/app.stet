@@ -98,6 +98,7 @@ fn App.carry_out(edit self, command: Command, viewport: Viewport) {
       @point(@cursor.at_next_edge(@design.value, steps), viewport)
     }
     :next_problem => @next_problem(viewport)
+    :worst_jump => @visit_worst_jump(viewport)
     :zoom_in => @camera.zoom(zoom_factor, @cursor.at)
     :zoom_out => @camera.zoom(1.0 / zoom_factor, @cursor.at)
     :fit_all => @look(overview(@design.value), viewport)
@@ -155,6 +156,12 @@ fn App.places_of(self, problem: Problem) -> List<Cursor> {
       problems.edges_at_fault(problem).map(edge => Cursor.on_edge(@design.value, edge))
     }
   }
+}
+
+fn App.visit_worst_jump(edit self, viewport: Viewport) {
+  worst = @review.jumps.worst else fail Refused { reason: "there's no jump to go to" }
+  side = worst.side.segment(@review.mesh.points)
+  @point(Cursor.sent_to(side.from.place().mix(side.to.place(), 0.5)), viewport)
 }
 
 // Changes the view, and brings the cursor along if it would be left out of sight.

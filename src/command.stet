@@ -13,6 +13,7 @@ pub type Command =
   | next_stop(Int)
   | next_edge(Int)
   | next_problem
+  | worst_jump
   | zoom_in
   | zoom_out
   | fit_all
@@ -54,6 +55,7 @@ pub table for_key(key: Key, has_shift: Bool) -> Command? {
   :char('e')               | _     => :next_edge(1)
   :char('E')               | _     => :next_edge(-1)
   :char('p')               | _     => :next_problem
+  :char('v')               | _     => :worst_jump
   :char('+') or :char('=') | _     => :zoom_in
   :char('-')               | _     => :zoom_out
   :char('f')               | _     => :fit_all
@@ -103,6 +105,7 @@ pub const help: [(Topic, Str, Str)] = [
   (:looking, "Tab", "next corner, nose or tail"),
   (:looking, "e E", "next, previous edge"),
   (:looking, "p", "next problem"),
+  (:looking, "v", "worst jump in cell size"),
   (:looking, "+ -", "zoom in, out"),
   (:looking, "f w", "fit everything, the wing"),
   (:blocks, "Space", "put a corner; 4 make a block"),

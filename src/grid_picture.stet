@@ -1,6 +1,6 @@
 // Draws a grid's lines, and colors its bad cells.
 import extra/tui { Style }
-import ./mesh { Mesh, Patch }
+import ./mesh { Cell, Mesh, Patch }
 import ./picture { Picture, Tint }
 import ./plane { Vec, distance }
 import ./quality { Grade }
@@ -26,6 +26,10 @@ pub table mark_of(grade: Grade) -> Str {
   :inside_out      => "X"
 }
 
+// For a cell in a jump, unless it's skewed.
+pub const jump_tint = Tint.cool
+pub const jump_mark = "#"
+
 // Returns false if some lines in view were left out.
 pub fn draw(edit picture: Picture, grid: Review) -> Bool {
   var is_whole = true
@@ -38,15 +42,25 @@ pub fn draw(edit picture: Picture, grid: Review) -> Bool {
     }
   }
 
+  for at in grid.jumps.marked {
+    if grid.quality.grades[at] is :good {
+      highlight(edit picture, grid.mesh, grid.mesh.cells[at], jump_tint, jump_mark)
+    }
+  }
+
   for grade in [Grade.skewed, :badly_skewed, :inside_out] {
     for at, cell in grid.mesh.cells {
       if grid.quality.grades[at] != grade { continue }
-      picture.shade(grid.mesh.places(cell), tint_of(grade))
-      picture.write(grid.mesh.center(cell), mark_of(grade), Style { color: :white, bold: true })
+      highlight(edit picture, grid.mesh, cell, tint_of(grade), mark_of(grade))
     }
   }
 
   is_whole
+}
+
+fn highlight(edit picture: Picture, mesh: Mesh, cell: Cell, tint: Tint, mark: Str) {
+  picture.shade(mesh.places(cell), tint)
+  picture.write(mesh.center(cell), mark, Style { color: :white, bold: true })
 }
 
 // The lines that cross a block in one direction.

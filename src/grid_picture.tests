@@ -46,6 +46,21 @@ test "a cell that's only skewed is colored, and not marked" {
   expect not frame.text().contains("!") and not frame.text().contains("X")
 }
 
+test "cells in a jump have a color and a mark of their own, unless they're skewed" {
+  // It has four rows, and two columns of which one is three times as wide.
+  var uneven = samples.sized(square_of(4), 0, :chords(0.25), none)
+  uneven = samples.sized(uneven, 2, none, :chords(0.25))
+  uneven.change_edge(0, settings => settings.cells = 2)
+  (frame, _) = drawn(uneven)
+  expect colors(frame).has(jump_tint.background) and frame.text().count("#") == 8
+  expect not Grade.all.any(grade => tint_of(grade) == jump_tint or mark_of(grade) == jump_mark)
+
+  leaning = uneven.with_corners_moved([(2, :free(vec(1.6, 2.4))), (3, :free(vec(0.6, 2.4)))])
+  expect Review.of(Design(:naca("0012"), layout: leaning)).jumps.marked.size == 8
+  expect colors(drawn(leaning).0) == Set.of([Tint.clear.background, Tint.mild.background])
+  expect not drawn(leaning).0.text().contains("#")
+}
+
 test "an inside-out cell is marked even if badly skewed ones share its character" {
   var picture = Picture(Viewport { center: vec(0.0, 0.0), column_width: 50.0, columns: 1, rows: 1 })
   dented = square_of(8).with_corners_moved([(2, :free(vec(0.3, 2.3)))])

@@ -5,9 +5,10 @@ import ./app { App }
 import ./design { Design }
 import ./exact
 import ./grid_picture
+import ./jumps
 import ./layout { Edge, block_label, corner_label, edge_label }
 import ./notation
-import ./picture { Ink }
+import ./picture { Ink, Tint }
 import ./plane
 import ./problems
 import ./quality { Grade }
@@ -44,15 +45,19 @@ fn summary(grid: Review) {
   legend(:skewed, "{grid.quality.skewed.with_commas()} skewed")
   legend(:badly_skewed, "{grid.quality.badly_skewed.with_commas()} badly skewed")
   legend(:inside_out, "{grid.quality.inside_out.with_commas()} inside out")
+  in_jumps = "{grid.jumps.marked.size.with_commas()} in a jump over {jumps.marked_above}"
+  key_line(grid_picture.jump_tint, grid_picture.jump_mark, in_jumps)
+  ui.label("Worst jump {(grid.jumps.worst?.ratio else 1.0).to_fixed(2)}")
   ui.separator()
 }
 
 fn legend(grade: Grade, text: Str) {
-  swatch = Style { color: :white, background: grid_picture.tint_of(grade).background }
-  ui.styled_text([
-    Run { text: grid_picture.mark_of(grade).pad_end(1), style: swatch },
-    Run { text: " {text}" },
-  ])
+  key_line(grid_picture.tint_of(grade), grid_picture.mark_of(grade), text)
+}
+
+fn key_line(tint: Tint, mark: Str, text: Str) {
+  swatch = Style { color: :white, background: tint.background }
+  ui.styled_text([Run { text: mark.pad_end(1), style: swatch }, Run { text: " {text}" }])
 }
 
 fn edge_details(design: Design, grid: Review, index: Size) {

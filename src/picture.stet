@@ -19,6 +19,7 @@ pub table Ink | style: Style {
 // The color behind a character. A later one replaces an earlier one here too.
 pub table Tint | background: Color {
   clear        | :usual
+  cool         | :numbered(25)
   mild         | :numbered(136)
   strong       | :numbered(160)
   alarm        | :numbered(129)

@@ -428,10 +428,40 @@ test "edges join only if their sizes agree, and the shared edge keeps those of b
   expect ys.size == 9 and (ys[1], ys[7]) == (2.1, 5.8)
 }
 
+test "a jump between blocks is counted, marked and gone to, and a size mends it" {
+  blocks =
+    typed_corners(["0 2", "4 2", "4 3", "0 3"]) + typed_corners(["4 2", "16 2", "16 3", "4 3"])
+  keys = blocks + "pnwall\r".repeat(6) + "g2 2\rc4\rg4 2.5\rc1\rg10 2\rc4\rf"
+  expect after(keys).starts_with(" READY ")
+  expect panel_after(keys).contains("# 2 in a jump over 2 Worst jump 3.00")
+  expect after("{keys}v").lines()[0].ends_with("x 4  y 2.5")
+
+  // One mark is in the panel.
+  expect after(keys).count("#") == 3
+
+  mended = "{keys}z1 -\rB"
+  expect panel_after(mended).contains("# 0 in a jump over 2 Worst jump 1.81")
+  expect after(mended).count("#") == 1
+}
+
+test "the C-grid's jumps are shown, and it's still ready" {
+  var rig = Rig()
+  expect rig.press("tv").starts_with(" READY ")
+  expect panel_after("t").contains("# 44 in a jump over 2 Worst jump 4.52")
+  expect (rig.app.cursor.at.x.round_to(4), rig.app.cursor.at.y.abs().round_to(4))
+    == (0.2492, 1.8626)
+}
+
+test "with no two cells side by side, the worst jump is 1.00 and v is refused" {
+  one_cell = "{typed_square}c1\rec1\r"
+  expect panel_after(one_cell).contains("# 0 in a jump over 2 Worst jump 1.00")
+  expect after("{each("", one_cell)}v").contains("Can't do that: there's no jump to go to.")
+}
+
 const busy_keys = [
   " ", " ", " ", "H", "J", "K", "L", "l", "k", "\t", "\t", "e", "p", "+", "-", "f", "w", "m", "s",
   "d", "u", "U", "b", "B", ")", "(", "\x1b", "\x7f", "c1\r", "c3\r", "c\r", "r1e9\r", "nwall\r",
-  "a20\r", "g1e6 -1e6\r", "z0.01 -\r", "z1e-7 y1\r", "z\r", "R1e6\r",
+  "a20\r", "g1e6 -1e6\r", "z0.01 -\r", "z1e-7 y1\r", "z\r", "R1e6\r", "v",
 ]
 
 // Whether every cell has a positive area, by the shoelace formula.
