@@ -21,21 +21,28 @@ const width = 29
 const max_problems_listed = 60
 
 pub fn show(app: App) {
-  ui.column(width: :fixed(width), () => {
-    if app.save_status is :failed(reason) {
-      ui.text("NOT SAVED: {reason}", style: Style { ..Ink.fault.style, reverse: true })
-    }
+  listed = app.review.problems.first_items(max_problems_listed).map(problems.describe)
+  ui.with_size(width: :fixed(width), (_, rows) => {
+    first = listed.first() else return status(app)
 
-    if not app.design.layout.blocks.is_empty() { summary(app.review.value) }
-    if app.cursor.selected_edge(app.design.value) is some(edge) {
-      edge_details(app.design.value, app.review.value, edge)
-      ui.separator()
-    }
-
-    for problem in app.review.problems.first_items(max_problems_listed) {
-      ui.text(problems.describe(problem), style: Ink.fault.style)
-    }
+    // The first problem, and a row for any ellipsis after it, may take up to half of the panel from
+    // what's above. The others get only what's left.
+    needed = tui.wrap([Run { text: first }], width).size + 1
+    ui.column(height: :at_most(rows - min(needed, rows / 2)), () => status(app))
+    ui.column(height: :fill, () => ui.text(listed.join("\n"), style: Ink.fault.style))
   })
+}
+
+fn status(app: App) {
+  if app.save_status is :failed(reason) {
+    ui.text("NOT SAVED: {reason}", style: Style { ..Ink.fault.style, reverse: true })
+  }
+
+  if not app.design.layout.blocks.is_empty() { summary(app.review.value) }
+  if app.cursor.selected_edge(app.design.value) is some(edge) {
+    edge_details(app.design.value, app.review.value, edge)
+    ui.separator()
+  }
 }
 
 fn summary(grid: Review) {

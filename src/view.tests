@@ -183,10 +183,10 @@ test "the Reynolds number is shown, and can be undone" {
   expect after("R999\r").contains("Can't do that: type a number from 1e3 to 1e9.")
 }
 
+fn panel_after(keys: Str) -> Text { panel_of(after(keys)) }
+
 // The panel's text, with its lines run together.
-fn panel_after(keys: Str) -> Text {
-  var rig = Rig()
-  screen = rig.press(keys)
+fn panel_of(screen: Str) -> Text {
   var text = ""
   for line in screen.lines()[1..22] {
     for column, letter in line.char_list() {
@@ -500,4 +500,47 @@ test "whatever is pressed, the verdict is about the grid that's shown" (
 test "each question's hint and complaint fit on the screen" {
   expect not after("{typed_square}{each("c", "r", "z", "n", "a", "R", "g")}{each("", "?\r")}")
     .contains("…")
+}
+
+test "at 80 by 24, the help shows every key" {
+  screen = after("?")
+  for (_, keys, meaning) in command.help { expect screen.contains("{keys.pad_end(7)}{meaning}") }
+  for letter in "zRv".chars {
+    expect command.help.any(((_, keys, _)) => keys == "{letter}")
+  }
+}
+
+// Its inlet is bent and named, and has two small sizes, so the panel has the most to say about it.
+const busy_edge = "tR6e6\rg-1.2 1.4\rzy1 y2\r"
+
+test "at 80 by 24, the panel shows its first problem, however much else it has to say" {
+  var rig = Rig()
+  more_demands = each("", "g4 -1\rc31\rg0.25 1\rc32\rg0.25 -1\rc33\r")
+  _ = rig.press("{busy_edge}g4 1\rc30\r{more_demands}g-1.2 1.4\r")
+  is_unsaved = each(false, true)
+  if is_unsaved {
+    rig.app.note_failed_save("wing.json: there's no room left on the disk")
+  }
+
+  panel = panel_of(rig.screen())
+  expect panel.contains(problems.describe(rig.app.review.problems[0]))
+  expect panel.starts_with("NOT SAVED") == is_unsaved and panel.contains("y+ 2 at")
+  if more_demands.is_empty() and not is_unsaved { expect panel.contains("Boundary: inlet") }
+}
+
+test "many problems crowd out neither the first of them nor the nearest edge" {
+  expect panel_after("{viscous}R1e9\r").contains(
+    "y+ 1 at C1 is 3.854e-8 {"─".repeat(29)} E2 can't have its sizes: one is under 1e-7 chords."
+  )
+}
+
+test "whatever is pressed, the panel shows its first problem" (picks: List<u8>) {
+  var rig = Rig()
+  _ = rig.press(viscous.replace("c80", "c6"))
+  for pick in picks.first_items(12) {
+    panel = panel_of(rig.press(busy_keys[Int(pick) % busy_keys.size]))
+    if rig.app.review.problems.first() is some(first) {
+      expect panel.contains(problems.describe(first))
+    }
+  }
 }
