@@ -3,7 +3,7 @@ import ./layout { Cells, Edge, Layout, Place }
 import ./plane { Bounds, Vec }
 import ./progression { Progression }
 import ./section { Section }
-import ./sizes { Reynolds, SizeFault }
+import ./sizes { CellSize, Reynolds, SizeFault }
 import ./wing { Angle, Station, Wing }
 
 // How many straight pieces stand for an arc when it's drawn or searched.
@@ -122,8 +122,22 @@ pub data Spacing {
   growth: F64,
 }
 
+// The fraction of an edge that a cell of this size takes up.
+pub spec fn Design.share(self, edge: Edge, size: CellSize) -> F64 {
+  (size.in_chords(@reynolds) else F64.nan()) / @length(edge)
+}
+
 // The edge must be able to have its sizes.
 pub fn Design.spacing(self, edge: Edge, cells: Cells) -> Spacing {
+  claim result.fractions.size == cells + 1
+  claim if edge.settings.sizes?.first is some(size) {
+    identical(result.fractions[1], @share(edge, size))
+  }
+
+  claim if edge.settings.sizes?.last is some(size) {
+    identical(result.fractions[cells - 1], 1.0 - @share(edge, size))
+  }
+
   sizes = edge.settings.sizes else {
     bunching = edge.settings.bunching
     return Spacing { fractions: bunching.fractions(cells), growth: bunching.growth(cells) }

@@ -147,22 +147,45 @@ pub spec fn is_closed(block: Block, edges: [Edge]) -> Bool {
   }
 }
 
-// Whether a side asks for this number of cells, if there is one.
-spec fn asks_for(edges: [Edge], side: Side, cells: Cells?) -> Bool {
-  edges.get(side.edge) is some(edge) and (cells is none or edge.settings.cells == cells)
+// What must never be dropped from an edge: its number of cells, and the size at each of its ends.
+data Demands { cells: Cells?, first: CellSize?, last: CellSize? }
+
+spec fn demands_of(settings: Settings) -> Demands {
+  Demands { cells: settings.cells, first: settings.sizes?.first, last: settings.sizes?.last }
+}
+
+// An edge's demands, as a block on it goes round.
+spec fn demands_along(edge: Edge, side: Side) -> Demands {
+  demands = demands_of(edge.settings)
+  if side.is_reversed {
+    Demands { ..demands, first: demands.last, last: demands.first }
+  } else {
+    demands
+  }
+}
+
+spec fn Demands.includes(self, other: Demands) -> Bool {
+  (other.cells is none or @cells == other.cells)
+    and (other.first is none or @first == other.first)
+    and (other.last is none or @last == other.last)
+}
+
+spec fn asks_for(edges: [Edge], side: Side, demands: Demands) -> Bool {
+  edges.get(side.edge) is some(edge) and demands_along(edge, side).includes(demands)
 }
 
 spec fn has_demands_of(layout: Layout, block: Int, sketch: Sketch) -> Bool {
   layout.blocks.get(block) is some(found)
-    and every at, side in found.sides { asks_for(layout.edges, side, sketch[at].side.cells) }
+    and every at, side in found.sides { asks_for(layout.edges, side, demands_of(sketch[at].side)) }
 }
 
-// Whether each side of a block still asks for what it did. The block's number may have changed.
+// Whether each side of a block still asks for what it did, with each size at the same corner of the
+// block. The block's number may have changed.
 spec fn keeps_demands(before: Layout, old_number: Int, after: Layout, new_number: Int) -> Bool {
   before.blocks.get(old_number) is some(was)
     and after.blocks.get(new_number) is some(now)
     and every at, side in was.sides {
-      asks_for(after.edges, now.sides[at], before.edges[side.edge].settings.cells)
+      asks_for(after.edges, now.sides[at], demands_along(before.edges[side.edge], side))
     }
 }
 
@@ -171,7 +194,7 @@ spec fn keeps_edges(before: [Edge], after: [Edge]) -> Bool {
   every at, was in before {
     after.get(at) is some(now)
       and (now.from, now.to) == (was.from, was.to)
-      and (was.settings.cells is none or now.settings.cells == was.settings.cells)
+      and demands_of(now.settings).includes(demands_of(was.settings))
   }
 }
 
@@ -207,8 +230,8 @@ pub fn Layout.sketches(self) -> List<Sketch> { @sketches_at(@corners) }
 fn Layout.sketches_at(self, places: [Place]) -> List<Sketch> {
   claim result.size == @blocks.size
   claim every index, block in @blocks {
-    every at in 0..4 {
-      result[index][at].side.cells == @edges[block.sides[at].edge].settings.cells
+    every at, side in block.sides {
+      identical(demands_of(result[index][at].side), demands_along(@edges[side.edge], side))
     }
   }
 
@@ -281,7 +304,7 @@ fn add_side(
   claim if succeeds { ends_of(result, edges) == (from, to) }
   claim if has_no_twins(old edges, corners) { has_no_twins(edges, corners) }
   claim if succeeds {
-    keeps_edges(old edges, edges) and asks_for(edges, result, settings.cells)
+    keeps_edges(old edges, edges) and asks_for(edges, result, demands_of(settings))
   }
 
   // It either shares an edge or adds one, and leaves the others alone.
@@ -311,7 +334,7 @@ fn add_side(
 }
 
 pub fn Layout.with_block(self, counterclockwise: [Place; 4]) -> Layout {
-  // Drawing a block drops no demand for cells.
+  // Drawing a block drops no demand for cells or for a size.
   claim if succeeds {
     every at in 0..@blocks.size { keeps_demands(self, at, result, at) }
   }
@@ -334,7 +357,7 @@ pub fn Layout.without_block(self, block: Size) -> Layout {
 
 // Moves each of these corners to its new place. One that lands on another is joined to it.
 pub fn Layout.with_corners_moved(self, moves: [(Size, Place)]) -> Layout {
-  // Joining two edges, or opening one, drops no demand for cells.
+  // Joining two edges, or opening one, drops no demand for cells or for a size.
   claim if succeeds {
     every at in 0..@blocks.size { keeps_demands(self, at, result, at) }
   }

@@ -47,10 +47,16 @@ pub fn fill(design: Design, counts: Counts) -> Mesh {
 
   proved require every block in layout.blocks { opposite_sides_agree(block, counts.cells) }
 
-  // Each edge is divided into the number of cells that it was given.
+  // Each edge is divided into the number of cells that it was given, whatever its sizes, or not at
+  // all if it can't have them.
   claim result.edge_points.size == layout.edges.size
   claim every at, edge in layout.edges {
-    counts.cells.get(at) is some(cells) and divides(result.edge_points[at], edge, cells)
+    counts.cells.get(at) is some(cells)
+      and divides(
+        result.edge_points[at],
+        edge,
+        if design.size_fault(edge, cells) is none { cells } else { none },
+      )
   }
 
   // A block's cells are as many as its edges have, on opposite sides alike, and use their points.
@@ -59,8 +65,14 @@ pub fn fill(design: Design, counts: Counts) -> Mesh {
       and is_filled(result.cells, result.edge_points, block, patch)
   }
 
-  // If there's no conflict, every block is filled.
-  claim if not counts.cells.has(none) {
+  // Only a block on an edge that isn't divided stays empty.
+  claim every at, block in layout.blocks {
+    (any patch in result.patches { patch.block == at })
+      or any side in block.sides { result.edge_points[side.edge].is_empty() }
+  }
+
+  // If every edge is divided, every block is filled.
+  claim if result.edge_points.all(numbers => not numbers.is_empty()) {
     result.patches.size == layout.blocks.size
       and every at, patch in result.patches { patch.block == at }
   }
@@ -73,12 +85,16 @@ pub fn fill(design: Design, counts: Counts) -> Mesh {
     invariant knots.size == index and mesh.cells.is_empty() and mesh.patches.is_empty()
     invariant every done in 0..index {
       counts.cells.get(done) is some(cells)
-        and divides(numbers_of(knots[done]), layout.edges[done], cells)
+        and divides(
+          numbers_of(knots[done]),
+          layout.edges[done],
+          if design.size_fault(layout.edges[done], cells) is none { cells } else { none },
+        )
     }
 
     invariant mesh.points.size == layout.corners.size + knots.sum(along => max(along.size - 2, 0))
 
-    if usable_cells(design, edge, counts.cells[index]) is some(cells) {
+    if design.size_fault(edge, counts.cells[index]) is none and counts.cells[index] is some(cells) {
       spacing = design.spacing(edge, cells)
       knots.push(mesh.divide(design, edge, cells, spacing.fractions))
       mesh.growths.push(spacing.growth)
@@ -97,7 +113,12 @@ pub fn fill(design: Design, counts: Counts) -> Mesh {
         and is_filled(mesh.cells, edge_points, filled, patch)
     }
 
-    invariant if not counts.cells.has(none) {
+    invariant every at, done in layout.blocks[..index] {
+      (any patch in mesh.patches { patch.block == at })
+        or any side in done.sides { edge_points[side.edge].is_empty() }
+    }
+
+    invariant if edge_points.all(numbers => not numbers.is_empty()) {
       mesh.patches.size == index and every at, patch in mesh.patches { patch.block == at }
     }
 
@@ -117,11 +138,6 @@ pub fn fill(design: Design, counts: Counts) -> Mesh {
   }
 
   mesh
-}
-
-// An edge that can't have its sizes isn't divided at all.
-fn usable_cells(design: Design, edge: Edge, cells: Cells?) -> Cells? {
-  if design.size_fault(edge, cells) is none { cells } else { none }
 }
 
 spec fn numbers_of(knots: [Knot]) -> [Size] { knots.map(knot => knot.number) }

@@ -10,20 +10,23 @@ const tolerance = 1e-12
 // The lengths of an edge's first and last cells. A free end has none.
 pub data Ends { first: F64?, last: F64? }
 
-pub fn Ends.count(self) -> Int { [@first, @last].count(end => end is not none) }
+pub fn Ends.count(self) -> Int {
+  (if @first is none { 0 } else { 1 }) + (if @last is none { 0 } else { 1 })
+}
 
 // What they leave of an edge's length for the other cells.
 pub fn Ends.room_in(self, length: F64) -> F64 { length - (@first else 0.0) - (@last else 0.0) }
 
 pub type Progression {
-  ends: Ends,
-  length: F64,
-  cells: Size,
+  pub readonly ends: Ends,
+  pub readonly length: F64,
+  pub readonly cells: Size,
   // The straight line through the logarithms of the given ends. It's level if there's only one.
   start: F64,
   slope: F64,
   swell: F64 = 0.0,
 }
+  claim @ends.count() < @cells
 
 pub fn Progression.new(ends: Ends, length: F64, cells: Size) -> Progression {
   require 1 <= ends.count() < cells, ends.room_in(length) > 0.0
@@ -82,6 +85,10 @@ fn Progression.fit(edit self) {
 // Returns how far along the edge each of its points is, from exactly 0 to exactly 1. The free cells
 // are scaled to their room, so no error in the fit reaches a given end.
 pub fn Progression.fractions(self) -> List<F64> {
+  claim result.size == @cells + 1
+  claim if @ends.first is some(first) { identical(result[1], first / @length) }
+  claim if @ends.last is some(last) { identical(result[@cells - 1], 1.0 - last / @length) }
+
   (from, to) = @free_cells()
   var totals: List<F64> = [0.0]
   for cell in from..to { totals.push(totals[cell - from] + @log_length(cell).exp()) }
@@ -90,7 +97,9 @@ pub fn Progression.fractions(self) -> List<F64> {
   List.filled_by(@cells + 1, at => {
     if at < from { return 0.0 }
     if at > to { return 1.0 }
-    if at == to { high } else { low + (high - low) * (totals[at - from] / totals[to - from]) }
+    if at == from { return low }
+    if at == to { return high }
+    low + (high - low) * (totals[at - from] / totals[to - from])
   })
 }
 

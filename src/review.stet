@@ -78,6 +78,13 @@ pub fn Review.of(design: Design) -> Review {
     }
   }
 
+  // An edge that can't have its sizes is named, so the grid isn't ready.
+  claim every at, edge in design.layout.edges {
+    if design.size_fault(edge, result.counts.cells[at]) is not none {
+      names_sizes(result.problems, at)
+    }
+  }
+
   // The check for overlaps and cuts is never skipped. What it finds is only tested.
   claim if result.problems.is_empty() { coverage.faults(design, result.mesh).is_empty() }
 
@@ -121,7 +128,15 @@ pub fn Review.of(design: Design) -> Review {
   }
 }
 
+spec fn names_sizes(problems: [Problem], edge: Int) -> Bool {
+  any problem in problems { problem is :unmet_sizes(named, _) and named == edge }
+}
+
 fn unmet_sizes(design: Design, carried: Counts) -> List<Problem> {
+  claim every at, edge in design.layout.edges {
+    if design.size_fault(edge, carried.cells[at]) is not none { names_sizes(result, at) }
+  }
+
   var problems = List<Problem>()
   for index, edge in design.layout.edges {
     if design.size_fault(edge, carried.cells[index]) is some(fault) {
