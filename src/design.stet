@@ -130,6 +130,7 @@ pub spec fn Design.share(self, edge: Edge, size: CellSize) -> F64 {
 // The edge must be able to have its sizes.
 pub fn Design.spacing(self, edge: Edge, cells: Cells) -> Spacing {
   claim result.fractions.size == cells + 1
+  claim edge.settings.sizes is none or cells >= 2
   claim if edge.settings.sizes?.first is some(size) {
     identical(result.fractions[1], @share(edge, size))
   }

@@ -79,6 +79,12 @@ pub fn fill(design: Design, counts: Counts) -> Mesh {
 
   claim lattice.has_nothing_extra(result, layout)
 
+  // On an edge that's divided, the point beside a corner with a size is that far along the edge.
+  claim every at, edge in layout.edges {
+    result.edge_points[at].is_empty()
+      or has_sizes(result.points, result.edge_points[at], design, edge)
+  }
+
   var mesh = Mesh { points: design.layout.corners.map(at => Point.nearest(design.position(at))) }
   var knots = List<List<Knot>>()
   for index, edge in design.layout.edges {
@@ -90,6 +96,11 @@ pub fn fill(design: Design, counts: Counts) -> Mesh {
           layout.edges[done],
           if design.size_fault(layout.edges[done], cells) is none { cells } else { none },
         )
+    }
+
+    invariant every done in 0..index {
+      knots[done].is_empty()
+        or has_sizes(mesh.points, numbers_of(knots[done]), design, layout.edges[done])
     }
 
     invariant mesh.points.size == layout.corners.size + knots.sum(along => max(along.size - 2, 0))
@@ -106,8 +117,9 @@ pub fn fill(design: Design, counts: Counts) -> Mesh {
 
   mesh.edge_points = knots.map(along => along.map(knot => knot.number))
   spec edge_points = mesh.edge_points
+  spec on_edges = mesh.points
   for index, block in design.layout.blocks {
-    invariant mesh.edge_points == edge_points
+    invariant mesh.edge_points == edge_points and on_edges.is_prefix_of(mesh.points)
     invariant every patch in mesh.patches {
       layout.blocks.get(patch.block) is some(filled)
         and is_filled(mesh.cells, edge_points, filled, patch)
@@ -140,6 +152,22 @@ pub fn fill(design: Design, counts: Counts) -> Mesh {
   mesh
 }
 
+// Whether the points beside an edge's corners are as far along it as its sizes ask.
+pub spec fn has_sizes(points: [Point], numbers: [Size], design: Design, edge: Edge) -> Bool {
+  (if edge.settings.sizes?.first is some(size) {
+    numbers.get(1) is some(number)
+      and is_at(points, number, design.point_on(edge, design.share(edge, size)))
+  })
+    and if edge.settings.sizes?.last is some(size) {
+      numbers.get(numbers.size - 2) is some(number)
+        and is_at(points, number, design.point_on(edge, 1.0 - design.share(edge, size)))
+    }
+}
+
+spec fn is_at(points: [Point], number: Size, place: Vec) -> Bool {
+  points.get(number) is some(point) and point == Point.nearest(place)
+}
+
 spec fn numbers_of(knots: [Knot]) -> [Size] { knots.map(knot => knot.number) }
 
 fn Mesh.add_point(edit self, place: Vec) -> Size {
@@ -156,7 +184,11 @@ fn Mesh.divide(
 ) -> List<Knot> {
   proved require fractions.size == cells + 1
   claim divides(numbers_of(result), edge, cells)
-  claim @points.size == (old @points).size + cells - 1
+  claim @points.size == (old @points).size + cells - 1 and (old @points).is_prefix_of(@points)
+  claim every at in 1..cells {
+    is_at(@points, result[at].number, design.point_on(edge, fractions[at]))
+  }
+
   claim identical(self, Mesh { ..old self, points: @points })
 
   var knots = List<Knot>()
@@ -165,6 +197,10 @@ fn Mesh.divide(
       and (at == 0 or knots[0].number == edge.from)
       and (at <= cells or knots[cells].number == edge.to)
     invariant @points.size == (old @points).size + min(max(at, 1), cells) - 1
+    invariant (old @points).is_prefix_of(@points)
+    invariant every done in 1..min(at, cells) {
+      is_at(@points, knots[done].number, design.point_on(edge, fractions[done]))
+    }
 
     place = design.point_on(edge, fraction)
     number = if at == 0 { edge.from } else if at == cells { edge.to } else { @add_point(place) }
@@ -230,6 +266,7 @@ fn Mesh.fill_block(edit self, block: Size, sides: ProofOnly<Block>, rim: Rim) {
   proved require rim.bottom.size == rim.top.size, rim.left.size == rim.right.size
   proved require rim.is_of(sides, @edge_points)
   claim @edge_points == old @edge_points and (old @cells).is_prefix_of(@cells)
+  claim (old @points).is_prefix_of(@points)
   claim @patches.last() is some(patch)
     and @patches == old @patches + [patch]
     and patch.block == block
@@ -273,7 +310,7 @@ fn Mesh.add_row(edit self, rim: Rim, row: Size) -> List<Size> {
   claim result.size == rim.bottom.size
   claim result[0] == rim.left[row].number and result[result.size - 1] == rim.right[row].number
   claim every column in 1..result.size - 1 { result[column] == (old @points).size + column - 1 }
-  claim @points.size == (old @points).size + result.size - 2
+  claim @points.size == (old @points).size + result.size - 2 and (old @points).is_prefix_of(@points)
   claim identical(self, Mesh { ..old self, points: @points })
 
   var numbers: List<Size> = [rim.left[row].number]

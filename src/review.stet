@@ -85,6 +85,13 @@ pub fn Review.of(design: Design) -> Review {
     }
   }
 
+  // In a ready grid, the point beside each corner that has a size is that far along its edge.
+  claim if result.problems.is_empty() {
+    every at, edge in design.layout.edges {
+      mesh.has_sizes(result.mesh.points, result.mesh.edge_points[at], design, edge)
+    }
+  }
+
   // The check for overlaps and cuts is never skipped. What it finds is only tested.
   claim if result.problems.is_empty() { coverage.faults(design, result.mesh).is_empty() }
 
