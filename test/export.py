@@ -90,6 +90,18 @@ run("g3 0\rc40\ra6\rx")
 check(C_GRID_NAMES, 3840, C_GRID_AIR)
 os.remove("wing.json")
 
+# The README's viscous grid, turned. Seven edges leave the wing or the wake's center line, and each
+# has a cell there as long as a y+ of 1.
+run("tR6e6\rg-1 0\rc80\rz- y1\rBR1e6\ra10\rc60\rx")
+points, cells, _ = read_grid()
+corners = set(range(12))  # They're numbered first.
+sides = {frozenset((cell[at - 1], cell[at])) for cell in cells for at in range(4)}
+lengths = [math.dist(*(points[number] for number in side)) for side in sides if side & corners]
+wall_cell = 1 / (1e6 * math.sqrt(0.013 / 1e6 ** (1 / 7)))
+assert sum(abs(length - wall_cell) < 2e-9 for length in lengths) == 7, sorted(lengths)
+check(C_GRID_NAMES, 7680, C_GRID_AIR)
+os.remove("wing.json")
+
 # A blunt trailing edge, from a file.
 with open("blunt.dat", "w") as file:
     for step in range(201):
