@@ -2,9 +2,9 @@
 
 A full-screen terminal program for dividing the air around a wing section into the cells of a
 calculation grid. You draw four-sided blocks, snap their edges to the wing, and say how many cells an
-edge has and where they bunch up. It carries those counts through neighboring blocks, fills in the
-grid, colors the bad cells, and exports numbered points, cells and named boundaries in the SU2
-solver's text format.
+edge has, and where they bunch up or how long the end ones are. It carries those counts through
+neighboring blocks, fills in the grid, colors the bad cells, and exports numbered points, cells and
+named boundaries in the SU2 solver's text format.
 
     stet build
     tmp/main wing.json wing.su2 --naca 2412
@@ -25,20 +25,45 @@ To draw a block of your own, steer the cursor and press Space at each corner in 
 where a corner will land: it snaps to another corner, the nose, the tail or the outline. Blocks that
 have two corners in common share that edge, and an edge with both corners on the wing follows it.
 
+## A viscous grid
+1. In a new design, press `t`. Then press `R`, type `6e6` and Enter, to set the Reynolds number.
+2. Go to `-1 0` with `g`, which is on E4, ahead of the nose. Ask for `80` cells with `c`.
+3. The panel calls the edge C4-C1, so its last cell is the one at the nose. Press `z`, and type `- y1`
+   and Enter, for a free first cell and a last one of y+ 1. The panel says that's 4.457e-6 chords, and
+   that the growth from one cell to the next is 1.15.
+4. Press `B`. All seven edges that leave the wing or the wake's center line now have that cell there.
+   They keep their y+ if you change the Reynolds number, the angle, a count or a corner.
+5. Cells marked `#` have a neighbor of over twice or under half their area. Press `v` to go to the
+   worst jump, 4.54, where the inlet's long cells meet the top's short ones.
+6. Go to `-1.2 1.4`, on the inlet, and give it `0.05 -` with `z`. Do the same at `-1.2 -1.4`, with
+   `- 0.05`. The worst jump is now 1.32, and no cell is marked.
+7. Press `x` to export. Growth and jumps never stop that.
+
+`z` takes a size in chords too, as in `0.001 2e-2`, and nothing at all spaces the edge evenly again.
+A size is measured along its edge, so it's a cell's height only if the edge stands square to the wall,
+and cells between two edges are blended from both. An edge can't have its sizes if together they reach
+its length, if it has no more cells than sizes, or if one is under 1e-7 chords. It's then red, the
+panel says why, and the grid isn't ready.
+
+## Keys
 | Keys | |
 |-|-|
 | arrows or `hjkl`, with Shift for 5 steps; `g` | Move the cursor; go to an exact x and y |
-| Tab; `e` `E`; `p` | Go to the next corner; edge; problem |
+| Tab; `e` `E`; `p`; `v` | Go to the next corner; edge; problem; to the worst jump |
 | `+` `-`; `f`; `w` | Zoom; fit everything; fit the wing |
 | Space; Backspace; Esc | Put a corner; take one back; cancel |
 | `m`; `d`; `t` | Move the nearest corner; delete the block here; start from a C-grid |
 | `s`; `(` `)` | Snap the nearest edge to the wing; bend it into an arc |
 | `c`; `n` | Ask for its number of cells; name it as a boundary |
-| `b`; `r`; `B` | Change where its cells bunch; how strongly; bunch the edges tied to it alike |
-| `a`; `u` `U`; `x`; `?`; `q` | Angle of attack; undo, redo; export; help; quit |
+| `b`; `r` | Change where its cells bunch; how strongly. Either drops its sizes |
+| `z` | Ask for the sizes of its first and last cells, in place of bunching |
+| `B` | Give the edges tied to it the same bunching or sizes |
+| `a`; `R` | Set the angle of attack; the Reynolds number |
+| `u` `U`; `x`; `?`; `q` | Undo, redo; export; help; quit |
 
 The nearest edge is bright green, the edges tied to it are green, and edges with a problem are red.
 Skewed cells are yellow, badly skewed ones red with a `!`, and inside-out ones purple with an `X`.
+Other cells in a jump over 2 are blue with a `#`.
 
 ## What's proved
 These hold for every drawing. They speak of calls that return, so they don't rule out a crash.
@@ -54,6 +79,18 @@ These hold for every drawing. They speak of calls that return, so they don't rul
   wing, and no corner is listed twice. That a cursor near a corner snaps to it is only tested.
 - When a block is added or deleted, or corners are moved, joined or opened, each block that remains
   keeps its demands. That such an edit is accepted when it should be is only tested.
+
+**Sizes**
+- When a block is added or deleted, or corners are moved, joined or opened, each block that remains
+  keeps every size at the same end of the same side. What `z`, `b`, `r` and `B` do is only tested.
+- In a ready grid, the point beside a corner that has a size is placed at that size's share of the
+  edge's length, and then rounded. Working out a y+, an edge's length and the place at a share of it
+  is only tested, and so is the spacing of the cells in between.
+- An edge whose sizes are found to be at fault is listed as a problem, so the grid isn't ready. Which
+  sizes are at fault is only tested.
+- When a grid is filled, each edge gets its number of cells whatever its sizes, unless they're at fault
+  or it's in a conflict, and only the blocks on such edges stay empty. That sizes have no say in a
+  number that nobody asked for is only tested.
 
 **A ready grid**
 - It has at least one cell, every block is filled, and every edge has the cells that it asks for.
@@ -81,20 +118,22 @@ These hold for every drawing. They speak of calls that return, so they don't rul
 - After each change that leaves no conflict and no inside-out cell: that no blocks overlap, that no
   edge cuts through the wing or goes round its trailing edge, and that no cell reaches the wing's
   middle. Cells that stand on the wing can still cut off other parts of it, if they're very few.
-- After each change: that the grid has no more than ten million cells.
+- After each change: that the grid has no more than ten million cells, and that no edge has both sizes
+  and bunching.
 - On opening: that the design's file is one, and that an outline is a wing's.
 - Before a save, that nobody else has changed the design's file. Before an export, that its file is
   missing, empty or an SU2 grid.
 
 ## What's only tested
 The tests generate C-grids and O-grids around sharp and blunt wings, and fans of blocks, and then
-bend, snap, join, move and extend them at random.
+bend, size, snap, join, move and extend them at random.
 - The checks above. The search for overlaps is compared with trying every two cells.
 - The exported text. It's read back and compared with the drawing, and a separate reader checks the
   built program's files. No SU2 solver has been run on them.
 - Saving: within half a second, before the next key, on leaving, and through a power cut, a full disk
   or a second editor. slow/hang_up.py closes the terminal while a large grid is being filled.
-  A saved design reads back the same.
+  A saved design reads back the same, and one without sizes is saved and exported as it was before.
+- Growth and jumps. Both are compared with measuring every two neighbors.
 - The shapes of the wing and the edges, finding the trailing edge's corners, bunching, skew, the keys,
   the picture and the panel.
 

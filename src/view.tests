@@ -392,6 +392,14 @@ test "a viscous grid keeps its y+ as the Reynolds number, the angle and the coun
   expect rig.app.review.problems.count(problem => problem is :unmet_sizes(_, :too_small)) == 7
 }
 
+test "the README's viscous grid is as it says" {
+  expect panel_after(viscous).contains("y+ 1 at C1 is 4.457e-6")
+  expect panel_after(viscous).contains("Worst jump 4.54")
+  eased = "{viscous}g-1.2 1.4\rz0.05 -\rg-1.2 -1.4\rz- 0.05\r"
+  expect after(eased).starts_with(" READY ")
+    and panel_after(eased).contains("# 0 in a jump over 2 Worst jump 1.32")
+}
+
 test "the panel shows the growth of the nearest edge" {
   (keys, growth) = each(
     ("{strip}z1 -\r", "2.00"),
