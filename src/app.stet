@@ -115,7 +115,7 @@ fn App.carry_out(edit self, command: Command, viewport: Viewport) {
     :next_bunching => @change_bunching(bunching => {
       bunching.toward = Toward.all[(Int(bunching.toward) + 1) % Toward.all.size]
     })
-    :spread_bunching => @spread_bunching()
+    :spread_spacing => @spread_spacing()
     :bend(degrees) => @bend(degrees)
     :undo => @undo()
     :redo => @redo()
@@ -308,9 +308,9 @@ fn App.bend(edit self, degrees: Int) {
   })
 }
 
-fn App.spread_bunching(edit self) {
+fn App.spread_spacing(edit self) {
   edge = @selected_edge()
-  @change(design => chain.spread_bunching(edit design.layout, edge))
+  @change(design => chain.spread_spacing(edit design.layout, edge))
   has_sizes = @design.layout.edges[edge].settings.sizes is not none
   outcome = if has_sizes { "have its sizes" } else { "are bunched as it is" }
   @notice = :done("The edges that are tied to {edge_label(edge)} {outcome}.")

@@ -165,7 +165,7 @@ fn trace_from(layout: Layout, carried: ProofOnly<Counts>, first: Demand) -> Conf
 
 // Gives an edge's bunching or sizes to the rest of its chain, so that their cells crowd the same
 // way.
-pub fn spread_bunching(edit layout: Layout, edge: Size) {
+pub fn spread_spacing(edit layout: Layout, edge: Size) {
   source = layout.edges[edge].settings
   for step in walk(layout, edge) {
     turned = if step.is_flipped { source.flipped() } else { source }

@@ -73,7 +73,7 @@ test "spread bunching points the same way on every edge of the chain" (
   if layout.edges.is_empty() { return }
   source = Int(pick) % layout.edges.size
   layout.change_edge(source, settings => settings.bunching.toward = :end)
-  spread_bunching(edit layout, source)
+  spread_spacing(edit layout, source)
 
   chains = counts.carry(layout).chains
   for index, edge in layout.edges {

@@ -29,7 +29,7 @@ pub type Command =
   | lay_c_grid
   | ask(Question)
   | next_bunching
-  | spread_bunching
+  | spread_spacing
   | bend(degrees: Int)
   | undo
   | redo
@@ -74,7 +74,7 @@ pub table for_key(key: Key, has_shift: Bool) -> Command? {
   :char('a')               | _     => :ask(:angle)
   :char('R')               | _     => :ask(:reynolds)
   :char('b')               | _     => :next_bunching
-  :char('B')               | _     => :spread_bunching
+  :char('B')               | _     => :spread_spacing
   :char(')')               | _     => :bend(bend_step)
   :char('(')               | _     => :bend(-bend_step)
   :char('u')               | _     => :undo
