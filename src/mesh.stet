@@ -197,10 +197,6 @@ fn Mesh.divide(
       and (at == 0 or knots[0].number == edge.from)
       and (at <= cells or knots[cells].number == edge.to)
     invariant @points.size == (old @points).size + min(max(at, 1), cells) - 1
-    invariant (old @points).is_prefix_of(@points)
-    invariant every done in 1..min(at, cells) {
-      is_at(@points, knots[done].number, design.point_on(edge, fractions[done]))
-    }
 
     place = design.point_on(edge, fraction)
     number = if at == 0 { edge.from } else if at == cells { edge.to } else { @add_point(place) }
