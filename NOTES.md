@@ -54,7 +54,8 @@ There are none.
   2.00 may be just over 2.
 - Every cell in a jump over 2 is counted, but a skewed one keeps its own color and mark. `v` is
   refused if no two cells make a jump. Growth and jumps never stop an export.
-- At 80 by 24, the help shows every key, and the panel its first problem.
+- At 80 by 24, the help shows every key, and the panel its first problem. That may take up to half
+  of the panel from the lines above it, and is cut short if it needs more.
 - A cell that's dented, has a flat corner or has collapsed counts as inside out.
 - Points are rounded to a billionth of a chord before they're checked. Corners lie within a million
   chords of the wing.
