@@ -1,7 +1,10 @@
 # Notes
 
 ## Open questions about the spec
-There are none.
+Should an export in meters have more than nine decimals? Nine are coarse for a small model: with a
+chord of 0.001, a y+ of 1 at Re 6e6 is 4.457e-9 m, which is written as 4e-9, and a cell of 1e-7 chords
+collapses. For now there are nine, as asked, and rules 3 to 5 come first: a grid that this rounding
+would spoil isn't ready.
 
 ## Rules that must always hold
 1. Opposite sides of a block have the same number of cells.
@@ -17,9 +20,21 @@ There are none.
    I've changed since. If it can't, I'm shown the edge.
 8. A size never changes a number of cells.
 9. A design without sizes, however old, opens and exports exactly as it did before there were sizes.
+10. In an export in meters, every point is where it would be in chords, times my chord, to within a
+    billionth of a meter.
+11. Setting the chord changes nothing that I've drawn or asked of an edge. Taking it away gives back
+    the same export, byte for byte.
+12. A design without a chord, however old, opens and exports exactly as it did before there was one.
 
 ## Other rules
 - The export is in SU2's format.
+- `C` takes a chord from 0.001 to 100 meters, or nothing to take it away. All else is refused. It's
+  kept to about 16 figures, and all that are kept are shown. Only the export is in meters.
+- In meters, a coordinate is the one in chords times the chord that's shown, rounded to nine decimals,
+  with a tie going away from zero. The message after an export says which unit it's in.
+- A grid that's sound in chords isn't ready if rounding it in meters would turn a cell inside out, or
+  make its boundary touch or cover itself. The chord is kept, and the panel says why. Skew, jumps, the
+  colors, the smallest size and the checks against the wing go by the points in chords.
 - A conflicting demand is kept and traced. The blocks that depend on it stay empty until it's settled.
 - A cell is skewed when a corner is more than 45° from square, and badly skewed beyond 72°
   (equiangle skewness 0.5 and 0.8). Skew is colored, and doesn't stop an export.
@@ -55,7 +70,8 @@ There are none.
 - Every cell in a jump over 2 is counted, but a skewed one keeps its own color and mark. `v` is
   refused if no two cells make a jump. Growth and jumps never stop an export.
 - At 80 by 24, the help shows every key, and the panel its first problem. That may take up to half
-  of the panel from the lines above it, and is cut short if it needs more.
+  of the panel from the lines above it, and is cut short if it needs more. The verdict, the Reynolds
+  number and the chord can always be read in full.
 - A cell that's dented, has a flat corner or has collapsed counts as inside out.
 - Points are rounded to a billionth of a chord before they're checked. Corners lie within a million
   chords of the wing.
@@ -82,5 +98,6 @@ There are none.
   to the start of the session.
 - An export replaces only an SU2 grid or an empty file, and an old export stays until the next one.
 - `p` goes to each edge at fault, to a block's first inside-out cell, to the middle of a covered wing,
-  and to the edge that asks for the most cells if there are too many.
+  to the edge that asks for the most cells if there are too many, and to the first cell that would be
+  inside out in meters.
 - Lines that are too close to tell apart are left off the screen, and a note says so.
