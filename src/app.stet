@@ -179,7 +179,8 @@ fn App.change<E>(edit self, edit_design: fn(edit Design) fails E) {
   edit_design(edit changed)
   if changed.layout == @design.layout
       and changed.angle == @design.angle
-      and changed.reynolds == @design.reynolds {
+      and changed.reynolds == @design.reynolds
+      and changed.chord == @design.chord {
     return
   }
 
@@ -341,6 +342,7 @@ fn App.submit(edit self, viewport: Viewport) {
     :boundary(name) => @change_edge(settings => settings.name = name)
     :angle(angle) => @change(design => design.set_angle(angle))
     :reynolds(reynolds) => @change(design => design.reynolds = reynolds)
+    :chord(chord) => @change(design => design.chord = chord)
     :place(point) => @point(Cursor.sent_to(point), viewport)
   }
 

@@ -73,6 +73,7 @@ pub table for_key(key: Key, has_shift: Bool) -> Command? {
   :char('n')               | _     => :ask(:boundary)
   :char('a')               | _     => :ask(:angle)
   :char('R')               | _     => :ask(:reynolds)
+  :char('C')               | _     => :ask(:chord)
   :char('b')               | _     => :next_bunching
   :char('B')               | _     => :spread_spacing
   :char(')')               | _     => :bend(bend_step)
@@ -123,6 +124,7 @@ pub const help: [(Topic, Str, Str)] = [
   (:edges, "n", "name it as a boundary"),
   (:whole, "a", "set the angle of attack"),
   (:whole, "R", "set the Reynolds number"),
+  (:whole, "C", "set the chord in meters"),
   (:whole, "u U", "undo, redo"),
   (:whole, "x", "export it, if it's ready"),
   (:whole, "q", "quit"),

@@ -1,5 +1,6 @@
 // A wing with blocks around it, and where in the plane each corner and edge is.
 import ./layout { Cells, Edge, Layout, Place }
+import ./meters { Chord }
 import ./plane { Bounds, Vec }
 import ./progression { Progression }
 import ./section { Section }
@@ -19,6 +20,8 @@ pub type Design {
   pub readonly wing: Frozen<Wing>,
   pub layout: Layout,
   pub reynolds: Reynolds?,
+  // Without one, the grid is exported in chords. It's always drawn in chords.
+  pub chord: Chord?,
 }
 
 pub fn Design.new(
@@ -26,6 +29,7 @@ pub fn Design.new(
   angle: Angle = 0.0,
   take layout: Layout = Layout.empty(),
   reynolds: Reynolds? = none,
+  chord: Chord? = none,
 ) -> Design {
   Design {
     section: Frozen.of(section),
@@ -33,6 +37,7 @@ pub fn Design.new(
     wing: Frozen.of(Wing(section, angle)),
     layout,
     reynolds,
+    chord,
   }
 }
 

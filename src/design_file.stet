@@ -3,13 +3,20 @@ import io
 import json { Json }
 import ./design { Design }
 import ./layout { Layout, Sketch }
+import ./meters { Chord }
 import ./section { Section }
 import ./sizes { Reynolds }
 import ./wing { Angle }
 
 // Each block is saved by itself. They're joined again as they're read, just as when they were
 // drawn, so not even a file that was edited by hand can give a layout that's joined wrongly.
-data Saved { section: Section, angle: Angle, reynolds: Reynolds? = none, blocks: List<Sketch> }
+data Saved {
+  section: Section,
+  angle: Angle,
+  reynolds: Reynolds? = none,
+  chord: Chord? = none,
+  blocks: List<Sketch>,
+}
 
 Saved is Json { is_saved = true }
 
@@ -18,6 +25,7 @@ fn encode(design: Design) -> List<u8> {
     section: design.section.value,
     angle: design.angle,
     reynolds: design.reynolds,
+    chord: design.chord,
     blocks: design.layout.sketches(),
   }
 
@@ -27,7 +35,7 @@ fn encode(design: Design) -> List<u8> {
 // An unknown field is refused, since the next save would drop it.
 fn decode(bytes: [u8]) -> Design {
   saved = json.decode_strict<Saved>(bytes)
-  Design(saved.section, saved.angle, Layout.of(saved.blocks), saved.reynolds)
+  Design(saved.section, saved.angle, Layout.of(saved.blocks), saved.reynolds, saved.chord)
 }
 
 pub type DesignFile {

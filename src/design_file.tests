@@ -8,8 +8,8 @@ import ./samples { Tile, row, tiled }
 with Fs, Disk, FileInfo, FileControl = FakeDisk.new()
 
 fn has_same_parts(a: Design, b: Design) -> Bool {
-  (a.section.value, a.angle, a.layout, a.reynolds)
-    == (b.section.value, b.angle, b.layout, b.reynolds)
+  (a.section.value, a.angle, a.layout, a.reynolds, a.chord)
+    == (b.section.value, b.angle, b.layout, b.reynolds, b.chord)
 }
 
 fn with_blocks(count: Size) -> Design { Design(:naca("2412"), layout: row(count)) }
@@ -18,6 +18,7 @@ test "a design reads back the same" (
   tiles: List<Tile>,
   angle: Angle,
   reynolds: Reynolds?,
+  chord: Chord?,
   changes: List<(u8, Settings)>,
 ) {
   var drawn = tiled(tiles)
@@ -27,7 +28,7 @@ test "a design reads back the same" (
     }
   }
 
-  design = Design(:naca("2412"), angle, drawn, reynolds)
+  design = Design(:naca("2412"), angle, drawn, reynolds, chord)
   expect has_same_parts(decode(encode(design)), design)
 }
 
@@ -48,6 +49,8 @@ test "a file that was edited into nonsense is refused" {
     (`"2412"`, `"24"`),
     (`"angle": 0`, `"angle": 200`),
     (`"angle": 0`, `"angle": 0, "reynolds": 999`),
+    (`"angle": 0`, `"angle": 0, "chord": 0`),
+    (`"angle": 0`, `"angle": 0, "chord": 101`),
     (`"bend": 0`, `"bend": 0, "cells": 0`),
     (`"bend": 0`, `"bend": 0, "name": "two words"`),
     (`"bend": 0`, `"bend": 0, "cels": 4`),

@@ -1,4 +1,5 @@
-// The panel beside the picture: the grid's size and quality, the selected edge, and the problems.
+// The panel beside the picture: the chord, the grid's size and quality, the selected edge, and the
+// problems.
 import extra/term_ui as ui
 import extra/tui { Run, Style }
 import ./app { App }
@@ -34,6 +35,8 @@ pub fn show(app: App) {
 }
 
 fn status(app: App) {
+  // The title bar has no room for this at 80 columns. It comes first so that it's never cut off.
+  if app.design.chord is some(chord) { ui.label("Chord {chord} m") }
   if app.save_status is :failed(reason) {
     ui.text("NOT SAVED: {reason}", style: Style { ..Ink.fault.style, reverse: true })
   }

@@ -1,6 +1,7 @@
 // The values that are typed in, and what counts as an answer.
 import ./bunching { Ratio }
 import ./layout { Cells, FreePoint, Name }
+import ./meters { Chord }
 import ./plane
 import ./sizes { CellSize, Positive, Reynolds, Sizes }
 import ./wing { Angle }
@@ -12,6 +13,7 @@ pub table Question | is_about_edge: Bool | prompt: Str                  | expect
   boundary         | true                | "Boundary name"              | "letters, digits, _ and -, or nothing to clear it"
   angle            | false               | "Angle of attack"            | "degrees from -180 to 180"
   reynolds         | false               | "Reynolds number"            | "a number from 1e3 to 1e9"
+  chord            | false               | "Chord in meters"            | "a number from 0.001 to 100, or nothing to export in chords"
   place            | false               | "Go to"                      | "an x and a y within a million chords, such as -2 1.5"
 }
 
@@ -22,6 +24,7 @@ pub type Answer =
   | boundary(Name?)
   | angle(Angle)
   | reynolds(Reynolds)
+  | chord(Chord?)
   | place(FreePoint)
 
 // Returns none if the text isn't what's expected.
@@ -42,6 +45,8 @@ pub fn Question.read(self, typed: Str) -> Answer? {
     :boundary => :boundary(try Name.of(text))
     :angle => :angle(try Angle.of(try text.to_float()))
     :reynolds => :reynolds(try Reynolds.of(try text.to_float()))
+    :chord if text.is_empty() => :chord(none)
+    :chord => :chord(try Chord.of(try text.to_float()))
     :place => :place(try FreePoint.of(try plane.parse_pair(text)))
   }
 }
@@ -66,4 +71,6 @@ expect Question.sizes.read(each("-", "y -", "y0 -", "yy1 -", "y-1 -", "- 1e999",
 expect Question.angle.read(each("", "181", "nan")) is none
 expect Question.reynolds.read(each("", "999", "1.1e9", "nan")) is none
 expect Question.reynolds.read(each("1e3", "1000000000")) is not none
+expect Question.chord.read(" 1e-3 ") == :chord(0.001) and Question.chord.read(" ") == :chord(none)
+expect Question.chord.read(each("0.00099999", "100.00001", "inf", "0,15", "-")) is none
 expect Question.place.read(each("", "1", "2e6 0")) is none

@@ -400,6 +400,28 @@ test "the README's viscous grid is as it says" {
     and panel_after(eased).contains("# 0 in a jump over 2 Worst jump 1.32")
 }
 
+test "the chord is shown, even with no blocks, and can be taken away, undone and redone" {
+  expect panel_after("C0.15\r").starts_with("Chord 0.15 m")
+  expect panel_after("C0.15\rC100\r").starts_with("Chord 100 m")
+  expect after("C0.15\r{each("C100\ru", "uU", "C\ru")}") == after("C0.15\r")
+  expect after("C0.15\r{each("u", "C\r", "C0.15\ru")}") == after("")
+}
+
+test "a chord that's refused changes nothing" {
+  keys = "{strip}C100\rC{each("0", "-1", "0.0009", "101", "nan", "0.15 m")}\r"
+  expect after(keys).contains("Can't do that: type a number from 0.001 to 100")
+  expect after("{keys}\x1b") == after("{strip}C100\r")
+    and after("{keys}\x1bu") == after("{strip}C\r")
+}
+
+test "with a chord, the drawing, the cursor and the panel stay in chords" {
+  (drawn, later) = each(("{strip}z1 -\r", "g15 3\r"), (strip, "z1 -\r"), (viscous, "a10\r"))
+  (plain, scaled) = (drawn + later, "{drawn}C0.15\r{later}")
+  expect layout_after(scaled) == layout_after(plain) and xs_after(scaled) == xs_after(plain)
+  expect after(scaled).lines()[0] == after(plain).lines()[0]
+  expect panel_after(scaled) == "Chord 0.15 m {panel_after(plain)}"
+}
+
 test "the panel shows the growth of the nearest edge" {
   (keys, growth) = each(
     ("{strip}z1 -\r", "2.00"),
@@ -469,7 +491,8 @@ test "with no two cells side by side, the worst jump is 1.00 and v is refused" {
 const busy_keys = [
   " ", " ", " ", "H", "J", "K", "L", "l", "k", "\t", "\t", "e", "p", "+", "-", "f", "w", "m", "s",
   "d", "u", "U", "b", "B", ")", "(", "\x1b", "\x7f", "c1\r", "c3\r", "c\r", "r1e9\r", "nwall\r",
-  "a20\r", "g1e6 -1e6\r", "z0.01 -\r", "z1e-7 y1\r", "z\r", "R1e6\r", "v",
+  "a20\r", "g1e6 -1e6\r", "z0.01 -\r", "z1e-7 y1\r", "z\r", "R1e6\r", "v", "C1e-3\r", "C100\r",
+  "C\r",
 ]
 
 // Whether every cell has a positive area, by the shoelace formula.
@@ -506,14 +529,14 @@ test "whatever is pressed, the verdict is about the grid that's shown" (
 }
 
 test "each question's hint and complaint fit on the screen" {
-  expect not after("{typed_square}{each("c", "r", "z", "n", "a", "R", "g")}{each("", "?\r")}")
+  expect not after("{typed_square}{each("c", "r", "z", "n", "a", "R", "C", "g")}{each("", "?\r")}")
     .contains("…")
 }
 
 test "at 80 by 24, the help shows every key" {
   screen = after("?")
   for (_, keys, meaning) in command.help { expect screen.contains("{keys.pad_end(7)}{meaning}") }
-  for letter in "zRv".chars {
+  for letter in "zRvC".chars {
     expect command.help.any(((_, keys, _)) => keys == "{letter}")
   }
 }
@@ -534,6 +557,18 @@ test "at 80 by 24, the panel shows its first problem, however much else it has t
   expect panel.contains(problems.describe(rig.app.review.problems[0]))
   expect panel.starts_with("NOT SAVED") == is_unsaved and panel.contains("y+ 2 at")
   if more_demands.is_empty() and not is_unsaved { expect panel.contains("Boundary: inlet") }
+}
+
+test "at 80 by 24, the verdict, the Reynolds number and the chord are all shown in full" {
+  var rig = Rig()
+  (reynolds, chord) = each(("6e6", "0.3"), ("1.2345678901234567e6", "0.0012345678901234567"))
+  (trouble, verdict) = each(("", " READY "), ("g4 1\rc30\r", " NOT READY "))
+  _ = rig.press("{busy_edge}R{reynolds}\rC{chord}\r{trouble}g-999999.1234567 -999999.1234567\r")
+  if each(false, true) { rig.app.note_failed_save("a long reason ".repeat(30)) }
+
+  screen = rig.press(each("", "?", "C"))
+  expect screen.starts_with(verdict) and screen.contains("Re {reynolds} ")
+  expect screen.contains("Chord {chord} m")
 }
 
 test "many problems crowd out neither the first of them nor the nearest edge" {
