@@ -150,9 +150,11 @@ fn App.places_of(self, problem: Problem) -> List<Cursor> {
       largest = @design.layout.edges.find_max_by(edge => edge.settings.cells else 0)
       [Cursor.on_edge(@design.value, largest else panic("cells need edges"))]
     }
-    :inside_out(_, cell, _) => [Cursor.sent_to(@review.mesh.center(@review.mesh.cells[cell]))]
+    :inside_out(_, cell, _) | :inside_out_in_meters(_, cell) => {
+      [Cursor.sent_to(@review.mesh.center(@review.mesh.cells[cell]))]
+    }
     :coverage(:wing_covered) => [Cursor.sent_to(@design.wing.core)]
-    :conflict(_) | :unmet_sizes(_, _) | :coverage(_) | :unnamed(_) => {
+    :conflict(_) | :unmet_sizes(_, _) | :coverage(_) | :overlap_in_meters(_) | :unnamed(_) => {
       problems.edges_at_fault(problem).map(edge => Cursor.on_edge(@design.value, edge))
     }
   }

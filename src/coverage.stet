@@ -26,30 +26,56 @@ pub type Fault =
 // place is how often the boundary winds around it, so only the boundary needs to be searched.
 pub fn faults(design: Design, grid: Mesh) -> List<Fault> {
   outline = design.wing.outline.map(Point.nearest)
-  var found = List<Fault>(), boundary = List<Link>(), owners = List<Size>()
+  var found = List<Fault>()
   for index, edge in design.layout.edges {
     if rounds_tail(design, edge) { found.push(:edge_rounds_tail(index)) }
     if cuts_wing(design, outline, grid, index) { found.push(:edge_cuts_wing(index)) }
+  }
+
+  boundary = Boundary.of(design, grid)
+  found.append(boundary.overlaps(grid.points))
+
+  // Cells that stand on the wing shave its curves a little, so it's tested well below its skin.
+  if found.is_empty() and reaches(grid, boundary.links, design.wing.core) {
+    found.push(:wing_covered)
+  }
+
+  found
+}
+
+// Looks for overlaps alone, with these points in place of the grid's own.
+pub fn overlaps(design: Design, grid: Mesh, points: [Point]) -> List<Fault> {
+  Boundary.of(design, grid).overlaps(points)
+}
+
+// The links along the edges that aren't shared, and the edge that each is on.
+data Boundary { links: List<Link> = [], owners: List<Size> = [] }
+
+fn Boundary.of(design: Design, grid: Mesh) -> Boundary {
+  var boundary = Boundary {}
+  for index, edge in design.layout.edges {
     if not edge.is_shared {
-      boundary.append(grid.links(index))
-      owners.grow_to(boundary.size, index)
+      boundary.links.append(grid.links(index))
+      boundary.owners.grow_to(boundary.links.size, index)
     }
   }
 
-  if exact.find_clash(grid.points, boundary) is some((a, b)) {
-    return found + [:edges_touch(min(owners[a], owners[b]), max(owners[a], owners[b]))]
+  boundary
+}
+
+fn Boundary.overlaps(self, points: [Point]) -> List<Fault> {
+  if exact.find_clash(points, @links) is some((a, b)) {
+    return [:edges_touch(min(@owners[a], @owners[b]), max(@owners[a], @owners[b]))]
   }
 
   // No two links cross, so whatever is beside an edge's first link is beside all of it.
-  for at, link in boundary {
-    if at > 0 and owners[at - 1] == owners[at] { continue }
-    if exact.winding_beside(grid.points, boundary, link.segment(grid.points)) != 0 {
-      found.push(:edge_covered(owners[at]))
+  var found = List<Fault>()
+  for at, link in @links {
+    if at > 0 and @owners[at - 1] == @owners[at] { continue }
+    if exact.winding_beside(points, @links, link.segment(points)) != 0 {
+      found.push(:edge_covered(@owners[at]))
     }
   }
-
-  // Cells that stand on the wing shave its curves a little, so it's tested well below its skin.
-  if found.is_empty() and reaches(grid, boundary, design.wing.core) { found.push(:wing_covered) }
 
   found
 }

@@ -5,6 +5,8 @@ import ./layout { block_label, edge_label }
 import ./review { Problem }
 import ./sizes { SizeFault }
 
+const once_rounded = "Once it's rounded to a billionth of a meter"
+
 pub fn describe(problem: Problem) -> Text {
   match problem {
     :no_blocks => "There are no blocks yet."
@@ -15,6 +17,10 @@ pub fn describe(problem: Problem) -> Text {
       "{block_label(block)} has {cells.with_noun("inside-out cell", "inside-out cells")}."
     }
     :coverage(fault) => describe_fault(fault)
+    :inside_out_in_meters(block, _) => {
+      "{once_rounded}, a cell of {block_label(block)} is inside out. It's too thin for this chord."
+    }
+    :overlap_in_meters(fault) => "{once_rounded}, {describe_fault(fault)}"
     :unnamed(edge) => "{edge_label(edge)} needs a boundary name."
   }
 }
@@ -55,9 +61,16 @@ fn describe_fault(fault: Fault) -> Text {
 pub fn edges_at_fault(problem: Problem) -> List<Size> {
   match problem {
     :conflict(conflict) => conflict.demands.map(demand => demand.edge)
-    :coverage(:edges_touch(a, b)) => if a == b { [a] } else { [a, b] }
-    :coverage(:edge_covered(edge) | :edge_cuts_wing(edge) | :edge_rounds_tail(edge)) => [edge]
+    :coverage(fault) | :overlap_in_meters(fault) => edges_of(fault)
     :unmet_sizes(edge, _) | :unnamed(edge) => [edge]
-    :no_blocks | :too_many_cells | :inside_out(_, _, _) | :coverage(:wing_covered) => []
+    :no_blocks | :too_many_cells | :inside_out(_, _, _) | :inside_out_in_meters(_, _) => []
+  }
+}
+
+fn edges_of(fault: Fault) -> List<Size> {
+  match fault {
+    :edges_touch(a, b) => if a == b { [a] } else { [a, b] }
+    :edge_covered(edge) | :edge_cuts_wing(edge) | :edge_rounds_tail(edge) => [edge]
+    :wing_covered => []
   }
 }

@@ -29,6 +29,11 @@ test "a problem is told by the labels of the edges that are at fault" {
     (:unmet_sizes(3, :no_reynolds), "E4 can't have its sizes: a y+ needs a Reynolds number.", [3]),
     (:unnamed(5), "E6 needs a boundary name.", [5]),
     (:inside_out(1, 70, 3), "B2 has 3 inside-out cells.", []),
+    (
+      :overlap_in_meters(:edge_covered(2)),
+      "Once it's rounded to a billionth of a meter, E3 is inside another block.",
+      [2],
+    ),
     (:too_many_cells, "That's over 10,000,000 cells, too many to fill in.", []),
   )
 

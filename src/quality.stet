@@ -46,7 +46,7 @@ pub proof fn has_positive_area(points: [Point], cell: Cell) {
   claim doubled_area(points[cell[0]], points[cell[1]], points[cell[2]], points[cell[3]]) > 0
 }
 
-fn is_inside_out(points: [Point], cell: Cell) -> Bool {
+pub fn is_inside_out(points: [Point], cell: Cell) -> Bool {
   claim result == not is_right_side_out(points, cell)
 
   (a, b, c, d) = (points[cell[0]], points[cell[1]], points[cell[2]], points[cell[3]])

@@ -3,11 +3,12 @@ import ./chain { Conflict }
 import ./counts { Counts }
 import ./coverage { Fault }
 import ./design { Design }
-import ./exact { Link }
+import ./exact { Link, Point }
 import ./jumps { Jumps }
 import ./lattice
 import ./layout { Layout, Name }
 import ./mesh { Mesh, Patch }
+import ./meters
 import ./quality { Quality }
 import ./sizes { SizeFault }
 
@@ -18,6 +19,9 @@ pub type Problem =
   | too_many_cells
   | inside_out(block: Size, first_cell: Size, cells: Size)
   | coverage(Fault)
+  // The grid is sound in chords, but not once its points are rounded to a billionth of a meter.
+  | inside_out_in_meters(block: Size, first_cell: Size)
+  | overlap_in_meters(Fault)
   | unnamed(edge: Size)
 
 pub data Boundary { name: Name, links: List<Link> }
@@ -27,6 +31,8 @@ pub type Review {
   pub readonly drawn: ProofOnly<Layout>,
   pub readonly counts: Counts,
   pub readonly mesh: Mesh,
+  // The mesh's points in billionths of a meter, if there's a chord and they're sound in chords.
+  in_meters: List<Point>?,
   pub readonly quality: Quality,
   pub readonly jumps: Jumps,
   pub readonly boundaries: List<Boundary>,
@@ -62,6 +68,11 @@ pub fn Review.is_ready(self) -> Bool {
   }
 
   @problems.is_empty()
+}
+
+// The points as they're exported: in meters if the design has a chord, and otherwise in chords.
+pub fn Review.exported_points(self) -> [Point] {
+  if @in_meters is some(points) { points } else { @mesh.points }
 }
 
 pub fn Review.of(design: Design) -> Review {
@@ -111,6 +122,14 @@ pub fn Review.of(design: Design) -> Review {
     for fault in coverage.faults(design, grid) { problems.push(:coverage(fault)) }
   }
 
+  // Rounding the points again can undo those checks, so the ones for the export are checked too.
+  var in_meters: List<Point>? = none
+  if problems.is_empty() and design.chord is some(chord) {
+    points = meters.from_chords(grid.points, chord)
+    problems = problems_in_meters(design, grid, points)
+    in_meters = points
+  }
+
   for index, edge in design.layout.edges {
     invariant if problems.is_empty() {
       every done in design.layout.edges[..index] {
@@ -129,6 +148,7 @@ pub fn Review.of(design: Design) -> Review {
     counts: carried,
     jumps: jumps.find(design.layout, grid, assessed.grades),
     mesh: grid,
+    in_meters,
     quality: assessed,
     boundaries,
     problems,
@@ -160,16 +180,25 @@ fn inside_out_blocks(grid: Mesh, assessed: Quality) -> List<Problem> {
   var problems = List<Problem>(), from = 0
   while assessed.grades[from..].find(:inside_out) is some(offset) {
     first_cell = from + offset
-    patch = grid.patches.last_where(patch => patch.first_cell <= first_cell) else {
-      panic("every cell is in a block")
-    }
-
+    patch = patch_of(grid, first_cell)
     from = patch.first_cell + patch.across * patch.up
     cells = assessed.grades[first_cell..from].count(grade => grade is :inside_out)
     problems.push(:inside_out(patch.block, first_cell, cells))
   }
 
   problems
+}
+
+fn patch_of(grid: Mesh, cell: Size) -> Patch {
+  grid.patches.last_where(patch => patch.first_cell <= cell) else panic("every cell is in a block")
+}
+
+fn problems_in_meters(design: Design, grid: Mesh, points: [Point]) -> List<Problem> {
+  if grid.cells.find_where(cell => quality.is_inside_out(points, cell)) is some(first_cell) {
+    return [:inside_out_in_meters(patch_of(grid, first_cell).block, first_cell)]
+  }
+
+  coverage.overlaps(design, grid, points).map(fault => Problem.overlap_in_meters(fault))
 }
 
 // Edges that have the same name make one boundary.

@@ -1,5 +1,6 @@
 import ./drawings { Drawing, Wish }
-import ./layout { Edge, Layout }
+import ./layout { Edge, Layout, Place }
+import ./meters { Chord }
 import ./plane { Vec, distance, vec }
 import ./samples { free, named, row, sized, upright }
 
@@ -46,6 +47,42 @@ test "cells that are too thin to export aren't ready" {
   })
 
   expect problems_of(drawn) is [:inside_out(0, 0, _)]
+}
+
+fn problems_at(chord: Chord, drawn: Layout) -> List<Problem> {
+  Review.of(Design(:naca("0012"), layout: drawn, chord: chord)).problems
+}
+
+test "a cell that would collapse in meters keeps a grid from being ready" {
+  drawn = sized(named(row(2)), 4, none, :chords(1e-7))
+  expect problems_of(drawn).is_empty() and problems_at(each(0.01, 1.0, 100.0), drawn).is_empty()
+  expect problems_at(0.001, drawn) == [:inside_out_in_meters(1, 71)]
+}
+
+test "a gap that would close in meters keeps a grid from being ready" {
+  close = 1.0 + 1e-7
+  corners =
+    [(close, 2.0), (2.0, 2.0), (2.0, 3.0), (close, 3.0)].map(((x, y)) => Place.free(vec(x, y)))
+  drawn = named(row(1).with_block([corners[0], corners[1], corners[2], corners[3]]))
+  expect problems_of(drawn).is_empty() and problems_at(0.01, drawn).is_empty()
+  expect problems_at(0.001, drawn) is [:overlap_in_meters(:edges_touch(0..=2, 4 | 6 | 7))]
+}
+
+test "a chord changes nothing in a review but the exported points and their problems" (
+  drawing: Drawing,
+  chord: Chord,
+) {
+  var design = drawing.design()
+  plain = Review.of(design)
+  design.chord = chord
+  scaled = Review.of(design)
+  expect (scaled.counts, scaled.mesh, scaled.quality, scaled.jumps)
+    == (plain.counts, plain.mesh, plain.quality, plain.jumps)
+  if scaled.problems is [:inside_out_in_meters(_, _) | :overlap_in_meters(_), ..] {
+    expect plain.is_ready()
+  } else {
+    expect (scaled.problems, scaled.boundaries) == (plain.problems, plain.boundaries)
+  }
 }
 
 test "a conflict, an overlap or a huge count keeps a grid from being ready" {

@@ -422,6 +422,19 @@ test "with a chord, the drawing, the cursor and the panel stay in chords" {
   expect panel_after(scaled) == "Chord 0.15 m {panel_after(plain)}"
 }
 
+test "a chord that's too small for a cell is kept, and p goes to the cell" {
+  keys = "{strip}c40\rz- 1e-7\rC0.001\r"
+  expect after(keys).starts_with(" NOT READY ") and panel_after(keys).starts_with("Chord 0.001 m")
+  expect panel_after(keys).ends_with(
+    "Once it's rounded to a billionth of a meter, a cell of B1 is inside out. It's too thin for this chord."
+  )
+
+  var rig = Rig()
+  _ = rig.press("{keys}p")
+  expect rig.app.cursor.at.x > 14.9 and 2.0 < rig.app.cursor.at.y < 2.125
+  expect after(keys + each("u", "C\r", "C0.1\r", "z- 1e-5\r")).starts_with(" READY ")
+}
+
 test "the panel shows the growth of the nearest edge" {
   (keys, growth) = each(
     ("{strip}z1 -\r", "2.00"),
