@@ -86,9 +86,11 @@ fn export(edit app: App, path: Path) {
   }
 
   (points, cells) = (app.review.mesh.points.size, app.review.mesh.cells.size)
-  app.notice = :done(
-    "Exported {points.with_commas()} points and {cells.with_noun("cell", "cells")} to {path.display()}."
-  )
+  counts = "{points.with_commas()} points and {cells.with_noun("cell", "cells")}"
+
+  // The unit comes before the path, which may be too long to show.
+  unit = if app.design.chord is none { "chords" } else { "meters" }
+  app.notice = :done("Exported {counts} in {unit} to {path.display()}.")
 }
 
 // A signal doesn't cancel this, since the rest of a slow key may use up the time to stop.

@@ -193,7 +193,7 @@ test "only a ready grid is exported, and the last one stays until then" with sce
     press(editor, "x", "Can't export: the grid isn't ready")
     expect read_file("wing.su2") is none
 
-    press(editor, "{one_cell}x", "Exported 4 points and 1 cell to wing.su2.")
+    press(editor, "{one_cell}x", "Exported 4 points and 1 cell in chords to wing.su2.")
     exported = read_file("wing.su2") else panic("it was exported")
     expect exported.starts_with("NDIME= 2\nNELEM= 1\n9 0 1 2 3 0\n")
 
@@ -256,13 +256,17 @@ test "a design from before there were sizes is exported and saved as it was" wit
 test "sizes and the Reynolds number are saved, and give the same export again" with scenarios {
   scenarios.run(main, autostart: false, () => {
     editor = start()
-    press(editor, "tR6e6\rg-1 0\rc80\rz- y1\rBR1e6\ra10\rc60\rx", "and 7,680 cells to wing.su2")
+    press(
+      editor,
+      "tR6e6\rg-1 0\rc80\rz- y1\rBR1e6\ra10\rc60\rx",
+      "and 7,680 cells in chords to wing.su2",
+    )
     expect quit(editor) == 0
     exported = read_file("wing.su2")
     write_file("wing.su2", "")
 
     again = start()
-    press(again, "x", "and 7,680 cells to wing.su2")
+    press(again, "x", "and 7,680 cells in chords to wing.su2")
     expect quit(again) == 0 and read_file("wing.su2") == exported
   })
 }
@@ -272,5 +276,116 @@ test "a grid isn't exported while an edge can't have its sizes" with scenarios {
     editor = start()
     press(editor, "{one_cell}z0.5 -\rx", "Can't export: the grid isn't ready")
     expect quit(editor) == 0 and read_file("wing.su2") is none
+  })
+}
+
+// Types the keys, exports, and returns the file. The message has to name the unit.
+fn export_after(editor: HostProcess, keys: Str, unit: Str) -> Text {
+  write_file("wing.su2", "")
+  editor.type_text("{keys}x")
+  expect becomes_true(5s, () => read_file("wing.su2") != "")
+  press(editor, "", "in {unit} to wing.su2.")
+  read_file("wing.su2") else panic("it was exported")
+}
+
+// Each point's x and y, as they're written.
+fn points_in(exported: Str) -> List<Text> {
+  exported.lines().filter(line => line.contains(".")).map(line => "{line.cut_last(' ').0}")
+}
+
+// Every edge is named, and the lower one has cells of 1, 2, 4 and 8 chords.
+const strip = "g0 2\r g15 2\r g15 3\r g0 3\r " + "pnwall\r".repeat(4) + "g7 2\rc4\rz1 -\r"
+
+test "the strip is exported in meters, and is still drawn in chords" with scenarios {
+  scenarios.run(main, autostart: false, () => {
+    editor = start()
+    points = points_in(export_after(editor, "{strip}C0.15\r", "meters"))
+    expect points.filter(point => point.ends_with(" 0.300000000")).sorted()
+      == ["0.00", "0.15", "0.45", "1.05", "2.25"].map(x => "{x}0000000 0.300000000")
+    expect points[2] == "2.250000000 0.450000000" and screen(editor).contains("Size 1 at C1")
+    expect quit(editor) == 0
+  })
+}
+
+test "a chord at either limit is exported, and one that's refused changes nothing" with scenarios {
+  scenarios.run(main, autostart: false, () => {
+    editor = start()
+    smallest = export_after(editor, "{strip}C1e-3\r", "meters")
+    largest = export_after(editor, "C100\r", "meters")
+    expect points_in(smallest)[2] == "0.015000000 0.003000000"
+    expect points_in(largest)[2] == "1500.000000000 300.000000000"
+
+    for refused in ["0", "-1", "0.0009", "101", "nan", "0.15 m"] {
+      press(editor, "C{refused}\r", "Can't do that")
+      press(editor, "\x1b", "x export")
+      expect export_after(editor, "", "meters") == largest
+    }
+
+    expect quit(editor) == 0
+  })
+}
+
+test "the C-grid differs in meters only in its coordinates, and can be had back" with scenarios {
+  scenarios.run(main, autostart: false, () => {
+    editor = start()
+    plain = export_after(editor, "t", "chords")
+    scaled = export_after(editor, "C0.25\r", "meters")
+    expect scaled.contains("NELEM= 3072\n") and scaled.contains("NPOIN= 3200\n")
+    (before, now) = (points_in(plain), points_in(scaled))
+    expect now.find("1.000000000 0.500000000") is some(at)
+      and before[at] == "4.000000000 2.000000000"
+    expect now.find("-0.437500000 0.000000000") is some(at)
+      and before[at] == "-1.750000000 0.000000000"
+    expect without_coordinates(scaled) == without_coordinates(plain)
+
+    expect export_after(editor, "C1\r", "meters") == plain
+    expect export_after(editor, "C0.25\rC\r", "chords") == plain
+    expect quit(editor) == 0 and not (read_file("wing.json") else "chord").contains("chord")
+  })
+}
+
+fn without_coordinates(exported: Str) -> List<Text> {
+  exported.lines()
+    .map(line => if line.contains(".") { "{line.cut_last(' ').1 else ""}" } else { "{line}" })
+}
+
+test "a chord that's set first scales a turned wing about the origin" with scenarios {
+  scenarios.run(main, autostart: false, () => {
+    editor = start()
+    points = points_in(export_after(editor, "C0.2\rta10\r", "meters"))
+    expect points.has("0.000759612 0.008682409") and points.has("0.197721163 -0.026047227")
+    expect quit(editor) == 0
+  })
+}
+
+test "a viscous grid keeps its y+ in meters, and isn't exported if it would collapse"
+    with scenarios {
+  scenarios.run(main, autostart: false, () => {
+    editor = start()
+    exported = export_after(editor, "tR6e6\rg-1 0\rc80\rz- y1\rBC0.3\r", "meters")
+    expect points_in(exported).has("-0.000001337 0.000000000")
+    expect screen(editor).starts_with(" READY ")
+    for text in ["Re 6e6", "Chord 0.3 m", "10,240 cells, worst", "y+ 1 at C1 is 4.457e-6"] {
+      expect screen(editor).contains(text)
+    }
+
+    press(editor, "z- 1e-7\rBC0.001\rx", "Can't export: the grid isn't ready")
+    expect quit(editor) == 0 and read_file("wing.su2") == exported
+  })
+}
+
+test "the chord is undone, redone and saved, and the export follows it" with scenarios {
+  scenarios.run(main, autostart: false, () => {
+    editor = start()
+    plain = export_after(editor, strip, "chords")
+    scaled = export_after(editor, "C0.15\r", "meters")
+    expect export_after(editor, "C100\ru", "meters") == scaled
+    expect export_after(editor, "u", "chords") == plain
+    press(editor, "U", "Chord 0.15 m")
+    expect quit(editor) == 0
+
+    again = start()
+    expect export_after(again, "", "meters") == scaled and screen(again).contains("Chord 0.15 m")
+    expect quit(again) == 0
   })
 }

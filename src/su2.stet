@@ -16,8 +16,9 @@ pub fn write<E>(grid: Review, add: fn(Str) fails E) {
     add("{quadrilateral_code} {a} {b} {c} {d} {number}\n")
   }
 
-  add("NPOIN= {grid.mesh.points.size}\n")
-  for number, point in grid.mesh.points { add("{chords(point.x)} {chords(point.y)} {number}\n") }
+  points = grid.exported_points()
+  add("NPOIN= {points.size}\n")
+  for number, point in points { add("{decimal(point.x)} {decimal(point.y)} {number}\n") }
 
   add("NMARK= {grid.boundaries.size}\n")
   for boundary in grid.boundaries {
@@ -26,8 +27,9 @@ pub fn write<E>(grid: Review, add: fn(Str) fails E) {
   }
 }
 
-// Every digit is written, so the file has just the points that were checked.
-fn chords(units: Coordinate) -> Text {
+// Every digit is written, so the file has just the points that were checked. A meter has as
+// many units as a chord.
+fn decimal(units: Coordinate) -> Text {
   sign = if units < 0 { "-" } else { "" }
   (whole, part) = (units.abs() / exact.units_per_chord, units.abs() % exact.units_per_chord)
   "{sign}{whole}.{part.zero_pad(exact.decimal_places)}"

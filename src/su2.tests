@@ -1,6 +1,7 @@
 import ./design { Design }
 import ./drawings { Drawing, Model }
 import ./exact { Point }
+import ./meters { Chord }
 import ./plane
 import ./samples { named, row, upright }
 
@@ -45,10 +46,10 @@ test "two blocks are written with their shared points once" {
     """
 }
 
-expect chords(-5) == "-0.000000005" and chords(-1_250_000_000) == "-1.250000000"
+expect decimal(-5) == "-0.000000005" and decimal(-1_250_000_000) == "-1.250000000"
 
 test "a coordinate reads back exactly" (units: Coordinate) {
-  expect chords(units).replace(".", "").to_int() == units
+  expect decimal(units).replace(".", "").to_int() == units
 }
 
 // A file as a solver reads it.
@@ -142,4 +143,55 @@ test "any grid that's ready is exported as it was drawn" (drawing: Drawing) {
   design = drawing.design()
   grid = Review.of(design)
   if grid.is_ready() { expect_true_to(design, grid) }
+}
+
+// Returns none if the grid isn't ready.
+fn text_at(chord: Chord?, take design: Design) -> Text? {
+  design.chord = chord
+  grid = Review.of(design)
+  if not grid.is_ready() { return none }
+  var text = ""
+  write(grid, piece => text.add(piece))
+  text
+}
+
+// Goes by the two files alone.
+fn expect_scaled(in_chords: Str, in_meters: Str, chord: Chord) {
+  (plain, scaled) = (read_back(in_chords), read_back(in_meters))
+  expect (scaled.cells, scaled.markers) == (plain.cells, plain.markers)
+  expect in_meters.lines().size == in_chords.lines().size
+  for number, point in plain.points {
+    expect F64(scaled.points[number].x).is_near(F64(point.x) * chord, 0.501)
+    expect F64(scaled.points[number].y).is_near(F64(point.y) * chord, 0.501)
+  }
+
+  // A solver finds each point once, and no cell that's inside out.
+  expect Set.of(scaled.points).size == plain.points.size
+  for cell in scaled.cells {
+    corners = cell.map(number => scaled.points[number])
+    for at in 0..4 {
+      expect exact.turn(corners[at], corners[(at + 1) % 4], corners[(at + 2) % 4]) > 0
+    }
+  }
+}
+
+test "each usual pattern of blocks is exported in meters, at any scale" {
+  design = Drawing { model: each(Model.all), pattern: each(drawings.patterns) }.design()
+  in_chords = text_at(none, design) else return
+  for chord in [0.001, 0.1524, 100.0] {
+    expect_scaled(in_chords, text_at(chord, design) else panic("it's ready"), chord)
+  }
+
+  expect text_at(1.0, design) == in_chords
+}
+
+test "any export in meters is the one in chords, scaled, and is still a sound grid" (
+  drawing: Drawing,
+  any_chord: Chord,
+) {
+  design = drawing.design()
+  for chord in [0.001, any_chord] {
+    in_meters = text_at(chord, design) else continue
+    expect_scaled(text_at(none, design) else panic("it's ready in chords too"), in_meters, chord)
+  }
 }
