@@ -67,6 +67,14 @@ def check(names, cell_count, air):
     return [tuple(map(float, points[a])) for a, _ in markers["wing"]]
 
 
+def expect_scaled(in_chords, chord):
+    points, cells, markers = read_grid()
+    assert (cells, markers) == in_chords[1:]
+    for point, plain in zip(points, in_chords[0], strict=True):
+        for meters, chords in zip(point, plain):
+            assert abs(meters - chords * Fraction(chord)) <= Fraction(1, 2 * 10**9), (point, plain)
+
+
 def thickness(x, last=0.1036):
     return 0.6 * (0.2969 * math.sqrt(x) - 0.126 * x - 0.3516 * x**2 + 0.2843 * x**3 - last * x**4)
 
@@ -84,6 +92,17 @@ digest = hashlib.sha256(open("wing.su2", "rb").read()).hexdigest()
 assert digest == "a5d37393e52859a00f48e6bd38ff452514d2d6aaf2da45a7b1685843cbd29034"
 for x, y in check(C_GRID_NAMES, 3072, C_GRID_AIR):
     assert abs(abs(y) - thickness(max(x, 0))) < 1e-5, (x, y)
+
+# In meters, each point is the nearest there is to its exact product with the chord.
+run("x")
+in_chords = read_grid()
+for chord in ["0.001", "0.0012345678901234567", "0.1524", "99.9"]:
+    run(f"C{chord}\rx")
+    expect_scaled(in_chords, chord)
+
+# The chord was saved, and taking it away gives back the very same file.
+run("C\rx")
+assert hashlib.sha256(open("wing.su2", "rb").read()).hexdigest() == digest
 
 # The same design, opened again, with more cells in the wake and the nose raised.
 run("g3 0\rc40\ra6\rx")
@@ -129,3 +148,11 @@ run(keys + "g0.5 0\rc30\rsx")
 assert not os.path.exists("wing.su2"), "its boundaries have no names yet"
 run("pntunnel\r" * 10 + "x")
 check("wing tunnel", 2 * 8 * (8 + 30 + 8), 10 - WING_AREA)
+os.remove("wing.json")
+
+# A block that's as far from the wing as it can be, and bulges further, has 18 figures in meters.
+run(block((-1e6, 1e6), (-1e6, 9e5), (1e6, 9e5), (1e6, 1e6)) + "g0 1e6\r" + ")" * 6 + "pnfar\r" * 4 + "x")
+in_chords = read_grid()
+for chord in ["100", "99.99999999999999"]:
+    run(f"C{chord}\rx")
+    expect_scaled(in_chords, chord)

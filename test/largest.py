@@ -27,9 +27,10 @@ points = 10_000_000 + boundary // 2
 assert lines == 4 + 10_000_000 + points + 2 * 5 + boundary, lines
 os.remove("wing.su2")
 
-# The same grid with a wall cell of a given size, and two sizes on the wake's center line.
+# The same grid with a wall cell of a given size, and two sizes on the wake's center line. It's
+# exported in meters.
 os.remove("wing.json")
-run("tR6e6\rg3 0\rz1e-4 5e-3\rc2460\rg-1 0\rz- y1\rBc2000\rvx")
+run("tR6e6\rg3 0\rz1e-4 5e-3\rc2460\rg-1 0\rz- y1\rBc2000\rvC0.1524\rx")
 with open("wing.su2", "rb") as file:
     assert file.read(64).startswith(b"NDIME= 2\nNELEM= 10000000\n")
 
