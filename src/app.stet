@@ -7,6 +7,7 @@ import ./command { Command }
 import ./cursor { Cursor }
 import ./design { Design }
 import ./layout { Bend, Place, Settings, block_label, edge_label }
+import ./meters { Chord }
 import ./plane { Bounds, vec }
 import ./problems
 import ./question { Question }
@@ -300,6 +301,16 @@ fn App.set_sizes(edit self, sizes: Sizes?) {
   @change_edge(settings => settings = settings.with_sizes(sizes))
 }
 
+fn App.set_chord(edit self, chord: Chord?) {
+  claim @design.chord == chord
+
+  // Nothing that's been drawn or asked of an edge changes, and nor does a y+.
+  claim identical(@design.layout, old @design.layout) and identical(@design.wing, old @design.wing)
+  claim identical(@design.reynolds, old @design.reynolds)
+
+  @change(design => design.chord = chord)
+}
+
 fn App.bend(edit self, degrees: Int) {
   if @design.layout.follows_wing(@design.layout.edges[@selected_edge()]) {
     fail Refused { reason: "that edge follows the wing" }
@@ -344,7 +355,7 @@ fn App.submit(edit self, viewport: Viewport) {
     :boundary(name) => @change_edge(settings => settings.name = name)
     :angle(angle) => @change(design => design.set_angle(angle))
     :reynolds(reynolds) => @change(design => design.reynolds = reynolds)
-    :chord(chord) => @change(design => design.chord = chord)
+    :chord(chord) => @set_chord(chord)
     :place(point) => @point(Cursor.sent_to(point), viewport)
   }
 

@@ -28,9 +28,24 @@ fn Scale.times(self, units: Coordinate) -> Coordinate {
   Int((i128(units) * @numerator).div_round(@denominator, :half_up) else never)
 }
 
+// Whether a point is within half a billionth of a meter, each way, of its place times the chord.
+pub spec fn is_scaled(in_meters: Point, in_chords: Point, chord: Chord) -> Bool {
+  is_nearest(in_meters.x, in_chords.x, Scale.of(chord))
+    and is_nearest(in_meters.y, in_chords.y, Scale.of(chord))
+}
+
+spec fn is_nearest(scaled: Int, units: Int, scale: Scale) -> Bool {
+  -scale.denominator
+    <= 2 * (scaled * scale.denominator - units * scale.numerator)
+    <= scale.denominator
+}
+
 // Turns billionths of a chord into billionths of a meter. The points must be within ten million
 // chords of the wing, as those of a sound grid are.
 pub fn from_chords(points: [Point], chord: Chord) -> List<Point> {
+  claim result.size == points.size
+  claim every at, point in points { is_scaled(result[at], point, chord) }
+
   scale = Scale.of(chord)
   points.map(point => Point { x: scale.times(point.x), y: scale.times(point.y) })
 }

@@ -42,6 +42,9 @@ pub type Review {
   claim if @problems.is_empty() {
     every cell in @mesh.cells { quality.is_right_side_out(@mesh.points, cell) }
   }
+  claim if @problems.is_empty() and @in_meters is some(points) {
+    every cell in @mesh.cells { quality.is_right_side_out(points, cell) }
+  }
   // Nor is one that has no cells, an empty block, or an edge without the cells that it asks for.
   claim if @problems.is_empty() { not @mesh.cells.is_empty() and lattice.fills(@mesh, @drawn) }
   // Nor is one with an outer edge that isn't in a named boundary.
@@ -72,6 +75,11 @@ pub fn Review.is_ready(self) -> Bool {
 
 // The points as they're exported: in meters if the design has a chord, and otherwise in chords.
 pub fn Review.exported_points(self) -> [Point] {
+  // A solver never meets an inside-out cell, in either unit.
+  claim if @problems.is_empty() {
+    every cell in @mesh.cells { quality.is_right_side_out(result, cell) }
+  }
+
   if @in_meters is some(points) { points } else { @mesh.points }
 }
 
@@ -105,6 +113,18 @@ pub fn Review.of(design: Design) -> Review {
 
   // The check for overlaps and cuts is never skipped. What it finds is only tested.
   claim if result.problems.is_empty() { coverage.faults(design, result.mesh).is_empty() }
+
+  // In meters, each exported point is its place in chords times the chord, and they've been checked
+  // for overlaps too. Without a chord, they're the mesh's own points.
+  claim if result.problems.is_empty() and design.chord is some(chord) {
+    result.exported_points().size == result.mesh.points.size
+      and (every at, point in result.mesh.points {
+        meters.is_scaled(result.exported_points()[at], point, chord)
+      })
+      and coverage.overlaps(design, result.mesh, result.exported_points()).is_empty()
+  }
+
+  claim if design.chord is none { result.exported_points() == result.mesh.points }
 
   carried = counts.carry(design.layout)
   var problems = chain.conflicts(design.layout, carried).map(conflict => Problem.conflict(conflict))
@@ -194,6 +214,11 @@ fn patch_of(grid: Mesh, cell: Size) -> Patch {
 }
 
 fn problems_in_meters(design: Design, grid: Mesh, points: [Point]) -> List<Problem> {
+  claim if result.is_empty() {
+    (every cell in grid.cells { quality.is_right_side_out(points, cell) })
+      and coverage.overlaps(design, grid, points).is_empty()
+  }
+
   if grid.cells.find_where(cell => quality.is_inside_out(points, cell)) is some(first_cell) {
     return [:inside_out_in_meters(patch_of(grid, first_cell).block, first_cell)]
   }
