@@ -11,8 +11,8 @@ named boundaries in the SU2 solver's text format.
 
 The drawing is saved in `wing.json` as you work, and the same command opens it again. `x` exports to
 `wing.su2`. For your own section, give `--outline FILE`, a Selig or Lednicer coordinate file, in
-place of `--naca`. Lengths are in chords. The terminal needs braille characters and 80 by 24 cells,
-and a larger one shows more of the grid.
+place of `--naca`. Lengths are in chords, though the export can be in meters. The terminal needs
+braille characters and 80 by 24 cells, and a larger one shows more of the grid.
 
 ## A first grid
 1. Press `t` for six ready-made blocks around the wing, and `w` and `f` to see the wing or all of it.
@@ -45,6 +45,21 @@ and cells between two edges are blended from both. An edge can't have its sizes 
 its length, if it has no more cells than sizes, or if one is under 1e-7 chords. It's then red, the
 panel says why, and the grid isn't ready.
 
+## Exporting in meters
+1. Press `C`, type your model's chord in meters, such as `0.15`, and Enter. It can be from 0.001 to
+   100. It's shown at the top of the panel, and saved with the design.
+2. Press `x`. Each coordinate is the one in chords times 0.15, to nine decimals, and the message says
+   that the export is in meters. The file itself doesn't say, and nothing else in it changes.
+3. To export in chords again, press `C` and then Enter.
+
+You still draw in chords: the cursor, `g`, `z` and the panel's lengths don't change, and nor does the
+Reynolds number or a y+.
+
+A billionth of a meter is coarse for the thinnest cells of a very small model. With a chord of 0.001,
+a cell of 4.457e-6 chords is written as 4e-9 m, a tenth too thin. If that rounding would turn a cell
+inside out, or make two edges touch, the grid isn't ready. The panel says why, and `p` goes there.
+Make the cell or the gap larger, or export in chords.
+
 ## Keys
 | Keys | |
 |-|-|
@@ -58,7 +73,7 @@ panel says why, and the grid isn't ready.
 | `b`; `r` | Change where its cells bunch; how strongly. Either drops its sizes |
 | `z` | Ask for the sizes of its first and last cells, in place of bunching |
 | `B` | Give the edges tied to it the same bunching or sizes |
-| `a`; `R` | Set the angle of attack; the Reynolds number |
+| `a`; `R`; `C` | Set the angle of attack; the Reynolds number; the chord in meters |
 | `u` `U`; `x`; `?`; `q` | Undo, redo; export; help; quit |
 
 The nearest edge is bright green, the edges tied to it are green, and edges with a problem are red.
@@ -104,6 +119,15 @@ These hold for every drawing. They speak of calls that return, so they don't rul
 - It has passed the check for overlaps and cuts. What that check finds is only tested, and so is the
   converse of all this: that a sound grid is called ready.
 
+**Meters**
+- With a chord, each coordinate that a ready grid gives for export is within half a billionth of a
+  meter of the one in chords times the chord. Without one, they're the ones in chords. Turning the
+  chord into an exact fraction, and writing the coordinates as text, is only tested.
+- No cell of a ready grid is inside out in meters either, and it has passed the check for overlaps in
+  meters too.
+- Setting the chord or taking it away leaves the wing, the blocks, all that's asked of their edges and
+  the Reynolds number as they were. That the grid in chords stays the same too is only tested.
+
 **Files**
 - The editor's grid and verdict are always those of its present design. That the screen shows them
   and `x` exports them is only tested.
@@ -118,6 +142,8 @@ These hold for every drawing. They speak of calls that return, so they don't rul
 - After each change that leaves no conflict and no inside-out cell: that no blocks overlap, that no
   edge cuts through the wing or goes round its trailing edge, and that no cell reaches the wing's
   middle. Cells that stand on the wing can still cut off other parts of it, if they're very few.
+- With a chord, if all that passes: that no cell is inside out and no blocks overlap once the points
+  are rounded in meters. The wing is only checked in chords.
 - After each change: that the grid has no more than ten million cells, and that no edge has both sizes
   and bunching.
 - On opening: that the design's file is one, and that an outline is a wing's.
@@ -129,14 +155,17 @@ The tests generate C-grids and O-grids around sharp and blunt wings, and fans of
 bend, size, snap, join, move and extend them at random.
 - The checks above. The search for overlaps is compared with trying every two cells.
 - The exported text. It's read back and compared with the drawing, and a separate reader checks the
-  built program's files. No SU2 solver has been run on them.
+  built program's files. An export in meters is compared with the one in chords, and taking the chord
+  away gives that back byte for byte. No SU2 solver has been run on them.
 - Saving: within half a second, before the next key, on leaving, and through a power cut, a full disk
   or a second editor. slow/hang_up.py closes the terminal while a large grid is being filled.
-  A saved design reads back the same, and one without sizes is saved and exported as it was before.
+  A saved design reads back the same, and one without sizes or a chord is saved and exported as it
+  was before.
 - Growth and jumps. Both are compared with measuring every two neighbors.
 - The shapes of the wing and the edges, finding the trailing edge's corners, bunching, skew, the keys,
   the picture and the panel.
 
 The largest grid, of ten million cells, takes about a second to fill, two more to export, and 1.5 GB
 of memory to edit. If they're all in one row, it's ten times slower and needs twice the memory,
-and any key takes about three seconds.
+and any key takes about three seconds. With a chord, filling takes about half as long again, and
+editing needs a third more memory.
