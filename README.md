@@ -81,67 +81,63 @@ Skewed cells are yellow, badly skewed ones red with a `!`, and inside-out ones p
 Other cells in a jump over 2 are blue with a `#`.
 
 ## What's proved
-These hold for every drawing. They speak of calls that return, so they don't rule out a crash.
+These hold for every drawing, but don't rule out a crash. They're about the design and its grid. That
+a key does what it says, and that the screen and the files' text show the result, is only tested.
 
 **Numbers of cells**
-- Opposite sides of a block have the same number of cells, both in the counts and in the cells that
-  fill it. No edge is given a number other than the one it asks for, and if the demands can all be
-  met, every edge gets a number.
-- An edge that doesn't get what it asks for is named in a conflict. A conflict lists only real
-  demands, and its blocks lead from one of them to another that differs. How that's worded and drawn
-  is only tested.
-- Blocks that have a side between the same two corners share one edge, unless both corners are on the
-  wing, and no corner is listed twice. That a cursor near a corner snaps to it is only tested.
-- When a block is added or deleted, or corners are moved, joined or opened, each block that remains
-  keeps its demands. That such an edit is accepted when it should be is only tested.
+- Opposite sides of a block have the same number of cells.
+- An edge gets the number that you asked of it, or else it's named in a conflict. If your numbers can
+  all be met, there's no conflict.
+- A conflict names only edges that ask for a number, and a row of blocks that ties together two whose
+  numbers differ.
+
+**Editing**
+- Blocks with a side between the same two corners share one edge, unless both corners are on the wing.
+- When you add or delete a block, move or join corners, or snap an edge, each remaining block keeps the
+  numbers and sizes that you asked of its own edges, with each size at the same end. A number that it
+  only got from a deleted block's other edges isn't kept. That such an edit is accepted when it should
+  be is only tested, and so is what the other edits keep.
 
 **Sizes**
-- When a block is added or deleted, or corners are moved, joined or opened, each block that remains
-  keeps every size at the same end of the same side. What `z`, `b`, `r` and `B` do is only tested.
-- In a ready grid, the point beside a corner that has a size is placed at that size's share of the
-  edge's length, and then rounded. Working out a y+, an edge's length and the place at a share of it
-  is only tested, and so is the spacing of the cells in between.
-- An edge whose sizes are found to be at fault is listed as a problem, so the grid isn't ready. Which
-  sizes are at fault is only tested.
-- When a grid is filled, each edge gets its number of cells whatever its sizes, unless they're at fault
-  or it's in a conflict, and only the blocks on such edges stay empty. That sizes have no say in a
-  number that nobody asked for is only tested.
+- In a ready grid, an end cell that has a size takes up that size's share of its edge, before its points
+  are rounded. Working out a y+, measuring along an edge, and spacing the other cells are only tested.
+- If an edge is found unable to have its sizes, it's named as a problem, and the grid isn't ready.
+  Finding such edges is only tested.
+- A block stays empty only if one of its edges can't have its sizes or is tied to a conflict, or if the
+  whole grid is too large.
+- Sizes never change a number of cells that you asked for. For the default of 8, that's only tested.
 
 **A ready grid**
 - It has at least one cell, every block is filled, and every edge has the cells that it asks for.
-- None of its cells is inside out. The check is exact: it passes just the cells that turn
-  counterclockwise at all four corners, and those have a positive area.
-- The cells on both sides of a shared edge use that edge's points. The grid has as many points as it
-  has corners, divisions of edges and crossings inside blocks, with a shared edge counted once. This
-  is about the points' numbers. Where they lie, and that no two lie in one place, is only tested.
+- None of its cells is inside out. The check is exact: a cell passes only if it turns counterclockwise
+  at all four corners, which gives it a positive area. Every such cell passes.
+- A point on a shared edge has one number, which the cells on both sides use, and the grid has no more
+  points than its blocks need. Where the points lie, and that no two lie in one place, is only tested.
 - Across every side of every cell there's another cell or a named boundary. Which name it gets, and
   that a boundary has nothing else in it, is only tested.
-- It has passed the check for overlaps and cuts. What that check finds is only tested, and so is the
-  converse of all this: that a sound grid is called ready.
+- It has passed the check for overlaps and for edges that cut the wing. That this check finds them is
+  only tested, and so is that a sound grid is called ready.
 
 **Meters**
-- With a chord, each coordinate that a ready grid gives for export is within half a billionth of a
-  meter of the one in chords times the chord. Without one, they're the ones in chords. Turning the
-  chord into an exact fraction, and writing the coordinates as text, is only tested.
-- No cell of a ready grid is inside out in meters either, and it has passed the check for overlaps in
-  meters too.
-- Setting the chord or taking it away leaves the wing, the blocks, all that's asked of their edges and
-  the Reynolds number as they were. That the grid in chords stays the same too is only tested.
+- With a chord, each coordinate of a ready grid is its value in chords times the chord, to within half a
+  billionth of a meter. That can be much of a very thin cell's size. Without a chord, the coordinates
+  stay in chords. Turning the chord into an exact fraction, for that product, is only tested.
+- A ready grid has no inside-out cell in meters either, and has passed the check for overlaps in meters.
+- Setting the chord or taking it away doesn't change the wing, the blocks, what you asked of their
+  edges, or the Reynolds number. That the grid in chords stays the same too is only tested.
 
-**Files**
-- The editor's grid and verdict are always those of its present design. That the screen shows them
-  and `x` exports them is only tested.
-- Only a ready grid can be written out, and trying to export one that isn't ready writes nothing.
-  The file's text is only tested.
-- A design that has changed, by undo or redo too, counts as unsaved until a save of that very design
-  has succeeded, and leaving the editor fails unless the design is saved. How that failure is
-  reported, when the other saves are made, and what a save writes, is only tested.
+**Saving and exporting**
+- The editor's grid, and whether it's ready, always come from the design as it is now.
+- Only a ready grid is exported. Trying to export one that isn't ready writes nothing.
+- After any change, undo or redo, the design counts as unsaved until a save of that design succeeds.
+  Leaving the editor fails if it's still unsaved. A file that's removed or replaced after your last
+  change was saved isn't noticed. How soon a change is saved while you work is only tested.
 - Nothing but saving and exporting changes a file.
 
 ## What's checked at run time
 - After each change that leaves no conflict and no inside-out cell: that no blocks overlap, that no
   edge cuts through the wing or goes round its trailing edge, and that no cell reaches the wing's
-  middle. Cells that stand on the wing can still cut off other parts of it, if they're very few.
+  middle. A long cell that stands on the wing can still cut off other parts of it.
 - With a chord, if all that passes: that no cell is inside out and no blocks overlap once the points
   are rounded in meters. The wing is only checked in chords.
 - After each change: that the grid has no more than ten million cells, and that no edge has both sizes
