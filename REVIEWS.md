@@ -80,3 +80,58 @@ Each of these follows NOTES.md or README.md, or isn't ruled out, but could hurt 
    the drawing is gone. After one more change, an overwritten file is noticed and the design is printed.
 6. **Should an outline that's cut short be accepted?** A Selig file that lost its last five of 61 lines
    ends at x = 0.93. It's closed with a straight line, and is READY with no warning.
+
+## 2027-01-09, at 5422775, a second look
+
+The code hasn't changed since the review above, so its bugs and questions still stand.
+
+### What was tried
+All of it was on the built program, in a terminal, and aimed at what the first review left out.
+- 400 random designs, made with the builds from before sizes and before the chord. Each opened
+  unchanged, and the 298 that were ready exported byte for byte as before. Undoing a further session of
+  edits gave back the same files, and redoing it gave back the edits.
+- The panel's counts of skew and jumps, and the worst of each, against a separate reader of 158 exports.
+  They all agreed.
+- `t` and `x` on all 8,118 NACA codes, and 3,000 damaged or hand-edited design files. Nothing panicked,
+  and no file that was refused was changed. 713 of the C-grids weren't ready. Each was at least 30%
+  thick, or thin for its camber, like 4105.
+- Signals and Ctrl-C during a large export, and while a second editor had made saving fail. A limit on
+  file size, odd file names, file modes, and other terminals' key codes. The grid's file was always
+  whole, though SIGKILL left a hidden, partial copy beside it. A design that couldn't be saved was printed.
+- Outlines that were tilted, flapped, noisy, or had numbers or control codes for a title. Nose blocks
+  drawn by hand. A viscous C-grid of 9.6 million cells, where moving and zooming took under half a second.
+
+No wrong export or lost work was found. Both bugs are in what the screen shows.
+
+### Bugs, worst first
+In the keys below, ⏎ is Enter, ␣ is Space and ⇥ is Tab.
+
+**1. From 100,000 cells up, the worst skew can't be read, on a terminal of any size.**
+- Input: `t` `g-1 0⏎` `c782⏎`, and then `c7813⏎`.
+- Right: `worst skew 0.31`, as is shown with `c781⏎`. The panel is the only place that gives this
+  figure, and 100,000 cells is an ordinary viscous grid.
+- Seen: `100,096 cells, worst skew 0.…`, and then `1,000,064 cells, worst skew …`, both at 80 by 24 and
+  at 300 by 60. So 0.31 looks the same as 0.99.
+
+**2. Grid lines that are far apart can be left off the screen, with no note.**
+- Input, at 80 by 24. Draw a block round the nose: `g.5 -.06⏎␣` `g.5 .06⏎␣` `g.4 1⏎␣` `g.4 -1⏎␣` `g.6 0⏎s`
+  `g.4 0⏎`, `)` twelve times, and `pnf⏎` three times. Bunch it toward one end: `g.45 .5⏎` `c40⏎` `g0 0⏎`
+  `c60⏎` `r1000⏎` `B`. Then look at the nose: `x` `w` `g-.02 0⏎` `++++`.
+- Right: the lines that run round the nose are drawn, as they are without `r1000⏎` `B`. In the export they
+  cross y = 0 at x = -0.009, -0.024, -0.039 and so on, about six columns apart. NOTES.md leaves off only
+  lines that are too close to tell apart, and says that a note shows then.
+- Seen: none of them is drawn in front of the nose, so the cells there look many times their real
+  height, and "Zoom in for every line" isn't shown. `r300⏎` or `z0.0001 -⏎` does it too. The export
+  isn't affected.
+
+### For the owner to decide
+1. **Should an outline be scaled by its chord, or by its width in x?** It's the width today. A section
+   whose file is already tilted by 10°, with `C0.15⏎`, is exported 0.1523 m from nose to tail, and one at
+   15° is 0.1552 m. It's READY with no warning, and the title says "at 0°". A file with its flap turned
+   down is enlarged likewise. NOTES.md says only "scaled to one chord".
+2. **Should it be possible to draw a C-grid's nose as one block?** Press `t`, and delete the two front
+   blocks with `g-.5 .5⏎d` `g-.5 -.5⏎d`. Then join the four corners that they leave: `g.24 .06⏎⇥␣` `g.25 2⏎␣`
+   `g.25 -2⏎␣` `g.24 -.06⏎⇥␣`. In either direction it's refused with "there's already a block on that side
+   of an edge", though the air in front is empty, and an edge can't be bent until its block exists.
+   Drawing the outer corners at x = 0.2, moving them back and bending the inlet gives a READY grid, but
+   nothing suggests that.
