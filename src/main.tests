@@ -1,8 +1,10 @@
 // These tests run the real main on a simulated machine, and type into its terminal.
 import extra/tui
 import server/scenarios {
-  HostProcess, becomes_true, read_file, run_command, start_command, write_file,
+  HostProcess, becomes_true, read_file, remove_file, run_command, start_command, write_file,
 }
+import ./exact { Point }
+import ./plane
 
 fn screen(editor: HostProcess) -> Text {
   var pane = tui.Pane.new(80, 24, 0)
@@ -387,5 +389,33 @@ test "the chord is undone, redone and saved, and the export follows it" with sce
     again = start()
     expect export_after(again, "", "meters") == scaled and screen(again).contains("Chord 0.15 m")
     expect quit(again) == 0
+  })
+}
+
+// A symmetric wing that has no point at the very nose.
+const flat_nose = "1 0\n0.3 0.06\n0.0001 0.002\n0.0001 -0.002\n0.3 -0.06\n1 0"
+
+// Exports the C-grid of a new design.
+fn c_grid_around(outline: Str) -> Text {
+  write_file("wing.dat", outline)
+  editor = start("--outline wing.dat")
+  exported = export_after(editor, "t", "chords")
+  expect quit(editor) == 0
+  remove_file("wing.json")
+  exported
+}
+
+test "a symmetric wing with no point at its nose is exported on its center line" with scenarios {
+  scenarios.run(main, autostart: false, () => {
+    exported = c_grid_around(flat_nose)
+    points = points_in(exported)
+    expect exported.contains("NELEM= 3072\n")
+    expect points.has("0.000000000 0.000000000") and points.has("1.000000000 0.000000000")
+    expect c_grid_around(flat_nose.lines().reversed().join("\n")) == exported
+
+    places = Set.of(points.filter_map(plane.parse_pair).map(Point.nearest))
+    expect places.size == 3200 and places.all(point => {
+      [-1, 0, 1].any(x => [-1, 0, 1].any(y => places.has(Point { x: point.x + x, y: y - point.y })))
+    })
   })
 }
