@@ -25,6 +25,9 @@ would spoil isn't ready.
 11. Setting the chord changes nothing that I've drawn or asked of an edge. Taking it away gives back
     the same export, byte for byte.
 12. A design without a chord, however old, opens and exports exactly as it did before there was one.
+13. In a new design, a symmetric wing with one nose is centered on y = 0, whichever way its file runs.
+14. A design that's already saved opens and exports exactly as before, and with the command that made
+    it.
 
 ## Other rules
 - The export is in SU2's format.
@@ -88,9 +91,12 @@ would spoil isn't ready.
 - An edge on the wing is named `wing` until it's given another name. A name has only letters, digits,
   `_` and `-`. A shared edge isn't a boundary.
 - Corners, edges and blocks may be numbered afresh when blocks are deleted, joined or opened.
-- An outline from a file is scaled to one chord with its nose at the origin, and its points are joined
-  by straight lines. It has to begin and end in the last tenth of the chord, and not cross or touch
-  itself.
+- The points of an outline from a file are joined by straight lines. It has to begin and end in the
+  last tenth of the chord, and not cross or touch itself.
+- Points tie for furthest forward if they're under half a billionth of a chord behind the foremost.
+  Unless all that tie are neighbors, the wing has two noses, and the file's first foremost point goes
+  at the origin.
+- In a design that was saved with its nose off center, `t` and the cursor keep the nose that they had.
 - A NACA section has a sharp trailing edge. A design keeps the section that it began with.
 - The wing turns about its quarter chord, and takes along only the corners that are on it.
 - A change is saved within half a second of being shown, or sooner if another key comes, and on

@@ -14,6 +14,11 @@ The drawing is saved in `wing.json` as you work, and the same command opens it a
 place of `--naca`. Lengths are in chords, though the export can be in meters. The terminal needs
 braille characters and 80 by 24 cells, and a larger one shows more of the grid.
 
+A file is scaled by its width in x, and is never turned level, so one that's tilted stays tilted and
+is a little over a chord long. Its nose, the point that's furthest forward, goes at the origin. When
+neighboring points tie for that, to a billionth of a chord, the nose is midway between the highest and
+the lowest, so a symmetric wing is centered on y = 0. A saved design keeps its wing where it is.
+
 ## A first grid
 1. Press `t` for six ready-made blocks around the wing, and `w` and `f` to see the wing or all of it.
 2. Press `g`, type `4 1` and Enter, which puts the cursor on the outlet. Press `c`, type `30` and

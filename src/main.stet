@@ -42,20 +42,28 @@ data Failure { message: LogLine }
 
 type State { app: App, file: DesignFile }
 
-fn chosen_section(options: Options) -> Section? {
+// A saved design keeps its wing where it is, even if the same file would now be placed differently.
+fn chosen_section(options: Options, saved: Design?) -> Section? {
   if options.naca is some(code) { return :naca(code) }
   file = try options.outline
-  outline_file.parse(io.read(file.path()).utf8_lossy()) catch e {
+  {
+    text = io.read(file.path()).utf8_lossy()
+    if saved is some(design) and outline_file.gave_uncentered(text, design.section.value) {
+      return design.section.value
+    }
+
+    outline_file.parse(text)
+  } catch e {
     fail Failure { message: "can't use the outline: {e}" }
   }
 }
 
 fn load(options: Options) -> State {
-  chosen = chosen_section(options)
   (file, found) = design_file.open(options.design.path()) catch e {
     fail Failure { message: "can't open the design: {e}" }
   }
 
+  chosen = chosen_section(options, found)
   design = found
     else return State { app: App(Design(chosen else :naca("0012")), is_saved: false), file }
 

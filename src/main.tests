@@ -419,3 +419,26 @@ test "a symmetric wing with no point at its nose is exported on its center line"
     })
   })
 }
+
+// As the program placed that wing before noses were centered.
+const uncentered_design = `{"section":{"listed":{"name":"Wing section","points":[`
+  + `{"x":1,"y":-0.0020002},{"x":0.299929993,"y":0.058005801},{"x":0,"y":0},`
+  + `{"x":0,"y":-0.0040004},{"x":0.299929993,"y":-0.062006201},{"x":1,"y":-0.0020002}]}},`
+  + `"angle":0,"blocks":[]}`
+
+test "a design from before noses were centered keeps its wing, and refuses another" with scenarios {
+  scenarios.run(main, autostart: false, () => {
+    write_file("wing.json", uncentered_design)
+    write_file("wing.dat", flat_nose)
+    write_file("thicker.dat", flat_nose.replace("0.06", "0.07"))
+    for other in ["--naca 2412", "--outline thicker.dat"] {
+      result = run_command("wing.json wing.su2 {other}")
+      expect result.exit_code == 1 and result.stderr.contains("for another wing")
+    }
+
+    editor = start(each("", "--outline wing.dat"))
+    points = points_in(export_after(editor, "t", "chords"))
+    expect points[0] == "0.000000000 0.000000000" and points.has("1.000000000 -0.002000200")
+    expect quit(editor) == 0
+  })
+}

@@ -76,3 +76,26 @@ test "a symmetric wing is centered on y = 0 with its nose at the origin, however
     expect plane.distance_to_path(model.outline, vec(point.x, -point.y)) < 1.5e-9
   }
 }
+
+fn nose_and_tail(front: Str) -> (Vec, Vec) {
+  model = Wing(parse("1 0\n0.3 0.1\n{front}\n0.3 -0.1\n1 0"), 0.0)
+  (model.point_at(model.nose), model.point_at(model.tails[0]))
+}
+
+test "a flat front's nose is midway between its highest and lowest points" {
+  front = each("0 0.05\n0 -0.01", "0 0.05\n0 0.04\n0 -0.01", "4e-10 0.05\n0 0.02\n1e-10 -0.01")
+  expect nose_and_tail(front) == (vec(0.0, 0.0), vec(1.0, -0.02))
+}
+
+test "points that don't tie, or aren't neighbors, are placed by the first that's furthest forward" {
+  front = each("0 0.05\n1e-9 -0.01", "0 0.05\n0.1 0\n0 -0.05", "0 0.05\n0 0.04\n0.1 0\n0 -0.05")
+  expect nose_and_tail(front) == (vec(0.0, 0.0), vec(1.0, -0.05))
+}
+
+test "a file still gives the section that it used to, even if it can't be centered" {
+  // Once it's centered and rounded, its surfaces touch just ahead of the tail.
+  text = "1 0\n0.99 3e-10\n0 0.1000000005\n0 -0.1000000005\n0.99 -3e-10\n1 0"
+  expect parse(text) fails BadOutline.fault(:crosses_itself)
+  expect gave_uncentered(text, parse_with(text, from_foremost))
+  expect not gave_uncentered(each(text, ""), :naca("0012"))
+}

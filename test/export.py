@@ -3,6 +3,7 @@
 import hashlib
 import math
 import os
+import shutil
 from fractions import Fraction
 
 from driver import run
@@ -129,6 +130,19 @@ with open("blunt.dat", "w") as file:
 
 run("tx", "--outline", "blunt.dat")
 check(C_GRID_NAMES, 3072 + 4 * 24, C_GRID_AIR)
+os.remove("wing.json")
+
+# A design that was made from this file before noses were centered is exported as it was then.
+with open("flat.dat", "w") as file:
+    file.write("1 0\n0.3 0.06\n0.0001 0.002\n0.0001 -0.002\n0.3 -0.06\n1 0\n")
+
+shutil.copyfile(os.path.join(os.path.dirname(__file__), "uncentered.json"), "wing.json")
+for options in [["--outline", "flat.dat"], []]:
+    run("x", *options)
+    digest = hashlib.sha256(open("wing.su2", "rb").read()).hexdigest()
+    assert digest == "d9793592a49e3f92a9dbcf0c4a4a2253e4b4a0c9332869db0d1019c92ae33d92"
+    os.remove("wing.su2")
+
 os.remove("wing.json")
 
 
