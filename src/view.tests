@@ -600,3 +600,39 @@ test "whatever is pressed, the panel shows its first problem" (picks: List<u8>) 
     }
   }
 }
+
+// How many cell sides each boundary has.
+fn boundaries_after(keys: Str) -> Map<Text, Size> {
+  var rig = Rig()
+  _ = rig.press(keys)
+  Map.of(rig.app.review.boundaries, boundary => ("{boundary.name}", boundary.links.size))
+}
+
+fn named_tunnel(middles: [Str]) -> Text { middles.map(middle => "g{middle}\rntunnel\r").join("") }
+
+const half_tunnel = typed_corners(["-0.1 0", "1.1 0", "1.1 1", "-0.1 1"])
+  + named_tunnel([".5 0", "1.1 .5", ".5 1", "-.1 .5"])
+
+const tunnel = half_tunnel
+  + typed_corners(["-0.1 0", "-0.1 -1", "1.1 -1", "1.1 0"])
+  + named_tunnel(["-.1 -.5", ".5 -1", "1.1 -.5"])
+
+test "both halves of a named edge are the wing once it's opened, until they're named there" {
+  snapped = "{tunnel}g.5 0\rs"
+  expect boundaries_after(snapped) == Map.of_pairs([("wing", 16), ("tunnel", 48)])
+  expect after(snapped).contains("128 cells") and after(snapped).contains("name tunnel was dropped")
+
+  renamed = "{snapped}g.5 .1\rnupper\rs"
+  expect not after(renamed).contains("dropped")
+  expect boundaries_after("{renamed}a5\r")
+    == Map.of_pairs([("upper", 8), ("wing", 8), ("tunnel", 48)])
+}
+
+test "an edge that's snapped or moved onto the wing loses its name, and undo brings it back" {
+  (before, last_step) =
+    each((half_tunnel, "g.5 0\rs"), ("{half_tunnel}g-.1 0\rmg0 0\r ", "g1.1 0\rmg1 0\r "))
+  expect boundaries_after(before + last_step) == Map.of_pairs([("wing", 8), ("tunnel", 24)])
+  expect after(before + last_step).contains("name tunnel was dropped")
+  expect not after(before).contains("dropped")
+  expect layout_after("{before}{last_step}u") == layout_after(before)
+}
