@@ -636,3 +636,78 @@ test "an edge that's snapped or moved onto the wing loses its name, and undo bri
   expect not after(before).contains("dropped")
   expect layout_after("{before}{last_step}u") == layout_after(before)
 }
+
+// Each `u8` picks an edge, a corner or a place on the wing.
+type Step =
+  | name(u8)
+  | snap(u8)
+  | onto_wing(corner: u8, u8)
+  | onto_corner(corner: u8, u8)
+  | into_air(corner: u8)
+  | delete_beside(u8)
+  | other(u8)
+
+fn going_to(point: plane.Vec) -> Text { "g{point.x} {point.y}\r" }
+
+// An edge is named `model` if it's on the wing, and `air` if it isn't.
+fn Step.keys(self, app: App) -> Text {
+  design = app.design.value
+  (edges, corners) = (design.layout.edges, design.layout.corners)
+  if edges.is_empty() { return "u" }
+  middles = edges.map(edge => design.point_on(edge, 0.5))
+  places = corners.map(corner => design.position(corner))
+  (corner, target) = match self {
+    :name(pick) => {
+      middle = middles[Int(pick) % edges.size]
+      edge = edges[design.nearest_edge(middle) else panic("there are edges")]
+      name = if design.layout.follows_wing(edge) { "model" } else { "air" }
+      return if edge.is_shared { "" } else { "{going_to(middle)}n{name}\r" }
+    }
+    :snap(pick) => return "{going_to(middles[Int(pick) % edges.size])}s"
+    :delete_beside(pick) => return "{going_to(middles[Int(pick) % edges.size])}kd"
+    :other(pick) => return ["u", "U", "a5\r"][Int(pick) % 3]
+    :onto_wing(corner, pick) => (corner, design.wing.value.point_at(F64(pick) / 256.0))
+    :onto_corner(corner, pick) => (corner, places[Int(pick) % places.size])
+    :into_air(corner) => (corner, plane.vec(F64(corner) / 256.0, 0.5))
+  }
+
+  "{going_to(places[Int(corner) % places.size])}m{going_to(target)} "
+}
+
+// The edge on each side of each block.
+fn sides_of(drawn: layout.Layout) -> List<layout.Edge> {
+  drawn.blocks.flat_map(block => block.sides.map(side => drawn.edges[side.edge]))
+}
+
+test "the wing has just the names that were given on it, and none is dropped without a word" (
+  drawing: Drawing,
+  steps: List<Step>,
+) {
+  var rig = Rig { app: App(drawing.design(), is_saved: true), session: ui.Session.new((80, 24)) }
+  _ = rig.screen()
+  for step in steps.first_items(8) {
+    before = copy rig.app.design.layout
+    message = rig.press(step.keys(rig.app)).lines()[22..].join(" ").words().list().join(" ")
+    _ = rig.press("\x1b")
+    now = rig.app.design.layout
+    for edge in now.edges {
+      if now.follows_wing(edge) { expect now.boundary_name(edge) is some("wing" | "model") }
+    }
+
+    if step is :name(_) | :delete_beside(_) | :other(_) { continue }
+    edges_now = sides_of(now)
+    for at, was in sides_of(before) {
+      (edge, name) = (edges_now[at], was.settings.name)
+      if not now.follows_wing(edge) {
+        expect edge.settings.name is not none or name is none
+      } else if before.follows_wing(was) {
+        expect edge.settings.name == name
+      } else {
+        expect now.boundary_name(edge) == "wing"
+        if name is some(lost) {
+          expect message.contains(lost) and message.contains("dropped")
+        }
+      }
+    }
+  }
+}
