@@ -88,8 +88,10 @@ would spoil isn't ready.
 - The trailing edge's corners are the points in the last tenth of the chord where the outline turns
   by over 50°, or over 20° at an end of its file. If there are none, it's the file's first point.
 - A ready grid needn't surround the wing, so half of a symmetric model can be gridded.
-- An edge on the wing is named `wing` until it's given another name. A name has only letters, digits,
-  `_` and `-`. A shared edge isn't a boundary.
+- An edge on the wing is named `wing` until it's given another name there. A name has only letters,
+  digits, `_` and `-`. A shared edge isn't a boundary.
+- An edge that's put on the wing, by `s` or by moving a corner, loses any name that it had. So do both
+  halves of one that's opened, and a neighbor that `s` brings along. The message gives each such name.
 - Corners, edges and blocks may be numbered afresh when blocks are deleted, joined or opened.
 - The points of an outline from a file are joined by straight lines. It has to begin and end in the
   last tenth of the chord, and not cross or touch itself.

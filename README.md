@@ -28,7 +28,8 @@ the lowest, so a symmetric wing is centered on y = 0. A saved design keeps its w
 
 To draw a block of your own, steer the cursor and press Space at each corner in turn. The `*` shows
 where a corner will land: it snaps to another corner, the nose, the tail or the outline. Blocks that
-have two corners in common share that edge, and an edge with both corners on the wing follows it.
+have two corners in common share that edge, and an edge with both corners on the wing follows it. An
+edge that you snap or move onto the wing loses its name, and is `wing` until you give it another.
 
 ## A viscous grid
 1. In a new design, press `t`. Then press `R`, type `6e6` and Enter, to set the Reynolds number.

@@ -235,8 +235,12 @@ fn App.put_corner(edit self, place: Place) {
     }
     :drawing(corners) => @mode = :drawing(corners + [place])
     :moving(corner) => {
+      before = @design
       @change(design => design.layout = design.layout.with_corners_moved([(corner, place)]))
       @mode = :looking
+      if @dropped_since(before.value) is some(dropped) {
+        @notice = :done("The corner is on the wing. {dropped}")
+      }
     }
   }
 }
@@ -253,9 +257,18 @@ fn App.pick_up_corner(edit self, viewport: Viewport) {
 }
 
 fn App.snap_edge(edit self) {
-  edge = @design.layout.edges[@selected_edge()]
+  (before, edge) = (@design, @design.layout.edges[@selected_edge()])
   @change(design => design.snap_edge(edge))
-  @notice = :done("The edge follows the wing.")
+  @notice = :done("The edge follows the wing. {@dropped_since(before.value) else ""}".trim_end())
+}
+
+// Says which names were lost by the edges that have just been put on the wing, if any were.
+fn App.dropped_since(self, before: Design) -> Text? {
+  match before.layout.names_dropped_in(@design.layout) {
+    [] => none
+    [name] => "The name {name} was dropped. Press u to undo."
+    names => "The names {names.join(", ")} were dropped. Press u to undo."
+  }
 }
 
 fn App.delete_block(edit self) {

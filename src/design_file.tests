@@ -106,3 +106,10 @@ test "an earlier version that someone has put back isn't saved over" {
   expect file.save(with_blocks(3)) fails io.Error { reason: :changed, .. }
   expect Fs.files["wing.json"] == encode(with_blocks(1))
 }
+
+test "an edge that was saved on the wing with a name keeps it" {
+  var design = Design(:naca("0012"), layout: c_grid.around(wing.Wing(:naca("0012"), 0.0)))
+  design.layout.change_edge(0, settings => settings.name = "tunnel")
+  reread = decode(encode(design)).layout
+  expect reread.follows_wing(reread.edges[0]) and reread.boundary_name(reread.edges[0]) == "tunnel"
+}

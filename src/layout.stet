@@ -226,7 +226,8 @@ pub fn Layout.of(sketches: [Sketch]) -> Layout {
 
 pub fn Layout.sketches(self) -> List<Sketch> { @sketches_at(@corners) }
 
-// The blocks, as they'd be with their corners at these places.
+// The blocks, as they'd be with their corners at these places. An edge that they put on the wing
+// loses its name, which was for a boundary of the air.
 fn Layout.sketches_at(self, places: [Place]) -> List<Sketch> {
   claim result.size == @blocks.size
   claim every index, block in @blocks {
@@ -236,7 +237,10 @@ fn Layout.sketches_at(self, places: [Place]) -> List<Sketch> {
   }
 
   @blocks.map(block => four.map(block.sides, side => {
-    Stroke { corner: places[@start_of(side)], side: @settings_of(side) }
+    edge = @edges[side.edge]
+    var settings = @settings_of(side)
+    if is_on_wing(places, edge) and not @follows_wing(edge) { settings.name = none }
+    Stroke { corner: places[@start_of(side)], side: settings }
   }))
 }
 
@@ -365,6 +369,20 @@ pub fn Layout.with_corners_moved(self, moves: [(Size, Place)]) -> Layout {
   var places = copy @corners
   for (corner, place) in moves { places[corner] = place }
   Layout.of(@sketches_at(places))
+}
+
+// The names of the edges that have none once corners have been moved to give this other layout.
+pub fn Layout.names_dropped_in(self, moved: Layout) -> List<Name> {
+  var names = List<Name>()
+  for index, block in @blocks {
+    for at, side in block.sides {
+      name = @edges[side.edge].settings.name else continue
+      now = moved.edges[moved.blocks[index].sides[at].edge]
+      if now.settings.name is none { names.push_unique(name) }
+    }
+  }
+
+  names
 }
 
 pub fn Layout.change_edge<E>(edit self, edge: Size, change: fn(edit Settings) fails E) {

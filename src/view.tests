@@ -711,3 +711,9 @@ test "the wing has just the names that were given on it, and none is dropped wit
     }
   }
 }
+
+test "every name is told when one corner puts two edges on the wing" {
+  drawn = typed_corners(["0 0", ".5 .5", "1 0", ".5 1"]) + "g.25 .25\rnfront\rg.75 .25\rnrear\r"
+  on_wing = Design(:naca("0012")).wing.value.point_at(0.25)
+  expect after("{drawn}g.5 .5\rm{going_to(on_wing)} ").contains("names front, rear were dropped")
+}
