@@ -442,3 +442,44 @@ test "a design from before noses were centered keeps its wing, and refuses anoth
     expect quit(editor) == 0
   })
 }
+
+// Starts a new design, and waits for its C-grid to be saved. Returns the file's contents too.
+fn with_saved_c_grid() -> (HostProcess, Text) {
+  editor = start()
+  press(editor, "t", "3,072 cells")
+  scenarios.wait(1s)
+  (editor, read_file("wing.json") else panic("it was saved"))
+}
+
+// What was printed once the terminal had been put back.
+fn parting_words(editor: HostProcess) -> Text {
+  editor.terminal_output().cut_text("\x1b[?1049l").1?.replace("\r\n", "\n") else panic("it left")
+}
+
+test "a file that's removed after the last save is written again on leaving" with scenarios {
+  scenarios.run(main, autostart: false, () => {
+    (editor, saved) = with_saved_c_grid()
+    remove_file("wing.json")
+    expect quit(editor) == 0 and read_file("wing.json") == saved
+    expect_saved("3,072 cells")
+  })
+}
+
+test "a file that's replaced after the last save is left, and the design printed" with scenarios {
+  scenarios.run(main, autostart: false, () => {
+    (editor, saved) = with_saved_c_grid()
+    write_file("wing.json", old_design)
+    expect quit(editor) == 1 and read_file("wing.json") == old_design
+    expect parting_words(editor).starts_with("{saved}airgrid: can't save the design")
+  })
+}
+
+test "an editor that has saved nothing doesn't look at its file on leaving" with scenarios {
+  scenarios.run(main, autostart: false, () => {
+    expect quit(with_saved_c_grid().0) == 0
+    editor = start()
+    other: Text? = each(none, old_design)
+    if other is some(text) { write_file("wing.json", text) } else { remove_file("wing.json") }
+    expect quit(editor) == 0 and parting_words(editor) == "" and read_file("wing.json") == other
+  })
+}
