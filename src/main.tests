@@ -483,3 +483,65 @@ test "an editor that has saved nothing doesn't look at its file on leaving" with
     expect quit(editor) == 0 and parting_words(editor) == "" and read_file("wing.json") == other
   })
 }
+
+type Happening = change | undo | pause | file_removed | file_replaced(is_design: Bool)
+
+type Happenings = List<Happening> where it.size <= 6
+
+type Leaving = quit | interrupt | signal
+
+test "however I leave, a design that I changed is in its file, or else it's printed" (
+  happenings: Happenings,
+  leaving: Leaving,
+) with scenarios {
+  scenarios.run(main, autostart: false, () => {
+    write_file("wing.json", old_design)
+    editor = start()
+    var angles: List<Int> = [3], has_changed = false, theirs: Text? = none
+    for at, happening in happenings {
+      match happening {
+        :change => {
+          angles.push(10 + at)
+          has_changed = true
+          press(editor, "a{10 + at}\r", "at {10 + at}°")
+        }
+        :undo => if angles.size > 1 {
+          _ = angles.pop()
+          press(editor, "u", "at {angles[angles.size - 1]}°")
+        }
+        :pause => scenarios.wait(1s)
+        :file_removed => {
+          theirs = none
+          if read_file("wing.json") is not none { remove_file("wing.json") }
+        }
+        :file_replaced(is_design) => {
+          contents: Text = if is_design { uncentered_design } else { "" }
+          write_file("wing.json", contents)
+          theirs = contents
+        }
+      }
+    }
+
+    match leaving {
+      :quit => editor.type_text("q")
+      :interrupt => editor.type_text("\x03")
+      :signal => editor.signal(:term)
+    }
+
+    exit_code = editor.wait_for_exit(10s)
+    (mine, is_told) = ("\"angle\": {angles[angles.size - 1]},", has_changed and theirs is not none)
+    if theirs is some(contents) {
+      expect read_file("wing.json") == contents
+    } else if has_changed {
+      expect (read_file("wing.json") else "").contains(mine)
+    }
+
+    expect if is_told { parting_words(editor).contains(mine) } else { parting_words(editor) == "" }
+    expect exit_code == match leaving {
+      :signal => 143
+      :quit | :interrupt if is_told => 1
+      :quit => 0
+      :interrupt => 130
+    }
+  })
+}
