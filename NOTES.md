@@ -15,7 +15,7 @@ would spoil isn't ready.
 5. A ready grid covers no air twice, has no edge that cuts through the wing, and has a name for every
    part of its boundary.
 6. What I've drawn isn't lost: it's saved as I work, and a file that isn't my design is never saved
-   over.
+   over. If I changed my design, then once I've left, it's in its file or I've been told that it isn't.
 7. In a ready grid, every cell that I gave a size has it, apart from the rounding of points, whatever
    I've changed since. If it can't, I'm shown the edge.
 8. A size never changes a number of cells.
@@ -104,6 +104,9 @@ would spoil isn't ready.
 - A change is saved within half a second of being shown, or sooner if another key comes, and on
   leaving. If that last save fails, the design is printed and the exit code is 1. Undo reaches back
   to the start of the session.
+- If the editor has saved anything since it started, leaving checks the file. A missing one is written
+  again. One that holds anything else, even the same design laid out differently, is left alone, and
+  counts as a last save that failed. An editor with nothing saved and nothing to save doesn't look.
 - An export replaces only an SU2 grid or an empty file, and an old export stays until the next one.
 - `p` goes to each edge at fault, to a block's first inside-out cell, to the middle of a covered wing,
   to the edge that asks for the most cells if there are too many, and to the first cell that would be

@@ -136,8 +136,11 @@ a key does what it says, and that the screen and the files' text show the result
 - The editor's grid, and whether it's ready, always come from the design as it is now.
 - Only a ready grid is exported. Trying to export one that isn't ready writes nothing.
 - After any change, undo or redo, the design counts as unsaved until a save of that design succeeds.
-  Leaving the editor fails if it's still unsaved. A file that's removed or replaced after your last
-  change was saved isn't noticed. How soon a change is saved while you work is only tested.
+  Leaving the editor fails if it's still unsaved. How soon a change is saved while you work is only
+  tested.
+- If the editor has saved anything or has anything to save, leaving fails unless the design is then
+  written to its file or found there. Reading and comparing the file, and printing the design if
+  leaving fails, are only tested.
 - Nothing but saving and exporting changes a file.
 
 ## What's checked at run time
@@ -151,6 +154,8 @@ a key does what it says, and that the screen and the files' text show the result
 - On opening: that the design's file is one, and that an outline is a wing's.
 - Before a save, that nobody else has changed the design's file. Before an export, that its file is
   missing, empty or an SU2 grid.
+- On leaving, if anything was saved: that the design is still in its file. A missing file is written
+  again. One that holds something else is left alone, the design is printed, and the exit code is 1.
 
 ## What's only tested
 The tests generate C-grids and O-grids around sharp and blunt wings, and fans of blocks, and then

@@ -43,6 +43,8 @@ pub type DesignFile {
   // What the file may hold if nobody else has written to it. A save that fails may still have
   // replaced it, so there can be several.
   own_contents: List<List<u8>> = [],
+  // Whether a save has succeeded since it was opened.
+  pub readonly has_saved: Bool = false,
 }
 
 // There's no design if the file doesn't exist yet.
@@ -57,6 +59,8 @@ pub fn open(path: Path) -> (DesignFile, Design?) {
 
 // Fails with `changed` if someone else has written to the file, and leaves their work there.
 pub fn DesignFile.save(edit self, design: Design) {
+  claim if succeeds { @has_saved }
+
   bytes = encode(design)
   @own_contents.push_unique(bytes)
   io.update(@path, wait: 2s, had => {
@@ -67,7 +71,14 @@ pub fn DesignFile.save(edit self, design: Design) {
     bytes
   })
 
-  @own_contents = [bytes]
+  (@own_contents, @has_saved) = ([bytes], true)
+}
+
+// Whether the file can be read, and has this design as it would be saved. Unlike a save, this needs
+// no room on the disk and no turn at the file.
+pub fn DesignFile.holds(self, design: Design) -> Bool {
+  bytes = encode(design)
+  (io.read(@path, max_bytes: bytes.size) catch _ { return false }) == bytes
 }
 
 // For when the file can't be written.

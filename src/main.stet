@@ -87,6 +87,20 @@ fn State.save(edit self) {
   @app.note_saved()
 }
 
+// The file may have been removed or replaced since the last save, so that isn't taken on trust.
+fn State.save_on_leaving(edit self) {
+  claim if succeeds { @app.save_status is :saved }
+
+  // Unless there was never anything to save, the design has just been written or found in its file.
+  claim if succeeds and (old @file.has_saved or old @app.save_status is not :saved) {
+    (last DesignFile.save(_, written) returned _ and identical(written, @app.design.value))
+      or (last DesignFile.holds(_, found) returned true and identical(found, @app.design.value))
+  }
+
+  if @app.save_status is not :saved { return @save() }
+  if @file.has_saved and not @file.holds(@app.design.value) { @file.save(@app.design.value) }
+}
+
 fn export(edit app: App, path: Path) {
   grid_file.export(path, app.review.value) catch e {
     app.notice = :warning("Can't export: {e}.")
@@ -138,9 +152,12 @@ fn run_on_screen(edit state: State, grid_path: Path) -> ui.Ending {
 fn run_and_save(edit state: State, grid_path: Path) -> ui.Ending {
   // However the editor is left, it's reported as a failure unless the last change is saved.
   claim if succeeds { state.app.save_status is :saved }
+  claim if succeeds {
+    after run_on_screen returned _ { State.save_on_leaving returned _ }
+  }
 
   ending = run_on_screen(edit state, grid_path)
-  state.save() catch e {
+  state.save_on_leaving() catch e {
     design_file.print(state.app.design.value) catch _ {
       fail Failure { message: "can't save the design, or print it: {e}" }
     }

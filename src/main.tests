@@ -545,3 +545,14 @@ test "however I leave, a design that I changed is in its file, or else it's prin
     }
   })
 }
+
+test "on a full disk, leaving fails only if the file has to be written again" with scenarios {
+  scenarios.run(main, autostart: false, () => {
+    (editor, saved) = with_saved_c_grid()
+    is_removed = each(false, true)
+    if is_removed { remove_file("wing.json") }
+    scenarios.set_disk_fault(:full, optional: not is_removed)
+    expect quit(editor) == if is_removed { 1 } else { 0 }
+    expect parting_words(editor).starts_with(saved) == is_removed
+  })
+}
