@@ -99,3 +99,11 @@ test "a file still gives the section that it used to, even if it can't be center
   expect gave_uncentered(text, parse_with(text, from_foremost))
   expect not gave_uncentered(each(text, ""), :naca("0012"))
 }
+
+test "a Selig file is read even if its first point could be Lednicer's counts" {
+  expect parse("4 2\n3 2.4\n2 2.4\n0 2\n2 1.8\n3 1.8\n4 2")
+    == parse("1 0\n0.75 0.1\n0.5 0.1\n0 0\n0.5 -0.05\n0.75 -0.05\n1 0")
+  expect parse("3 3\n0 0\n0.5 0.1\n1 -0.1\n0 0\n0.5 -0.1\n1 0.1") fails BadOutline.fault(
+    :crosses_itself
+  )
+}
