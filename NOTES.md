@@ -95,6 +95,7 @@ would spoil isn't ready.
 - Corners, edges and blocks may be numbered afresh when blocks are deleted, joined or opened.
 - The points of an outline from a file are joined by straight lines. It has to begin and end in the
   last tenth of the chord, and not cross or touch itself.
+- A file whose first row could be Lednicer's counts is read as Selig's if only that makes it a wing.
 - Points tie for furthest forward if they're under half a billionth of a chord behind the foremost.
   Unless all that tie are neighbors, the wing has two noses, and the file's first foremost point goes
   at the origin.

@@ -3,7 +3,7 @@
 // counts, and then list each surface from the nose.
 import ./exact { Point }
 import ./plane { Bounds, Vec, vec }
-import ./section { Listing, OutlineFault, Section }
+import ./section { Listing, Outline, OutlineFault, Section }
 
 pub type BadOutline = bad_line(Int) | fault(OutlineFault)
 
@@ -37,11 +37,21 @@ fn parse_with(text: Str, place: fn([Vec]) -> List<Vec>?) -> Section {
   }
 
   if rows.size < 3 { fail BadOutline.fault(:too_few_points) }
-  var points = place(from_lednicer(rows) else rows) else fail BadOutline.fault(:out_of_range)
+
+  // A Selig file's first point can happen to look like Lednicer's counts.
+  points = as_outline(place(from_lednicer(rows) else rows)) catch e {
+    as_outline(place(rows)) catch _ { fail e }
+  }
+
+  :listed(Listing { name: name else "Wing section", points })
+}
+
+fn as_outline(take placed: List<Vec>?) -> Outline {
+  var points = placed else fail BadOutline.fault(:out_of_range)
   points.dedup()
   if plane.signed_area(points) < 0.0 { points.reverse() }
   if section.outline_fault(points) is some(fault) { fail BadOutline.fault(fault) }
-  :listed(Listing { name: name else "Wing section", points })
+  points
 }
 
 // Returns the points in Selig's order, or none if the first row doesn't count the others.
