@@ -717,3 +717,14 @@ test "every name is told when one corner puts two edges on the wing" {
   on_wing = Design(:naca("0012")).wing.value.point_at(0.25)
   expect after("{drawn}g.5 .5\rm{going_to(on_wing)} ").contains("names front, rear were dropped")
 }
+
+test "at 80 by 24, a large grid's cells and worst skew are shown with all that's promised" {
+  var rig = Rig()
+  (cells, total) = each((782, "100,096"), (7813, "1,000,064"))
+  figures = "{total} cells, worst skew 0.31"
+  expect panel_of(rig.press("tg-1 0\rc{cells}\r")).starts_with(figures)
+
+  screen = rig.press("R6e6\rC0.15\r")
+  expect screen.starts_with(" READY ") and screen.contains("Re 6e6")
+  expect panel_of(screen).starts_with("Chord 0.15 m {figures}")
+}

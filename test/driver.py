@@ -15,19 +15,19 @@ def wait_for(keyboard, text):
     return output
 
 
-def start(*options):
+def start(*options, rows=40, columns=140):
     """Opens wing.json, and returns the program and its terminal. Any export goes to wing.su2."""
     keyboard, terminal = pty.openpty()
-    fcntl.ioctl(terminal, termios.TIOCSWINSZ, struct.pack("4H", 40, 140, 0, 0))
+    fcntl.ioctl(terminal, termios.TIOCSWINSZ, struct.pack("4H", rows, columns, 0, 0))
     command = [os.environ["PROGRAM"], "wing.json", "wing.su2", *options]
     program = subprocess.Popen(command, stdin=terminal, stdout=terminal, stderr=terminal)
     os.close(terminal)
     return program, keyboard
 
 
-def run(keys, *options):
-    """Edits wing.json with these keys and quits."""
-    program, keyboard = start(*options)
+def run(keys, *options, **size):
+    """Edits wing.json with these keys and quits. Returns all that the program wrote."""
+    program, keyboard = start(*options, **size)
     output = wait_for(keyboard, b"READY")
     os.write(keyboard, keys.encode() + b"q")
     try:
@@ -38,3 +38,4 @@ def run(keys, *options):
 
     os.close(keyboard)
     assert program.wait() == 0 and b"panic" not in output, output[-2000:]
+    return output

@@ -35,3 +35,10 @@ with open("wing.su2", "rb") as file:
     assert file.read(64).startswith(b"NDIME= 2\nNELEM= 10000000\n")
 
 os.remove("wing.su2")
+
+# The number of cells and the worst skew can be read on the smallest terminal. It's opened again
+# so that the whole screen is drawn.
+os.remove("wing.json")
+run("g0 2\r g1 2\r g1 3\r g0 3\r g.5 2\rc2500\rg1 2.5\rc4000\r")
+shown = run("", rows=24, columns=80)
+assert b"10,000,000 cells" in shown and b"worst skew 0.00" in shown, shown
