@@ -728,3 +728,50 @@ test "at 80 by 24, a large grid's cells and worst skew are shown with all that's
   expect screen.starts_with(" READY ") and screen.contains("Re 6e6")
   expect panel_of(screen).starts_with("Chord 0.15 m {figures}")
 }
+
+// What can make the panel's lines long, on the C-grid's inlet.
+data Wordy {
+  cells: samples.Few,
+  bunching: bunching.Bunching,
+  name_length: u8,
+  has_chord: Bool,
+  has_conflict: Bool,
+  // Of why it isn't saved.
+  reason_words: u8?,
+}
+
+fn Wordy.rig(self) -> Rig {
+  var rig = Rig()
+  _ = rig.press("t")
+  var design = copy rig.app.design.value
+  if @has_chord { design.chord = 0.15 }
+
+  // The third number makes over 100,000 cells, and the last too many to fill.
+  cells = [1, 20, 2000, layout.max_cells][@cells]
+  design.layout.change_edge(0, settings => settings.cells = if @has_conflict { 7 } else { none })
+  design.layout.change_edge(2, settings => {
+    settings.cells = cells
+    settings.bunching = @bunching
+    settings.name = "n".repeat(Int(@name_length) + 1)
+  })
+
+  rig.app = App(design, is_saved: true)
+  if @reason_words is some(count) { rig.app.note_failed_save("reason ".repeat(Int(count))) }
+  _ = rig.press("g-1.2 1.4\r")
+  rig
+}
+
+test "the cells and the worst skew always show, and no line is cut short while there's room" (
+  wordy: Wordy,
+) {
+  var rig = wordy.rig()
+  grid = copy rig.app.review
+  (cells, skew) = (grid.mesh.cells.size.with_commas(), grid.quality.worst_skew.to_fixed(2))
+  panel = panel_of(rig.screen())
+  expect panel.contains("{cells} cells, worst skew {skew}")
+  expect panel.contains("NOT SAVED") == (wordy.reason_words is not none)
+  if grid.problems.first() is some(first) { expect panel.contains(problems.describe(first)) }
+
+  rig.session.resize((80, 120))
+  expect not rig.screen().contains("…")
+}
