@@ -74,7 +74,8 @@ would spoil isn't ready.
   refused if no two cells make a jump. Growth and jumps never stop an export.
 - At 80 by 24, the help shows every key, and the panel its first problem. That may take up to half
   of the panel from the lines above it, and is cut short if it needs more. The verdict, the Reynolds
-  number and the chord can always be read in full.
+  number and the chord can always be read in full, and so can the number of cells and the worst skew,
+  unless the help covers them. Any other line that's too long for the panel wraps while there's room.
 - A cell that's dented, has a flat corner or has collapsed counts as inside out.
 - Points are rounded to a billionth of a chord before they're checked. Corners lie within a million
   chords of the wing.

@@ -49,15 +49,23 @@ fn status(app: App) {
 }
 
 fn summary(grid: Review) {
-  ui.label(
-    "{grid.mesh.cells.size.with_commas()} cells, worst skew {grid.quality.worst_skew.to_fixed(2)}"
-  )
+  cells = "{grid.mesh.cells.size.with_commas()} cells,"
+  skew = "worst skew {grid.quality.worst_skew.to_fixed(2)}"
+
+  // These are labels because a crowded panel takes rows away from a paragraph.
+  if "{cells} {skew}".size <= width {
+    ui.label("{cells} {skew}")
+  } else {
+    ui.label(cells)
+    ui.label(skew)
+  }
+
   legend(:skewed, "{grid.quality.skewed.with_commas()} skewed")
   legend(:badly_skewed, "{grid.quality.badly_skewed.with_commas()} badly skewed")
   legend(:inside_out, "{grid.quality.inside_out.with_commas()} inside out")
   in_jumps = "{grid.jumps.marked.size.with_commas()} in a jump over {jumps.marked_above}"
   key_line(grid_picture.jump_tint, grid_picture.jump_mark, in_jumps)
-  ui.label("Worst jump {(grid.jumps.worst?.ratio else 1.0).to_fixed(2)}")
+  ui.text("Worst jump {(grid.jumps.worst?.ratio else 1.0).to_fixed(2)}")
   ui.separator()
 }
 
@@ -74,24 +82,24 @@ fn edge_details(design: Design, grid: Review, index: Size) {
   edge = design.layout.edges[index]
   blocks = design.layout.blocks_on(index).map(block_label).join(" and ")
   ends = "{corner_label(edge.from)}-{corner_label(edge.to)}"
-  ui.label("{edge_label(index)}: {ends}, on {blocks}", style: Ink.selected.style)
-  ui.label(count_line(design, grid, index))
+  ui.text("{edge_label(index)}: {ends}, on {blocks}", style: Ink.selected.style)
+  ui.text(count_line(design, grid, index))
   if edge.settings.sizes is some(sizes) {
     if sizes.first is some(size) { ui.text(size_line(design, size, edge.from)) }
     if sizes.last is some(size) { ui.text(size_line(design, size, edge.to)) }
   } else {
-    ui.label(bunching_line(edge))
+    ui.text(bunching_line(edge))
   }
 
   if end_sizes(grid, index) is some((first, last)) { ui.text("First {first}, last {last}") }
-  if grid.mesh.growths.get(index) is some(some(growth)) { ui.label("Growth {growth.to_fixed(2)}") }
+  if grid.mesh.growths.get(index) is some(some(growth)) { ui.text("Growth {growth.to_fixed(2)}") }
   if design.layout.follows_wing(edge) {
-    ui.label("Follows the wing")
+    ui.text("Follows the wing")
   } else if edge.settings.bend != 0 {
-    ui.label("Bent {edge.settings.bend}°")
+    ui.text("Bent {edge.settings.bend}°")
   }
 
-  if design.layout.boundary_name(edge) is some(name) { ui.label("Boundary: {name}") }
+  if design.layout.boundary_name(edge) is some(name) { ui.text("Boundary: {name}") }
 }
 
 fn count_line(design: Design, grid: Review, index: Size) -> Text {

@@ -747,7 +747,7 @@ fn Wordy.rig(self) -> Rig {
   if @has_chord { design.chord = 0.15 }
 
   // The third number makes over 100,000 cells, and the last too many to fill.
-  cells = [1, 20, 2000, layout.max_cells][@cells]
+  cells = [1, 20, 4200, layout.max_cells][@cells]
   design.layout.change_edge(0, settings => settings.cells = if @has_conflict { 7 } else { none })
   design.layout.change_edge(2, settings => {
     settings.cells = cells

@@ -1,6 +1,7 @@
 #!/usr/bin/env python3
 """Exports the largest grid that's allowed, which has ten million cells."""
 import os
+import re
 import shutil
 import sys
 
@@ -40,5 +41,5 @@ os.remove("wing.su2")
 # so that the whole screen is drawn.
 os.remove("wing.json")
 run("g0 2\r g1 2\r g1 3\r g0 3\r g.5 2\rc2500\rg1 2.5\rc4000\r")
-shown = run("", rows=24, columns=80)
+shown = re.sub(rb"\x1b\[\d+;\d+H", b" ", run("", rows=24, columns=80))  # It may step over a space.
 assert b"10,000,000 cells" in shown and b"worst skew 0.00" in shown, shown
