@@ -775,3 +775,20 @@ test "the cells and the worst skew always show, and no line is cut short while t
   rig.session.resize((80, 120))
   expect not rig.screen().contains("…")
 }
+
+const round_the_nose = typed_corners([".5 -.06", ".5 .06", ".4 1", ".4 -1"])
+  + "g.6 0\rsg.4 0\r{")".repeat(12)}{"pnf\r".repeat(3)}g.45 .5\rc40\rg0 0\rc60\rr1000\rB"
+
+test "the lines round the nose are drawn, however strongly they're bunched toward one end" {
+  var rig = Rig()
+  screen = rig.press("{round_the_nose}wg-.02 0\r++++")
+  expect screen.starts_with(" READY ") and not screen.contains("Zoom in")
+
+  // Each line's column has dots in the rows above and below y = 0.
+  viewport = rig.app.camera.viewport(50, 21)
+  (column, row) = viewport.character_at(viewport.locate(plane.vec(each(-0.009, -0.024), 0.0)))
+    else panic("it's in view")
+  for line in screen.lines()[row..=row + 2] {
+    expect line.char_list()[column - 1..=column + 1].any(letter => letter is '⠁'..='⣿')
+  }
+}
