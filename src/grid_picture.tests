@@ -1,9 +1,12 @@
 import extra/tui { Frame }
+import ./bunching { Bunching, Toward }
 import ./camera { Viewport }
+import ./chain
 import ./design { Design }
+import ./drawings { Drawing }
 import ./layout { Layout }
 import ./plane { vec }
-import ./samples { row }
+import ./samples { Few, row }
 
 // Shows the first square of a row in 8 columns and 4 rows.
 fn drawn(layout: Layout) -> (Frame, Bool) {
@@ -73,4 +76,112 @@ test "an inside-out cell is marked even if badly skewed ones share its character
 
 fn colors(frame: Frame) -> Set<tui.Color> {
   Set.of(frame.runs().flat_map(runs => runs.map(run => run.style.background)))
+}
+
+// A block that wraps the nose, and `reach` says how far back it goes on both surfaces.
+fn round_the_nose(reach: Few) -> Design {
+  var design = Design(:naca("0012"))
+  span = 0.12 * F64(reach + 1)
+  x = design.wing.value.point_at(0.5 - span).x - 0.1
+  corners: [layout.Place; 4] = [
+    :on_wing(0.5 + span),
+    :on_wing(0.5 - span),
+    :free(vec(x, 1.0)),
+    :free(vec(x, -1.0)),
+  ]
+  design.layout = Layout.empty().with_block(corners) catch _ { panic("it fits") }
+  design.layout.change_edge(2, settings => settings.bend = 180)
+  design
+}
+
+type Blocks = wrapping(reach: Few) | drawn(Drawing)
+
+// For two opposite sides. The second may be bunched the other way.
+data Division { cells: Few, toward: Toward, strength: Few, is_opposed: Bool }
+
+// Blocks whose first is divided and bunched in any way.
+data Divided { blocks: Blocks, divisions: [Division; 2] }
+
+fn Divided.design(self) -> Design {
+  var design = match @blocks {
+    :wrapping(reach) => round_the_nose(reach)
+    :drawn(drawing) => drawing.design()
+  }
+
+  block = design.layout.blocks.first() else return design
+  for edge in 0..design.layout.edges.size {
+    design.layout.change_edge(edge, settings => settings.cells = none)
+  }
+
+  for at, division in @divisions {
+    (near, far) = (block.sides[at].edge, block.sides[at + 2].edge)
+    design.layout.change_edge(near, settings => {
+      settings = settings.with_sizes(none)
+      settings.cells = [[70, 21, 2, 1], [2, 9, 40, 1]][at][division.cells]
+      settings.bunching = Bunching {
+        toward: division.toward,
+        ratio: [1e3, 1e6, 30.0, 2.0][division.strength],
+      }
+    })
+
+    chain.spread_spacing(edit design.layout, near)
+    if division.is_opposed {
+      design.layout.change_edge(far, settings => settings.bunching = settings.bunching.flipped())
+    }
+  }
+
+  design
+}
+
+// All of a block's lines in one direction, with its two sides.
+fn paths_of(mesh: Mesh, patch: Patch, is_upright: Bool) -> List<List<Vec>> {
+  (across, up) = (patch.across + 1, patch.up + 1)
+  if is_upright {
+    List.filled_by(across, column => List.filled_by(up, at => mesh.node(patch, column, at)))
+  } else {
+    List.filled_by(up, at => List.filled_by(across, column => mesh.node(patch, column, at)))
+  }
+}
+
+// Tries points all along every line. A short piece may be drawn straight, so what's drawn can be up
+// to two columns from them, and so can the place where the line was too close to another.
+fn expect_every_line(grid: Review, viewport: Viewport) {
+  var picture = Picture(viewport), frame = Frame.new((viewport.columns, viewport.rows))
+  is_whole = draw(edit picture, grid)
+  picture.paint(edit frame)
+  shown = frame.runs()
+    .map(runs => runs.map(run => run.text).join("").pad_end(viewport.columns).char_list())
+  for patch in grid.mesh.patches {
+    for paths in [true, false].map(is_upright => paths_of(grid.mesh, patch, is_upright)) {
+      for line in 1..paths.size - 1 {
+        for step in 0..4 * (paths[line].size - 1) {
+          point = paths[line][step / 4].mix(paths[line][step / 4 + 1], F64(step % 4) / 4.0)
+          (x, y) = viewport.character_at(viewport.locate(point)) else continue
+          if not (2 <= x < viewport.columns - 2 and 1 <= y < viewport.rows - 1) { continue }
+          if shown[y - 1..=y + 1].any(text => text[x - 2..=x + 2].any(letter => letter != ' ')) {
+            continue
+          }
+
+          near =
+            paths.count(path => plane.distance_to_path(path, point) < 3.6 * viewport.column_width)
+          expect near >= 2 and not is_whole
+        }
+      }
+    }
+  }
+}
+
+test "a line in view is drawn, unless it's too close to another and the note shows" (
+  divided: Divided,
+  zoom: Few,
+) {
+  grid = Review.of(divided.design())
+  patch = grid.mesh.patches.first() else return
+  column_width = [0.003, 0.02, 0.0005, 0.1][zoom]
+  for eighths in 0..=8 {
+    for row in [1, patch.up / 2] {
+      center = grid.mesh.node(patch, patch.across * eighths / 8, row)
+      expect_every_line(grid, Viewport { center, column_width, columns: 50, rows: 21 })
+    }
+  }
 }
