@@ -113,4 +113,4 @@ would spoil isn't ready.
 - `p` goes to each edge at fault, to a block's first inside-out cell, to the middle of a covered wing,
   to the edge that asks for the most cells if there are too many, and to the first cell that would be
   inside out in meters.
-- Lines that are too close to tell apart are left off the screen, and a note says so.
+- Every line in view is drawn, unless it's too close to another to tell apart, and then a note says so.

@@ -57,10 +57,10 @@ pub fn Viewport.character_at(self, location: Vec) -> (Size, Size)? {
   (location.x.to_int_clamped(0, @columns), location.y.to_int_clamped(0, @rows))
 }
 
-// Whether anything within `radius` of a point could be in view.
-pub fn Viewport.is_near(self, point: Vec, radius: F64) -> Bool {
-  outside = (point - @center).abs() - @half_size()
-  outside.x <= radius and outside.y <= radius
+// Whether any part of a box is in view.
+pub fn Viewport.overlaps(self, box: Bounds) -> Bool {
+  (outside, reach) = ((box.low - @center).max(@center - box.high), @half_size())
+  outside.x <= reach.x and outside.y <= reach.y
 }
 
 test "what the camera is fitted to is in view" (columns: u8, rows: u8) {

@@ -5,7 +5,8 @@ import ./chain
 import ./design { Design }
 import ./drawings { Drawing }
 import ./layout { Layout }
-import ./plane { vec }
+import ./mesh { Patch }
+import ./plane { Vec, vec }
 import ./samples { Few, row }
 
 // Shows the first square of a row in 8 columns and 4 rows.
@@ -184,4 +185,16 @@ test "a line in view is drawn, unless it's too close to another and the note sho
       expect_every_line(grid, Viewport { center, column_width, columns: 50, rows: 21 })
     }
   }
+}
+
+test "a line that's close to one neighbor at each end is drawn across the gap between them" {
+  var crossed = square_of(1)
+  for edge in [0, 2] {
+    crossed.change_edge(edge, settings => {
+      settings = layout.Settings { cells: 2, bunching: Bunching { toward: :start, ratio: 1000.0 } }
+    })
+  }
+
+  (frame, is_whole) = drawn(crossed)
+  expect is_whole and frame.text().lines().count(line => not line.is_blank()) == 4
 }

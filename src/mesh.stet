@@ -323,6 +323,11 @@ pub fn Mesh.links(self, edge: Size) -> List<Link> {
 
 // Where a block's lines cross, counted from its first corner.
 pub fn Mesh.node(self, patch: Patch, column: Size, row: Size) -> Vec {
+  // Most are inside the block, and can be had without reading a cell.
+  if 0 < column < patch.across and 0 < row < patch.up {
+    return @points[patch.first_point + (row - 1) * (patch.across - 1) + column - 1].place()
+  }
+
   cell =
     @cells[patch.first_cell + min(row, patch.up - 1) * patch.across + min(column, patch.across - 1)]
   corner = match (column == patch.across, row == patch.up) {

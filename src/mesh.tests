@@ -1,3 +1,4 @@
+import ./drawings { Drawing }
 import ./bunching { Bunching, Toward }
 import ./plane { distance, vec }
 import ./samples { Few, Tile, free, row, tiled, upright }
@@ -97,4 +98,18 @@ test "blocks meet point for point" (tiles: List<Tile>, wishes: List<(u8, Few, To
   // Together the cells cover the tiles exactly.
   area = mesh.cells.sum(cell => plane.signed_area(mesh.places(cell)).abs())
   expect area.is_near(F64(layout.blocks.size), 1e-6)
+}
+
+test "a block's lines cross at the corners of its cells" (drawing: Drawing) {
+  design = drawing.design()
+  mesh = fill(design, counts.carry(design.layout))
+  for patch in mesh.patches {
+    for at in 0..patch.across * patch.up {
+      (column, line) = (at % patch.across, at / patch.across)
+      expect mesh.places(mesh.cells[patch.first_cell + at]) == four.map(
+        [(0, 0), (1, 0), (1, 1), (0, 1)],
+        ((x, y)) => mesh.node(patch, column + x, line + y),
+      )
+    }
+  }
 }

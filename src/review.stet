@@ -4,6 +4,7 @@ import ./counts { Counts }
 import ./coverage { Fault }
 import ./design { Design }
 import ./exact { Link, Point }
+import ./grid_lines { Lines }
 import ./jumps { Jumps }
 import ./lattice
 import ./layout { Layout, Name }
@@ -35,6 +36,8 @@ pub type Review {
   in_meters: List<Point>?,
   pub readonly quality: Quality,
   pub readonly jumps: Jumps,
+  // For drawing the mesh.
+  pub readonly lines: List<Lines>,
   pub readonly boundaries: List<Boundary>,
   pub readonly problems: List<Problem>,
 }
@@ -167,6 +170,7 @@ pub fn Review.of(design: Design) -> Review {
     drawn: proof_only(design.layout),
     counts: carried,
     jumps: jumps.find(design.layout, grid, assessed.grades),
+    lines: grid_lines.of(grid),
     mesh: grid,
     in_meters,
     quality: assessed,
