@@ -78,6 +78,10 @@ pub fn DesignFile.save(edit self, design: Design) {
 // no room on the disk and no turn at the file.
 pub fn DesignFile.holds(self, design: Design) -> Bool {
   bytes = encode(design)
+
+  // Reading a pipe could wait forever.
+  details = io.stat(@path) catch _ { return false }
+  if details?.kind is not some(:file) { return false }
   (io.read(@path, max_bytes: bytes.size) catch _ { return false }) == bytes
 }
 
