@@ -1,10 +1,7 @@
 # Notes
 
 ## Open questions about the spec
-Should an export in meters have more than nine decimals? Nine are coarse for a small model: with a
-chord of 0.001, a y+ of 1 at Re 6e6 is 4.457e-9 m, which is written as 4e-9, and a cell of 1e-7 chords
-collapses. For now there are nine, as asked, and rules 3 to 5 come first: a grid that this rounding
-would spoil isn't ready.
+None.
 
 ## Rules that must always hold
 1. Opposite sides of a block have the same number of cells.
@@ -38,6 +35,7 @@ would spoil isn't ready.
 - A grid that's sound in chords isn't ready if rounding it in meters would turn a cell inside out, or
   make its boundary touch or cover itself. The chord is kept, and the panel says why. Skew, jumps, the
   colors, the smallest size and the checks against the wing go by the points in chords.
+- Sizes are met in chords, before any rounding in meters.
 - A conflicting demand is kept and traced. The blocks that depend on it stay empty until it's settled.
 - A cell is skewed when a corner is more than 45° from square, and badly skewed beyond 72°
   (equiangle skewness 0.5 and 0.8). Skew is colored, and doesn't stop an export.

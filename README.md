@@ -164,15 +164,21 @@ bend, size, snap, join, move and extend them at random.
 - The exported text. It's read back and compared with the drawing, and a separate reader checks the
   built program's files. An export in meters is compared with the one in chords, and taking the chord
   away gives that back byte for byte. No SU2 solver has been run on them.
-- Saving: within half a second, before the next key, on leaving, and through a power cut, a full disk
-  or a second editor. slow/hang_up.py closes the terminal while a large grid is being filled.
+- Saving: within half a second, before the next key, on leaving, and through a power cut, a full disk,
+  a second editor or a file that's removed or replaced. slow/hang_up.py closes the terminal while a
+  large grid is being filled.
   A saved design reads back the same, and one without sizes or a chord is saved and exported as it
   was before.
+- Placing an outline. Symmetric wings are listed in many ways, and have to be centered. A design from
+  before noses were centered opens and exports as it did.
+- Names on the wing. After any run of edits, it has only the names that were given on it.
+- The grid's lines. Points on every line are compared with the screen, and the panel's figures are read
+  at 80 by 24 up to ten million cells.
 - Growth and jumps. Both are compared with measuring every two neighbors.
 - The shapes of the wing and the edges, finding the trailing edge's corners, bunching, skew, the keys,
   the picture and the panel.
 
-The largest grid, of ten million cells, takes about a second to fill, two more to export, and 1.5 GB
+The largest grid, of ten million cells, takes about a second to fill, two more to export, and 1.6 GB
 of memory to edit. If they're all in one row, it's ten times slower and needs twice the memory,
 and any key takes about three seconds. With a chord, filling takes about half as long again, and
 editing needs a third more memory.

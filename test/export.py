@@ -164,6 +164,13 @@ run("pntunnel\r" * 10 + "x")
 check("wing tunnel", 2 * 8 * (8 + 30 + 8), 10 - WING_AREA)
 os.remove("wing.json")
 
+# A block that wraps the nose and is strongly bunched. How its lines are drawn doesn't affect this.
+keys = block((0.5, -0.06), (0.5, 0.06), (0.4, 1), (0.4, -1)) + "g.6 0\rsg.4 0\r" + ")" * 12
+run(keys + "pnf\r" * 3 + "g.45 .5\rc40\rg0 0\rc60\rr1000\rBx")
+digest = hashlib.sha256(open("wing.su2", "rb").read()).hexdigest()
+assert digest == "37446dcf2469909f8bb9d39ddf8ed5884c9a7a87e672612e23dd6729e32bc412"
+os.remove("wing.json")
+
 # A block that's as far from the wing as it can be, and bulges further, has 18 figures in meters.
 run(block((-1e6, 1e6), (-1e6, 9e5), (1e6, 9e5), (1e6, 1e6)) + "g0 1e6\r" + ")" * 6 + "pnfar\r" * 4 + "x")
 in_chords = read_grid()
