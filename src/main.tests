@@ -443,6 +443,55 @@ test "a design from before noses were centered keeps its wing, and refuses anoth
   })
 }
 
+// The same wing, as it was placed then if its file ran the other way.
+const uncentered_reversed = `{"section":{"listed":{"name":"Wing section","points":[`
+  + `{"x":1,"y":0.0020002},{"x":0.299929993,"y":0.062006201},{"x":0,"y":0.0040004},`
+  + `{"x":0,"y":0},{"x":0.299929993,"y":-0.058005801},{"x":1,"y":0.0020002}]}},`
+  + `"angle":0,"blocks":[]}`
+
+test "a design from before noses were centered keeps a nose that isn't the origin" with scenarios {
+  scenarios.run(main, autostart: false, () => {
+    write_file("wing.json", uncentered_reversed)
+    write_file("wing.dat", flat_nose.lines().reversed().join("\n"))
+    editor = start(each("", "--outline wing.dat"))
+    press(editor, "g-.1 0\r\t", "x 0  y 0.0040004")
+    expect points_in(export_after(editor, "t", "chords"))[0] == "0.000000000 0.004000400"
+    expect quit(editor) == 0
+  })
+}
+
+test "a tilted outline stays tilted" with scenarios {
+  scenarios.run(main, autostart: false, () => {
+    write_file("wing.dat", "2 -0.2\n1 0.1\n0 0\n1 -0.2\n2 -0.2")
+    editor = start("--outline wing.dat")
+    points = points_in(export_after(editor, "tC0.15\r", "meters"))
+    expect screen(editor).starts_with(" READY ")
+    expect points[0] == "0.000000000 0.000000000" and points.has("0.150000000 -0.015000000")
+    expect quit(editor) == 0
+  })
+}
+
+test "if both the design and the outline are bad, only the design is blamed" with scenarios {
+  scenarios.run(main, autostart: false, () => {
+    outline = "W\n1 0\nx y\n"
+    write_file("wing.json", "notes")
+    write_file("wing.dat", outline)
+    result = run_command("wing.json wing.su2 --outline wing.dat")
+    expect result.exit_code == 1 and result.stderr.contains("can't open the design")
+    expect not result.stderr.contains("outline") and not result.stderr.contains("two numbers")
+    expect read_file("wing.json") == "notes" and read_file("wing.dat") == outline
+  })
+}
+
+test "a bad outline is refused for a saved design too" with scenarios {
+  scenarios.run(main, autostart: false, () => {
+    write_file("wing.json", uncentered_design)
+    write_file("wing.dat", "W\n1 0\nx y\n")
+    result = run_command("wing.json wing.su2 --outline {each("wing.dat", "missing.dat")}")
+    expect result.exit_code == 1 and result.stderr.contains("can't use the outline")
+  })
+}
+
 // Starts a new design, and waits for its C-grid to be saved. Returns the file's contents too.
 fn with_saved_c_grid() -> (HostProcess, Text) {
   editor = start()
