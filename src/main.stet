@@ -42,20 +42,24 @@ data Failure { message: LogLine }
 
 type State { app: App, file: DesignFile }
 
-// A saved design keeps its wing where it is, even if the same file would now be placed differently.
-fn chosen_section(options: Options, saved: Design?) -> Section? {
-  if options.naca is some(code) { return :naca(code) }
-  file = try options.outline
-  {
-    text = io.read(file.path()).utf8_lossy()
-    if saved is some(design) and outline_file.gave_uncentered(text, design.section.value) {
-      return design.section.value
-    }
-
-    outline_file.parse(text)
-  } catch e {
+fn read_outline<T: Owned, E: Shown>(file: cli.File, use_text: fn(Str) -> T fails E) -> T {
+  use_text(io.read(file.path()).utf8_lossy()) catch e {
     fail Failure { message: "can't use the outline: {e}" }
   }
+}
+
+fn Options.new_section(self) -> Section {
+  if @outline is some(file) { return read_outline(file, outline_file.parse) }
+  :naca(@naca else "0012")
+}
+
+// A saved design keeps its own section, so the options may only name that one, or none.
+fn Options.agree_with(self, saved: Section) -> Bool {
+  if @outline is some(file) {
+    return read_outline(file, text => outline_file.is_source_of(text, saved))
+  }
+
+  if @naca is some(code) { saved == :naca(code) } else { true }
 }
 
 fn load(options: Options) -> State {
@@ -63,11 +67,10 @@ fn load(options: Options) -> State {
     fail Failure { message: "can't open the design: {e}" }
   }
 
-  chosen = chosen_section(options, found)
   design = found
-    else return State { app: App(Design(chosen else :naca("0012")), is_saved: false), file }
+    else return State { app: App(Design(options.new_section()), is_saved: false), file }
 
-  if chosen is some(wanted) and wanted != design.section.value {
+  if not options.agree_with(design.section.value) {
     fail Failure { message: "that design is for another wing, {design.section.value.title()}" }
   }
 

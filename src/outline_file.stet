@@ -1,8 +1,8 @@
 // Reads a wing section from the two usual kinds of coordinate file. Both have a title, and then an
 // x and a y on each line. Selig's go round from the trailing edge. Lednicer's begin with two
 // counts, and then list each surface from the nose.
-import ./exact { Point }
-import ./plane { Bounds, Vec, vec }
+import ./nose
+import ./plane { Vec, vec }
 import ./section { Listing, Outline, OutlineFault, Section }
 
 pub type BadOutline = bad_line(Int) | fault(OutlineFault)
@@ -16,11 +16,13 @@ pub BadOutline is Shown {
   }
 }
 
-pub fn parse(text: Str) -> Section { parse_with(text, centered) }
+pub fn parse(text: Str) -> Section { parse_with(text, nose.centered) }
 
-// Whether a section came from this file before noses were centered. Saved designs still have these.
-pub fn gave_uncentered(text: Str, saved: Section) -> Bool {
-  (parse_with(text, from_foremost) catch _ { return false }) == saved
+// Whether a saved design's section came from this file. An older design's may be uncentered, as
+// nose.stet explains. That's tried first, since it may be a wing even if the centered one isn't.
+pub fn is_source_of(text: Str, saved: Section) -> Bool {
+  is_older = (parse_with(text, nose.uncentered) == saved) catch _ { false }
+  is_older or parse(text) == saved
 }
 
 fn parse_with(text: Str, place: fn([Vec]) -> List<Vec>?) -> Section {
@@ -60,32 +62,4 @@ fn from_lednicer(rows: [Vec]) -> List<Vec>? {
   upper = try counts.x.to_int(2, max(rows.size, 2))
   if counts != vec(F64(upper), F64(rows.size - 1 - upper)) or counts.y < 2.0 { return none }
   rows[1..1 + upper].reversed() + rows[1 + upper..]
-}
-
-// If neighbors tie for furthest forward, the nose is midway between the highest and the lowest, and
-// gets a point of its own. A wing with two noses is placed by the first of them.
-fn centered(points: [Vec]) -> List<Vec>? {
-  uncentered = try from_foremost(points)
-  first = try uncentered.find_where(point => point.x == 0.0)
-  last = try uncentered.find_last_where(point => point.x == 0.0)
-  if uncentered[first..=last].any(point => point.x != 0.0) { return uncentered }
-
-  front = Bounds.around(points[first..=last])
-  var placed = try one_chord_long(points, nose: vec(front.low.x, front.center().y))
-  before_nose = placed[first..=last].count(point => point.y * placed[first].y > 0.0)
-  placed.insert(first + before_nose, vec(0.0, 0.0))
-  placed
-}
-
-fn from_foremost(points: [Vec]) -> List<Vec>? {
-  one_chord_long(points, nose: try points.min_by(point => point.x))
-}
-
-// Puts the nose at the origin and the tail at x = 1. The points are rounded as a grid's are, so two
-// that a grid couldn't tell apart become equal.
-fn one_chord_long(points: [Vec], nose: Vec) -> List<Vec>? {
-  chord = Bounds.around(points).size().x
-  scaled = points.map(point => (point - nose) / chord)
-  if not scaled.all(plane.is_in_range) { return none }
-  scaled.map(point => Point.nearest(point).place())
 }

@@ -1,5 +1,5 @@
 // A wing section as it stands in the tunnel, and the places along its outline.
-import ./exact
+import ./nose
 import ./plane { Bounds, Vec, vec }
 import ./section { Section }
 
@@ -20,9 +20,6 @@ const tail_length = 0.1
 // turns of 45 between close points. A file's own ends are likely to be corners, so they need less.
 const corner_turn = 50.0
 const listed_end_turn = 20.0
-
-// In chords. A file's points are rounded to this.
-const rounding = 1.0 / F64(exact.units_per_chord)
 
 pub type Wing {
   // The last point is the first again.
@@ -50,27 +47,17 @@ pub fn Wing.new(section: Section, angle: Angle) -> Wing {
 
   perimeter = lengths[lengths.size - 1]
   fractions = lengths.map(length => length / perimeter)
-  nose = station(fractions[nose_of(points)])
+  nose_station = station(fractions[nose.find(points)])
   Wing {
     outline: points.map(point => turned(point, angle)),
     core: turned(core_of(points), angle),
-    nose,
+    nose: nose_station,
     tails: tail_corners(points, is_open)
       .map(at => station(fractions[at]))
-      .sorted_by(tail => station(nose - tail)),
+      .sorted_by(tail => station(nose_station - tail)),
     fractions,
     perimeter,
   }
-}
-
-// Returns the position of the point that's furthest forward. Of several, that's the origin if
-// they've been centered on it, and otherwise the first, as in a design from before noses were
-// centered.
-fn nose_of(outline: [Vec]) -> Size {
-  first = outline.find_min_by(point => point.x) else panic("an outline has points")
-  front = Bounds.around(outline.filter(point => point.x == outline[first].x))
-  is_centered = front.center().length() < rounding
-  if is_centered and outline.find(vec(0.0, 0.0)) is some(origin) { origin } else { first }
 }
 
 // Returns the positions of the trailing edge's corners in a closed outline. One that's rounded has
