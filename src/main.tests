@@ -5,6 +5,7 @@ import server/scenarios {
 }
 import ./exact { Point }
 import ./plane
+import ./typing { one_cell, sized_strip, viscous }
 
 fn screen(editor: HostProcess) -> Text {
   var pane = tui.Pane.new(80, 24, 0)
@@ -186,9 +187,6 @@ test "it says what's wrong with an outline, the options or the terminal" with sc
   })
 }
 
-// One named block of a single cell.
-const one_cell = "g0 2\r g1 2\r g1 3\r g0 3\r pc1\rec1\r" + "pnwall\r".repeat(4)
-
 test "only a ready grid is exported, and the last one stays until then" with scenarios {
   scenarios.run(main, autostart: false, () => {
     editor = start()
@@ -258,11 +256,7 @@ test "a design from before there were sizes is exported and saved as it was" wit
 test "sizes and the Reynolds number are saved, and give the same export again" with scenarios {
   scenarios.run(main, autostart: false, () => {
     editor = start()
-    press(
-      editor,
-      "tR6e6\rg-1 0\rc80\rz- y1\rBR1e6\ra10\rc60\rx",
-      "and 7,680 cells in chords to wing.su2",
-    )
+    press(editor, "{viscous}R1e6\ra10\rc60\rx", "and 7,680 cells in chords to wing.su2")
     expect quit(editor) == 0
     exported = read_file("wing.su2")
     write_file("wing.su2", "")
@@ -295,13 +289,10 @@ fn points_in(exported: Str) -> List<Text> {
   exported.lines().filter(line => line.contains(".")).map(line => "{line.cut_last(' ').0}")
 }
 
-// Every edge is named, and the lower one has cells of 1, 2, 4 and 8 chords.
-const strip = "g0 2\r g15 2\r g15 3\r g0 3\r " + "pnwall\r".repeat(4) + "g7 2\rc4\rz1 -\r"
-
 test "the strip is exported in meters, and is still drawn in chords" with scenarios {
   scenarios.run(main, autostart: false, () => {
     editor = start()
-    points = points_in(export_after(editor, "{strip}C0.15\r", "meters"))
+    points = points_in(export_after(editor, "{sized_strip}C0.15\r", "meters"))
     expect points.filter(point => point.ends_with(" 0.300000000")).sorted()
       == ["0.00", "0.15", "0.45", "1.05", "2.25"].map(x => "{x}0000000 0.300000000")
     expect points[2] == "2.250000000 0.450000000" and screen(editor).contains("Size 1 at C1")
@@ -312,7 +303,7 @@ test "the strip is exported in meters, and is still drawn in chords" with scenar
 test "a chord at either limit is exported, and one that's refused changes nothing" with scenarios {
   scenarios.run(main, autostart: false, () => {
     editor = start()
-    smallest = export_after(editor, "{strip}C1e-3\r", "meters")
+    smallest = export_after(editor, "{sized_strip}C1e-3\r", "meters")
     largest = export_after(editor, "C100\r", "meters")
     expect points_in(smallest)[2] == "0.015000000 0.003000000"
     expect points_in(largest)[2] == "1500.000000000 300.000000000"
@@ -364,7 +355,7 @@ test "a viscous grid keeps its y+ in meters, and isn't exported if it would coll
     with scenarios {
   scenarios.run(main, autostart: false, () => {
     editor = start()
-    exported = export_after(editor, "tR6e6\rg-1 0\rc80\rz- y1\rBC0.3\r", "meters")
+    exported = export_after(editor, "{viscous}C0.3\r", "meters")
     expect points_in(exported).has("-0.000001337 0.000000000")
     expect screen(editor).starts_with(" READY ")
     for text in ["Re 6e6", "Chord 0.3 m", "10,240 cells, worst", "y+ 1 at C1 is 4.457e-6"] {
@@ -379,7 +370,7 @@ test "a viscous grid keeps its y+ in meters, and isn't exported if it would coll
 test "the chord is undone, redone and saved, and the export follows it" with scenarios {
   scenarios.run(main, autostart: false, () => {
     editor = start()
-    plain = export_after(editor, strip, "chords")
+    plain = export_after(editor, sized_strip, "chords")
     scaled = export_after(editor, "C0.15\r", "meters")
     expect export_after(editor, "C100\ru", "meters") == scaled
     expect export_after(editor, "u", "chords") == plain

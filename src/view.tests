@@ -5,6 +5,10 @@ import ./plane
 import ./problems
 import ./review
 import ./samples
+import ./typing {
+  going_to, naming_walls, one_cell, sized_strip, steered_block, strip, typed_block, typed_square,
+  viscous,
+}
 
 // The editor on a terminal of 80 by 24.
 type Rig { app: App, session: ui.Session }
@@ -74,54 +78,48 @@ fn layout_after(keys: Str) -> layout.Layout {
   rig.app.design.layout
 }
 
-// Brings the cursor onto its round steps, and draws a block above the wing, clockwise.
-const one_block = "hlkj K LL J "
-
 test "four corners make a block, and a neighbor shares two of them" {
-  expect after(" K ").contains("corner 3 of 4") and after(one_block).contains("Added B1.")
-  two = layout_after("{one_block} K L J ")
+  expect after(" K ").contains("corner 3 of 4") and after(steered_block).contains("Added B1.")
+  two = layout_after("{steered_block} K L J ")
   expect two.blocks.size == 2 and two.edges.size == 7
 }
 
 test "a corner can be taken back, and a draft dropped" {
-  expect layout_after("hlkj K L \x7fL J ") == layout_after(one_block)
-  expect layout_after("H K \x1bLJ{one_block}") == layout_after(one_block)
+  expect layout_after("hlkj K L \x7fL J ") == layout_after(steered_block)
+  expect layout_after("H K \x1bLJ{steered_block}") == layout_after(steered_block)
 }
 
 test "a corner that's refused leaves the draft as it was" {
   expect after("  ").contains("four different corners")
-  expect after("{one_block} K HH J ").contains("already a block on that side")
-  expect after("{one_block} K HH J \x7f").contains("corner 3 of 4")
+  expect after("{steered_block} K HH J ").contains("already a block on that side")
+  expect after("{steered_block} K HH J \x7f").contains("corner 3 of 4")
 }
 
 test "an edge follows the wing if it's drawn on it, or snapped to it" {
-  drawn = layout_after(each("\t \t KK LLLL ", "{one_block}Hs"))
+  drawn = layout_after(each("\t \t KK LLLL ", "{steered_block}Hs"))
   expect drawn.edges.count(edge => drawn.follows_wing(edge)) == 1
 }
 
 test "a corner is moved only when it's put down" {
-  expect layout_after("{one_block}mL\x1b") == layout_after(one_block)
-  expect layout_after("{one_block}mL ") == layout_after("hlkj K LL JL ")
+  expect layout_after("{steered_block}mL\x1b") == layout_after(steered_block)
+  expect layout_after("{steered_block}mL ") == layout_after("hlkj K LL JL ")
 }
 
 test "d deletes the block under the cursor" {
-  expect layout_after("{one_block}Hkd").blocks.is_empty()
-  expect after("{one_block}Ld").contains("the cursor isn't in a block")
+  expect layout_after("{steered_block}Hkd").blocks.is_empty()
+  expect after("{steered_block}Ld").contains("the cursor isn't in a block")
 }
 
 test "undo and redo step through the changes, and a new change ends redo" {
-  expect layout_after("{one_block}Hsu") == layout_after(one_block)
-  expect layout_after("{one_block}HsuuUU") == layout_after("{one_block}Hs")
-  expect after("{one_block}utU").contains("nothing to redo")
+  expect layout_after("{steered_block}Hsu") == layout_after(steered_block)
+  expect layout_after("{steered_block}HsuuUU") == layout_after("{steered_block}Hs")
+  expect after("{steered_block}utU").contains("nothing to redo")
     and after("tuu").contains("nothing to undo")
 }
 
 test "a change that's redone can be undone again" {
-  expect layout_after("{one_block}HsuUu") == layout_after(one_block)
+  expect layout_after("{steered_block}HsuUu") == layout_after(steered_block)
 }
-
-// Draws a square by its coordinates, and selects its bottom edge, E1.
-const typed_square = "g0 2\r g1 2\r g1 3\r g0 3\r g0.5 2\r"
 
 fn settings_after(keys: Str) -> layout.Settings {
   layout_after("{typed_square}{keys}").edges[0].settings
@@ -154,12 +152,12 @@ test "an edge bends as far as a half circle, unless it's on the wing" {
 }
 
 test "an edge stays selected when it bends away from the cursor" {
-  thin = "g0 2\r g1 2\r g1 2.1\r g0 2.1\r g0.5 2\r"
+  thin = typed_block(["0 2", "1 2", "1 2.1", "0 2.1"]) + "g0.5 2\r"
   expect layout_after(thin + ")".repeat(8)).edges.map(edge => edge.settings.bend) == [120, 0, 0, 0]
 }
 
 test "an edge or a corner that's picked is let go when the blocks are numbered afresh" {
-  two = "{typed_square}g2 2\r g3 2\r g3 3\r g2 3\r "
+  two = typed_square + typed_block(["2 2", "3 2", "3 3", "2 3"])
 
   // The cursor is sent to an edge of the second block, which is then undone.
   expect layout_after("{two}g2.5 2\reuc5\r").edges.map(edge => edge.settings.cells)
@@ -222,15 +220,16 @@ test "a conflict is traced to the edges that set it, and p visits them" {
 
 test "naming each edge that p goes to makes a grid ready" {
   expect panel_after(typed_square).contains("E1 needs a boundary name. E2 needs a boundary name.")
-  expect after(typed_square + "pnwall\r".repeat(3)).contains("E4 needs a boundary name.")
-  expect after(typed_square + "pnwall\r".repeat(4)).starts_with(" READY ")
+  expect after(typed_square + naming_walls(3)).contains("E4 needs a boundary name.")
+  expect after(typed_square + naming_walls(4)).starts_with(" READY ")
   expect after("tp").contains("there's no problem to go to")
 }
 
 test "p goes to a covered wing, a count that's too large, or an edge that bulges out of range" {
-  far = "g0 1e6\r g0 9e5\r g1e5 9e5\r g1e5 1e6\r g5e4 1e6\r)" + "enwall\r".repeat(3)
+  around = typed_block(["-1 -1", "2 -1", "2 1", "-1 1"]) + "enwall\r".repeat(4)
+  far = typed_block(["0 1e6", "0 9e5", "1e5 9e5", "1e5 1e6"]) + "g5e4 1e6\r)" + "enwall\r".repeat(3)
   (keys, message, place) = each(
-    ("g-1 -1\r g2 -1\r g2 1\r g-1 1\r " + "enwall\r".repeat(4), "A block covers", "x 0.5  y 0"),
+    (around, "A block covers", "x 0.5  y 0"),
     ("tg3.5 0\rc9999999\r", "That's over 10,000,000 cells", "x 2.5  y 0"),
     (far, "E4 needs a boundary name.", "x 50000  y 1000000"),
   )
@@ -275,23 +274,18 @@ test "p puts the cursor on a cell that's inside out" {
 }
 
 // Draws a block that has one row of cells.
-fn typed_block(corners: [Str; 4], middle_of_first_edge: Str, cells: Int) -> Text {
-  typed_corners(corners) + "g{middle_of_first_edge}\rc{cells}\rec1\r"
+fn one_row(corners: [Str; 4], middle_of_first_edge: Str, cells: Int) -> Text {
+  typed_block(corners) + "g{middle_of_first_edge}\rc{cells}\rec1\r"
 }
 
 test "the panel counts the cells of each grade" {
-  square = typed_block(["0 2", "1 2", "1 3", "0 3"], "0.5 2", 7)
-  leaning = typed_block(["0 4", "1 4", "3 5", "2 5"], "0.5 4", 2)
-  nearly_flat = typed_block(["0 6", "1 6", "5 7", "4 7"], "0.5 6", 3)
-  dented = typed_block(["0 8", "4 8", "1 9", "0 12"], "2 8", 1)
+  square = one_row(["0 2", "1 2", "1 3", "0 3"], "0.5 2", 7)
+  leaning = one_row(["0 4", "1 4", "3 5", "2 5"], "0.5 4", 2)
+  nearly_flat = one_row(["0 6", "1 6", "5 7", "4 7"], "0.5 6", 3)
+  dented = one_row(["0 8", "4 8", "1 9", "0 12"], "2 8", 1)
   expect panel_after(square + leaning + nearly_flat + dented)
     .starts_with("13 cells, worst skew 0.84 2 skewed ! 3 badly skewed X 1 inside out")
 }
-
-fn typed_corners(corners: [Str; 4]) -> Text { corners.map(corner => "g{corner}\r ").join("") }
-
-// Every edge is named, and the cursor is on the lower one, E1, which asks for 4 cells.
-const strip = typed_corners(["0 2", "15 2", "15 3", "0 3"]) + "pnwall\r".repeat(4) + "g7 2\rc4\r"
 
 // The x of each point of an edge, from left to right, to six decimals.
 fn xs_after(keys: Str, edge: Size = 0) -> List<F64> {
@@ -309,7 +303,7 @@ test "z gives an edge one size, two or none" {
 }
 
 test "sizes that are mistyped, or a y+ with no Reynolds number, change nothing" {
-  keys = "{strip}z1 -\rz{each("1", "0 1", "-1 1", "1 2 3", "nan -", "y1 -", "1 y1")}\r"
+  keys = "{sized_strip}z{each("1", "0 1", "-1 1", "1 2 3", "nan -", "y1 -", "1 y1")}\r"
   expect after(keys).contains("Can't do that: ") and xs_after(keys) == [0.0, 1.0, 3.0, 7.0, 15.0]
   expect layout_after("{keys}\x1bu") == layout_after(strip)
 }
@@ -377,8 +371,6 @@ fn wall_cells(app: App) -> List<F64> {
   lengths
 }
 
-const viscous = "tR6e6\rg-1 0\rc80\rz- y1\rB"
-
 test "a viscous grid keeps its y+ as the Reynolds number, the angle and the count change" {
   var rig = Rig()
   screen = rig.press(viscous)
@@ -415,7 +407,7 @@ test "a chord that's refused changes nothing" {
 }
 
 test "with a chord, the drawing, the cursor and the panel stay in chords" {
-  (drawn, later) = each(("{strip}z1 -\r", "g15 3\r"), (strip, "z1 -\r"), (viscous, "a10\r"))
+  (drawn, later) = each((sized_strip, "g15 3\r"), (strip, "z1 -\r"), (viscous, "a10\r"))
   (plain, scaled) = (drawn + later, "{drawn}C0.15\r{later}")
   expect layout_after(scaled) == layout_after(plain) and xs_after(scaled) == xs_after(plain)
   expect after(scaled).lines()[0] == after(plain).lines()[0]
@@ -437,7 +429,7 @@ test "a chord that's too small for a cell is kept, and p goes to the cell" {
 
 test "the panel shows the growth of the nearest edge" {
   (keys, growth) = each(
-    ("{strip}z1 -\r", "2.00"),
+    (sized_strip, "2.00"),
     ("{strip}c5\rz1 2\r", "2.98"),
     ("{strip}r27\r", "3.00"),
     ("{strip}r27\rc1\r", "1.00"),
@@ -457,7 +449,7 @@ test "an edge that isn't divided has no growth" {
 test "edges join only if their sizes agree, and the shared edge keeps those of both" {
   var rig = Rig()
   _ = rig.press(
-    typed_corners(["0 2", "4 2", "4 6", "0 6"]) + typed_corners(["6 2", "10 2", "10 6", "6 6"])
+    typed_block(["0 2", "4 2", "4 6", "0 6"]) + typed_block(["6 2", "10 2", "10 6", "6 6"])
   )
   expect not rig.press("g4 4\rz0.1 -\rg6 4\rz- 0.2\rg6 6\rmg4 6\r ").contains("Can't")
   expect rig.press("g6 2\rmg4 2\r ").contains("join two edges that ask for different sizes")
@@ -472,9 +464,8 @@ test "edges join only if their sizes agree, and the shared edge keeps those of b
 }
 
 test "a jump between blocks is counted, marked and gone to, and a size mends it" {
-  blocks =
-    typed_corners(["0 2", "4 2", "4 3", "0 3"]) + typed_corners(["4 2", "16 2", "16 3", "4 3"])
-  keys = blocks + "pnwall\r".repeat(6) + "g2 2\rc4\rg4 2.5\rc1\rg10 2\rc4\rf"
+  blocks = typed_block(["0 2", "4 2", "4 3", "0 3"]) + typed_block(["4 2", "16 2", "16 3", "4 3"])
+  keys = blocks + naming_walls(6) + "g2 2\rc4\rg4 2.5\rc1\rg10 2\rc4\rf"
   expect after(keys).starts_with(" READY ")
   expect panel_after(keys).contains("# 2 in a jump over 2 Worst jump 3.00")
   expect after("{keys}v").lines()[0].ends_with("x 4  y 2.5")
@@ -496,7 +487,6 @@ test "the C-grid's jumps are shown, and it's still ready" {
 }
 
 test "with no two cells side by side, the worst jump is 1.00 and v is refused" {
-  one_cell = "{typed_square}c1\rec1\r"
   expect panel_after(one_cell).contains("# 0 in a jump over 2 Worst jump 1.00")
   expect after("{each("", one_cell)}v").contains("Can't do that: there's no jump to go to.")
 }
@@ -526,7 +516,7 @@ test "whatever is pressed, the verdict is about the grid that's shown" (
   picks: List<u8>,
 ) {
   var rig = Rig()
-  _ = rig.press(if from_c_grid { "t" } else { one_block })
+  _ = rig.press(if from_c_grid { "t" } else { steered_block })
   for pick in picks.first_items(40) {
     screen = rig.press(busy_keys[Int(pick) % busy_keys.size])
     expect screen.starts_with(" READY ") == rig.app.review.problems.is_empty()
@@ -610,11 +600,11 @@ fn boundaries_after(keys: Str) -> Map<Text, Size> {
 
 fn named_tunnel(middles: [Str]) -> Text { middles.map(middle => "g{middle}\rntunnel\r").join("") }
 
-const half_tunnel = typed_corners(["-0.1 0", "1.1 0", "1.1 1", "-0.1 1"])
+const half_tunnel = typed_block(["-0.1 0", "1.1 0", "1.1 1", "-0.1 1"])
   + named_tunnel([".5 0", "1.1 .5", ".5 1", "-.1 .5"])
 
 const tunnel = half_tunnel
-  + typed_corners(["-0.1 0", "-0.1 -1", "1.1 -1", "1.1 0"])
+  + typed_block(["-0.1 0", "-0.1 -1", "1.1 -1", "1.1 0"])
   + named_tunnel(["-.1 -.5", ".5 -1", "1.1 -.5"])
 
 test "both halves of a named edge are the wing once it's opened, until they're named there" {
@@ -646,8 +636,6 @@ type Step =
   | into_air(corner: u8)
   | delete_beside(u8)
   | other(u8)
-
-fn going_to(point: plane.Vec) -> Text { "g{point.x} {point.y}\r" }
 
 // An edge is named `model` if it's on the wing, and `air` if it isn't.
 fn Step.keys(self, app: App) -> Text {
@@ -713,7 +701,7 @@ test "the wing has just the names that were given on it, and none is dropped wit
 }
 
 test "every name is told when one corner puts two edges on the wing" {
-  drawn = typed_corners(["0 0", ".5 .5", "1 0", ".5 1"]) + "g.25 .25\rnfront\rg.75 .25\rnrear\r"
+  drawn = typed_block(["0 0", ".5 .5", "1 0", ".5 1"]) + "g.25 .25\rnfront\rg.75 .25\rnrear\r"
   on_wing = Design(:naca("0012")).wing.value.point_at(0.25)
   expect after("{drawn}g.5 .5\rm{going_to(on_wing)} ").contains("names front, rear were dropped")
 }
@@ -776,7 +764,7 @@ test "the cells and the worst skew always show, and no line is cut short while t
   expect not rig.screen().contains("…")
 }
 
-const round_the_nose = typed_corners([".5 -.06", ".5 .06", ".4 1", ".4 -1"])
+const round_the_nose = typed_block([".5 -.06", ".5 .06", ".4 1", ".4 -1"])
   + "g.6 0\rsg.4 0\r{")".repeat(12)}{"pnf\r".repeat(3)}g.45 .5\rc40\rg0 0\rc60\rr1000\rB"
 
 test "the lines round the nose are drawn, however strongly they're bunched toward one end" {
