@@ -1,3 +1,4 @@
+import ./view_tests/rig { Rig, after, layout_after, panel_after, panel_of, xs_after }
 import ./bunching
 import ./design { Design }
 import ./drawings { Drawing }
@@ -8,163 +9,6 @@ import ./samples
 import ./typing {
   going_to, naming_walls, one_cell, sized_strip, steered_block, strip, typed_block, typed_square,
   viscous,
-}
-
-// The editor on a terminal of 80 by 24.
-type Rig { app: App, session: ui.Session }
-
-fn Rig.new() -> Rig {
-  var rig = Rig {
-    app: App(Design(:naca("0012")), is_saved: true),
-    session: ui.Session.new((80, 24)),
-  }
-
-  _ = rig.screen()
-  rig
-}
-
-fn Rig.screen(edit self) -> Text {
-  edit app = @app
-  @session
-    .render((edit provider) => with ui.View = edit provider {
-      show(edit app, (edit _) => {})
-    })
-    .text()
-}
-
-// Types the keys, and returns what the screen then shows.
-fn Rig.press(edit self, keys: Str) -> Text {
-  @session.send_keys(keys, uses_alt: false)
-  @screen()
-}
-
-fn after(keys: Str) -> Text {
-  var rig = Rig()
-  rig.press(keys)
-}
-
-test "a new design shows its wing, and isn't ready" {
-  screen = after("")
-  expect screen.contains("NOT READY") and screen.contains("NACA 0012 at 0°")
-}
-
-test "t lays a grid that's ready, but never over other blocks" {
-  expect after("t").starts_with(" READY ")
-  expect after("tt").contains("Can't do that: there are blocks already.")
-}
-
-test "the arrows and their letters move the cursor" {
-  expect after("\x1b[C\x1b[A") == after("lk") and after("\x1b[1;2D") == after("H")
-  expect after("H") == after("hhhhh") and after("H") != after("")
-}
-
-test "the cursor stays in view" {
-  expect after(each("LLLLLLLLLLLLLLL", "tKKKKKKw", "t++++++++e", "t++++\t\t\t")).contains("+")
-}
-
-test "a key closes the help, and does nothing else" {
-  expect after("?").contains("zoom in, out") and after("?t") == after("")
-}
-
-test "a screen of any size can be drawn" (columns: u8, rows: u8) {
-  var rig = Rig()
-  rig.session.resize((Int(columns), Int(rows)))
-  _ = rig.press("tl+f?")
-}
-
-fn layout_after(keys: Str) -> layout.Layout {
-  var rig = Rig()
-  _ = rig.press(keys)
-  rig.app.design.layout
-}
-
-test "four corners make a block, and a neighbor shares two of them" {
-  expect after(" K ").contains("corner 3 of 4") and after(steered_block).contains("Added B1.")
-  two = layout_after("{steered_block} K L J ")
-  expect two.blocks.size == 2 and two.edges.size == 7
-}
-
-test "a corner can be taken back, and a draft dropped" {
-  expect layout_after("hlkj K L \x7fL J ") == layout_after(steered_block)
-  expect layout_after("H K \x1bLJ{steered_block}") == layout_after(steered_block)
-}
-
-test "a corner that's refused leaves the draft as it was" {
-  expect after("  ").contains("four different corners")
-  expect after("{steered_block} K HH J ").contains("already a block on that side")
-  expect after("{steered_block} K HH J \x7f").contains("corner 3 of 4")
-}
-
-test "an edge follows the wing if it's drawn on it, or snapped to it" {
-  drawn = layout_after(each("\t \t KK LLLL ", "{steered_block}Hs"))
-  expect drawn.edges.count(edge => drawn.follows_wing(edge)) == 1
-}
-
-test "a corner is moved only when it's put down" {
-  expect layout_after("{steered_block}mL\x1b") == layout_after(steered_block)
-  expect layout_after("{steered_block}mL ") == layout_after("hlkj K LL JL ")
-}
-
-test "d deletes the block under the cursor" {
-  expect layout_after("{steered_block}Hkd").blocks.is_empty()
-  expect after("{steered_block}Ld").contains("the cursor isn't in a block")
-}
-
-test "undo and redo step through the changes, and a new change ends redo" {
-  expect layout_after("{steered_block}Hsu") == layout_after(steered_block)
-  expect layout_after("{steered_block}HsuuUU") == layout_after("{steered_block}Hs")
-  expect after("{steered_block}utU").contains("nothing to redo")
-    and after("tuu").contains("nothing to undo")
-}
-
-test "a change that's redone can be undone again" {
-  expect layout_after("{steered_block}HsuUu") == layout_after(steered_block)
-}
-
-fn settings_after(keys: Str) -> layout.Settings {
-  layout_after("{typed_square}{keys}").edges[0].settings
-}
-
-test "corners can be put at exact places" { expect layout_after(typed_square) == samples.row(1) }
-
-test "an edge's cells and name are typed in, and cleared by typing nothing" {
-  expect after("{typed_square}c").contains("Cells for E1:")
-  expect settings_after("c12\rnquiet-wall\r") == layout.Settings { cells: 12, name: "quiet-wall" }
-  expect settings_after("c12\rnwall\rc\rn\r") == layout.Settings {}
-}
-
-test "a bad answer can be corrected or dropped" {
-  expect after("{typed_square}c1o\r").contains("Can't do that: type a whole number")
-  expect settings_after("c1o\r\x7f0\r").cells == 10 and settings_after("c12\x1b").cells is none
-}
-
-test "b goes through the kinds of bunching, and r sets how strong it is" {
-  expect settings_after("bb").bunching.toward is :end
-    and settings_after("bbbbb") == layout.Settings {}
-  expect settings_after("r20\r").bunching == bunching.Bunching { toward: :start, ratio: 20.0 }
-  expect settings_after("bbr20\r").bunching == bunching.Bunching { toward: :end, ratio: 20.0 }
-  expect layout_after("{typed_square}bB").edges[2].settings.bunching.toward is :end
-}
-
-test "an edge bends as far as a half circle, unless it's on the wing" {
-  expect settings_after(")))(").bend == 30 and settings_after(")".repeat(14)).bend == 180
-  expect after("tg0.1 0.05\r)").contains("that edge follows the wing")
-}
-
-test "an edge stays selected when it bends away from the cursor" {
-  thin = typed_block(["0 2", "1 2", "1 2.1", "0 2.1"]) + "g0.5 2\r"
-  expect layout_after(thin + ")".repeat(8)).edges.map(edge => edge.settings.bend) == [120, 0, 0, 0]
-}
-
-test "an edge or a corner that's picked is let go when the blocks are numbered afresh" {
-  two = typed_square + typed_block(["2 2", "3 2", "3 3", "2 3"])
-
-  // The cursor is sent to an edge of the second block, which is then undone.
-  expect layout_after("{two}g2.5 2\reuc5\r").edges.map(edge => edge.settings.cells)
-    == [none, 5, none, none]
-
-  // A corner of the first block is picked up, and that block is deleted from under it.
-  expect layout_after("{two}g0 2\rmg0.5 2.5\rd ") == layout_after("{two}g0.5 2.5\rd")
 }
 
 test "a shared edge can't be named" { expect after("tg-1 0\rn").contains("isn't a boundary") }
@@ -179,22 +23,6 @@ test "the Reynolds number is shown, and can be undone" {
   expect after("R6e6\rR250000\r").lines()[0].contains("Re 2.5e5")
   expect after("R6e6\rR250000\ru") == after("R6e6\r") and after("R6e6\ru") == after("")
   expect after("R999\r").contains("Can't do that: type a number from 1e3 to 1e9.")
-}
-
-fn panel_after(keys: Str) -> Text { panel_of(after(keys)) }
-
-// The panel's text, with its lines run together.
-fn panel_of(screen: Str) -> Text {
-  var text = ""
-  for line in screen.lines()[1..22] {
-    for column, letter in line.char_list() {
-      if column >= 51 { text.push_char(letter) }
-    }
-
-    text.push(' ')
-  }
-
-  text.words().list().join(" ")
 }
 
 test "the panel says where an edge's count comes from" {
@@ -285,14 +113,6 @@ test "the panel counts the cells of each grade" {
   dented = one_row(["0 8", "4 8", "1 9", "0 12"], "2 8", 1)
   expect panel_after(square + leaning + nearly_flat + dented)
     .starts_with("13 cells, worst skew 0.84 2 skewed ! 3 badly skewed X 1 inside out")
-}
-
-// The x of each point of an edge, from left to right, to six decimals.
-fn xs_after(keys: Str, edge: Size = 0) -> List<F64> {
-  var rig = Rig()
-  _ = rig.press(keys)
-  grid = rig.app.review.mesh
-  grid.edge_points[edge].map(number => grid.points[number].place().x.round_to(6)).sorted_by(x => x)
 }
 
 test "z gives an edge one size, two or none" {
@@ -531,19 +351,6 @@ test "whatever is pressed, the verdict is about the grid that's shown" (
   expect shown.boundaries == fresh.boundaries and shown.problems == fresh.problems
 }
 
-test "each question's hint and complaint fit on the screen" {
-  expect not after("{typed_square}{each("c", "r", "z", "n", "a", "R", "C", "g")}{each("", "?\r")}")
-    .contains("…")
-}
-
-test "at 80 by 24, the help shows every key" {
-  screen = after("?")
-  for (_, keys, meaning) in command.help { expect screen.contains("{keys.pad_end(7)}{meaning}") }
-  for letter in "zRvC".chars {
-    expect command.help.any(((_, keys, _)) => keys == "{letter}")
-  }
-}
-
 // Its inlet is bent and named, and has two small sizes, so the panel has the most to say about it.
 const busy_edge = "tR6e6\rg-1.2 1.4\rzy1 y2\r"
 
@@ -762,21 +569,4 @@ test "the cells and the worst skew always show, and no line is cut short while t
 
   rig.session.resize((80, 120))
   expect not rig.screen().contains("…")
-}
-
-const round_the_nose = typed_block([".5 -.06", ".5 .06", ".4 1", ".4 -1"])
-  + "g.6 0\rsg.4 0\r{")".repeat(12)}{"pnf\r".repeat(3)}g.45 .5\rc40\rg0 0\rc60\rr1000\rB"
-
-test "the lines round the nose are drawn, however strongly they're bunched toward one end" {
-  var rig = Rig()
-  screen = rig.press("{round_the_nose}wg-.02 0\r++++")
-  expect screen.starts_with(" READY ") and not screen.contains("Zoom in")
-
-  // Each line's column has dots in the rows above and below y = 0.
-  viewport = rig.app.camera.viewport(50, 21)
-  (column, row) = viewport.character_at(viewport.locate(plane.vec(each(-0.009, -0.024), 0.0)))
-    else panic("it's in view")
-  for line in screen.lines()[row..=row + 2] {
-    expect line.char_list()[column - 1..=column + 1].any(letter => letter is '⠁'..='⣿')
-  }
 }
