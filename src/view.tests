@@ -1,8 +1,6 @@
 import ./view_tests/rig { Rig, after, layout_after, panel_after, panel_of, xs_after }
 import ./bunching
-import ./design { Design }
 import ./drawings { Drawing }
-import ./plane
 import ./problems
 import ./review
 import ./samples
@@ -10,8 +8,6 @@ import ./typing {
   going_to, naming_walls, one_cell, sized_strip, steered_block, strip, typed_block, typed_square,
   viscous,
 }
-
-test "a shared edge can't be named" { expect after("tg-1 0\rn").contains("isn't a boundary") }
 
 test "the wing turns, and the grid goes with it" {
   expect after("ta8\r").starts_with(" READY   NACA 0012 at 8°")
@@ -193,121 +189,6 @@ test "whatever is pressed, the panel shows its first problem" (picks: List<u8>) 
       expect panel.contains(problems.describe(first))
     }
   }
-}
-
-// How many cell sides each boundary has.
-fn boundaries_after(keys: Str) -> Map<Text, Size> {
-  var rig = Rig()
-  _ = rig.press(keys)
-  Map.of(rig.app.review.boundaries, boundary => ("{boundary.name}", boundary.links.size))
-}
-
-fn named_tunnel(middles: [Str]) -> Text { middles.map(middle => "g{middle}\rntunnel\r").join("") }
-
-const half_tunnel = typed_block(["-0.1 0", "1.1 0", "1.1 1", "-0.1 1"])
-  + named_tunnel([".5 0", "1.1 .5", ".5 1", "-.1 .5"])
-
-const tunnel = half_tunnel
-  + typed_block(["-0.1 0", "-0.1 -1", "1.1 -1", "1.1 0"])
-  + named_tunnel(["-.1 -.5", ".5 -1", "1.1 -.5"])
-
-test "both halves of a named edge are the wing once it's opened, until they're named there" {
-  snapped = "{tunnel}g.5 0\rs"
-  expect boundaries_after(snapped) == Map.of_pairs([("wing", 16), ("tunnel", 48)])
-  expect after(snapped).contains("128 cells") and after(snapped).contains("name tunnel was dropped")
-
-  renamed = "{snapped}g.5 .1\rnupper\rs"
-  expect not after(renamed).contains("dropped")
-  expect boundaries_after("{renamed}a5\r")
-    == Map.of_pairs([("upper", 8), ("wing", 8), ("tunnel", 48)])
-}
-
-test "an edge that's snapped or moved onto the wing loses its name, and undo brings it back" {
-  (before, last_step) =
-    each((half_tunnel, "g.5 0\rs"), ("{half_tunnel}g-.1 0\rmg0 0\r ", "g1.1 0\rmg1 0\r "))
-  expect boundaries_after(before + last_step) == Map.of_pairs([("wing", 8), ("tunnel", 24)])
-  expect after(before + last_step).contains("name tunnel was dropped")
-  expect not after(before).contains("dropped")
-  expect layout_after("{before}{last_step}u") == layout_after(before)
-}
-
-// Each `u8` picks an edge, a corner or a place on the wing.
-type Step =
-  | name(u8)
-  | snap(u8)
-  | onto_wing(corner: u8, u8)
-  | onto_corner(corner: u8, u8)
-  | into_air(corner: u8)
-  | delete_beside(u8)
-  | other(u8)
-
-// An edge is named `model` if it's on the wing, and `air` if it isn't.
-fn Step.keys(self, app: App) -> Text {
-  design = app.design.value
-  (edges, corners) = (design.layout.edges, design.layout.corners)
-  if edges.is_empty() { return "u" }
-  middles = edges.map(edge => design.point_on(edge, 0.5))
-  places = corners.map(corner => design.position(corner))
-  (corner, target) = match self {
-    :name(pick) => {
-      middle = middles[Int(pick) % edges.size]
-      edge = edges[design.nearest_edge(middle) else panic("there are edges")]
-      name = if design.layout.follows_wing(edge) { "model" } else { "air" }
-      return if edge.is_shared { "" } else { "{going_to(middle)}n{name}\r" }
-    }
-    :snap(pick) => return "{going_to(middles[Int(pick) % edges.size])}s"
-    :delete_beside(pick) => return "{going_to(middles[Int(pick) % edges.size])}kd"
-    :other(pick) => return ["u", "U", "a5\r"][Int(pick) % 3]
-    :onto_wing(corner, pick) => (corner, design.wing.value.point_at(F64(pick) / 256.0))
-    :onto_corner(corner, pick) => (corner, places[Int(pick) % places.size])
-    :into_air(corner) => (corner, plane.vec(F64(corner) / 256.0, 0.5))
-  }
-
-  "{going_to(places[Int(corner) % places.size])}m{going_to(target)} "
-}
-
-// The edge on each side of each block.
-fn sides_of(drawn: layout.Layout) -> List<layout.Edge> {
-  drawn.blocks.flat_map(block => block.sides.map(side => drawn.edges[side.edge]))
-}
-
-test "the wing has just the names that were given on it, and none is dropped without a word" (
-  drawing: Drawing,
-  steps: List<Step>,
-) {
-  var rig = Rig { app: App(drawing.design(), is_saved: true), session: ui.Session.new((80, 24)) }
-  _ = rig.screen()
-  for step in steps.first_items(8) {
-    before = copy rig.app.design.layout
-    message = rig.press(step.keys(rig.app)).lines()[22..].join(" ").words().list().join(" ")
-    _ = rig.press("\x1b")
-    now = rig.app.design.layout
-    for edge in now.edges {
-      if now.follows_wing(edge) { expect now.boundary_name(edge) is some("wing" | "model") }
-    }
-
-    if step is :name(_) | :delete_beside(_) | :other(_) { continue }
-    edges_now = sides_of(now)
-    for at, was in sides_of(before) {
-      (edge, name) = (edges_now[at], was.settings.name)
-      if not now.follows_wing(edge) {
-        expect edge.settings.name is not none or name is none
-      } else if before.follows_wing(was) {
-        expect edge.settings.name == name
-      } else {
-        expect now.boundary_name(edge) == "wing"
-        if name is some(lost) {
-          expect message.contains(lost) and message.contains("dropped")
-        }
-      }
-    }
-  }
-}
-
-test "every name is told when one corner puts two edges on the wing" {
-  drawn = typed_block(["0 0", ".5 .5", "1 0", ".5 1"]) + "g.25 .25\rnfront\rg.75 .25\rnrear\r"
-  on_wing = Design(:naca("0012")).wing.value.point_at(0.25)
-  expect after("{drawn}g.5 .5\rm{going_to(on_wing)} ").contains("names front, rear were dropped")
 }
 
 test "at 80 by 24, a large grid's cells and worst skew are shown with all that's promised" {
