@@ -26,3 +26,11 @@ pub const sized_strip = strip + "z1 -\r"
 
 // The README's viscous grid: a C-grid with 80 cells off the wall, the first of them at a y+ of 1.
 pub const viscous = "tR6e6\rg-1 0\rc80\rz- y1\rB"
+
+// Nearly every command, for tests that press keys at random.
+pub const busy_keys = [
+  " ", " ", " ", "H", "J", "K", "L", "l", "k", "\t", "\t", "e", "p", "+", "-", "f", "w", "m", "s",
+  "d", "u", "U", "b", "B", ")", "(", "\x1b", "\x7f", "c1\r", "c3\r", "c\r", "r1e9\r", "nwall\r",
+  "a20\r", "g1e6 -1e6\r", "z0.01 -\r", "z1e-7 y1\r", "z\r", "R1e6\r", "v", "C1e-3\r", "C100\r",
+  "C\r",
+]
