@@ -2,7 +2,7 @@
 import server/scenarios { HostProcess, read_file, remove_file, write_file }
 import ../main
 import ./editor { expect_saved, press, quit, start }
-import ./older { old_design, uncentered_design }
+import ./sample_files { old_design, uncentered_design }
 
 test "the last change is saved however the editor ends" with scenarios {
   scenarios.run(main.main, autostart: false, () => {
