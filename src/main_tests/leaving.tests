@@ -57,6 +57,16 @@ test "a file that's replaced after the last save is left, and the design printed
   })
 }
 
+test "the same design, laid out differently, is left too, and the design printed" with scenarios {
+  scenarios.run(main.main, autostart: false, () => {
+    (editor, saved) = with_saved_c_grid()
+    on_one_line = saved.words().list().join("")
+    write_file("wing.json", on_one_line)
+    expect quit(editor) == 1 and read_file("wing.json") == on_one_line
+    expect parting_words(editor).starts_with(saved)
+  })
+}
+
 test "an editor that has saved nothing doesn't look at its file on leaving" with scenarios {
   scenarios.run(main.main, autostart: false, () => {
     expect quit(with_saved_c_grid().0) == 0

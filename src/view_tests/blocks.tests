@@ -1,7 +1,7 @@
 // Drawing, moving and deleting blocks, and undoing it.
 import ../samples
 import ../typing { steered_block, typed_block, typed_square }
-import ./rig { after, layout_after }
+import ./rig { after, layout_after, panel_after }
 
 test "t lays a grid that's ready, but never over other blocks" {
   expect after("t").starts_with(" READY ")
@@ -15,6 +15,10 @@ test "four corners make a block, and a neighbor shares two of them" {
 }
 
 test "corners can be put at exact places" { expect layout_after(typed_square) == samples.row(1) }
+
+test "Enter puts a corner as Space does" {
+  expect layout_after(typed_square.replace("\r ", "\r\r")) == samples.row(1)
+}
 
 test "a corner can be taken back, and a draft dropped" {
   expect layout_after("hlkj K L \x7fL J ") == layout_after(steered_block)
@@ -40,6 +44,18 @@ test "a corner is moved only when it's put down" {
 test "d deletes the block under the cursor" {
   expect layout_after("{steered_block}Hkd").blocks.is_empty()
   expect after("{steered_block}Ld").contains("the cursor isn't in a block")
+}
+
+test "a count goes with the last block that asks for it, and undo brings it back" {
+  one_deleted = "tg-.5 .5\rd"
+  both_deleted = "{one_deleted}g-.5 -.5\rdg4 1\r"
+  expect panel_after(one_deleted).starts_with("1,920 cells")
+  expect panel_after(both_deleted).starts_with("768 cells")
+  expect panel_after(both_deleted).contains("8 cells, by default")
+
+  undone = "{both_deleted}uu"
+  expect after(undone).starts_with(" READY ") and panel_after(undone).starts_with("3,072 cells")
+  expect panel_after(undone).contains("24 cells, from E4")
 }
 
 test "an edge or a corner that's picked is let go when the blocks are numbered afresh" {

@@ -14,6 +14,21 @@ test "the arrows and their letters move the cursor" {
   expect after("H") == after("hhhhh") and after("H") != after("")
 }
 
+test "E and Shift-Tab go backward through the edges and the corners" {
+  screen = after("{typed_square}E")
+  expect screen.lines()[0].ends_with("x 0  y 2.5") and screen.contains("E4: ")
+
+  var rig = Rig()
+  _ = rig.press("{typed_square}g0 2\r")
+  for place in ["x 0  y 0", "x 1  y 0", "x 0  y 3"] {
+    expect rig.press("\x1b[Z").lines()[0].ends_with(place)
+  }
+}
+
+test "= zooms in as + does" {
+  expect after("t==") == after("t++") and after("t==") != after("t")
+}
+
 test "the cursor stays in view" {
   expect after(each("LLLLLLLLLLLLLLL", "tKKKKKKw", "t++++++++e", "t++++\t\t\t")).contains("+")
 }

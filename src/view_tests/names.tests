@@ -6,7 +6,7 @@ import ../drawings { Drawing }
 import ../layout
 import ../plane
 import ../typing { going_to, typed_block }
-import ./rig { Rig, after, layout_after }
+import ./rig { Rig, after, layout_after, panel_of }
 
 test "a shared edge can't be named" { expect after("tg-1 0\rn").contains("isn't a boundary") }
 
@@ -17,14 +17,20 @@ fn boundaries_after(keys: Str) -> Map<Text, Size> {
   Map.of(rig.app.review.boundaries, boundary => ("{boundary.name}", boundary.links.size))
 }
 
-fn named_tunnel(middles: [Str]) -> Text { middles.map(middle => "g{middle}\rntunnel\r").join("") }
+// The message, with its two lines run together.
+fn message_of(screen: Str) -> Text { screen.lines()[22..].join(" ").words().list().join(" ") }
+
+// Gives this name to the edge at each of these places.
+fn naming(name: Str, middles: [Str]) -> Text {
+  middles.map(middle => "g{middle}\rn{name}\r").join("")
+}
 
 const half_tunnel = typed_block(["-0.1 0", "1.1 0", "1.1 1", "-0.1 1"])
-  + named_tunnel([".5 0", "1.1 .5", ".5 1", "-.1 .5"])
+  + naming("tunnel", [".5 0", "1.1 .5", ".5 1", "-.1 .5"])
 
 const tunnel = half_tunnel
   + typed_block(["-0.1 0", "-0.1 -1", "1.1 -1", "1.1 0"])
-  + named_tunnel(["-.1 -.5", ".5 -1", "1.1 -.5"])
+  + naming("tunnel", ["-.1 -.5", ".5 -1", "1.1 -.5"])
 
 test "both halves of a named edge are the wing once it's opened, until they're named there" {
   snapped = "{tunnel}g.5 0\rs"
@@ -44,6 +50,25 @@ test "an edge that's snapped or moved onto the wing loses its name, and undo bri
   expect after(before + last_step).contains("name tunnel was dropped")
   expect not after(before).contains("dropped")
   expect layout_after("{before}{last_step}u") == layout_after(before)
+}
+
+test "a neighbor that s brings onto the wing loses its name too, and one undo brings both back" {
+  drawn = typed_block(["0 0", ".3 .2", ".3 1", "-.5 .5"])
+    + typed_block([".3 .2", ".8 .2", ".8 1", ".3 1"])
+    + naming("front", [".15 .1"])
+    + naming("rear", [".55 .2"])
+    + naming("far", [".8 .6", ".55 1", "-.1 .75", "-.25 .25"])
+
+  var rig = Rig()
+  screen = rig.press("{drawn}g.55 .2\rs")
+  expect message_of(screen)
+    == "The edge follows the wing. The names front, rear were dropped. Press u to undo."
+  expect screen.starts_with(" READY ") and panel_of(screen).contains("Follows the wing")
+  expect (rig.app.review.mesh.points.size, rig.app.review.mesh.cells.size) == (153, 128)
+  expect boundaries_after("{drawn}g.55 .2\rs") == Map.of_pairs([("wing", 16), ("far", 32)])
+
+  _ = rig.press("u")
+  expect rig.app.design.layout == layout_after(drawn)
 }
 
 test "every name is told when one corner puts two edges on the wing" {
@@ -100,7 +125,7 @@ test "the wing has just the names that were given on it, and none is dropped wit
   _ = rig.screen()
   for step in steps.first_items(8) {
     before = copy rig.app.design.layout
-    message = rig.press(step.keys(rig.app)).lines()[22..].join(" ").words().list().join(" ")
+    message = message_of(rig.press(step.keys(rig.app)))
     _ = rig.press("\x1b")
     now = rig.app.design.layout
     for edge in now.edges {

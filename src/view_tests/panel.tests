@@ -16,6 +16,17 @@ test "the panel says where an edge's count comes from" {
   expect panel_after("{typed_square}c3\ree").contains("3 cells, from E1")
 }
 
+test "the panel says how an edge is bunched and bent" {
+  bunched = "{typed_square}c5\rr4\rbb"
+  expect panel_after(bunched).contains("Bunched 4:1 at both ends First 0.10, last 0.10")
+  expect panel_after("{bunched}b").contains("Bunched 4:1 in the middle First 0.31, last 0.31")
+  expect panel_after("{bunched}b((").contains("Bent -30°")
+}
+
+test "the panel says when an edge is only tied to a conflict" {
+  expect panel_after("tg4 1\rc30\rg.25 1\r").contains("E2: C2-C3, on B1 and B2 Tied to a conflict")
+}
+
 // Draws a block that has one row of cells.
 fn one_row(corners: [Str; 4], middle_of_first_edge: Str, cells: Int) -> Text {
   typed_block(corners) + "g{middle_of_first_edge}\rc{cells}\rec1\r"
