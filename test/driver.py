@@ -1,10 +1,23 @@
 """Types into the built program, $PROGRAM, on a pseudo-terminal."""
+import contextlib
 import fcntl
 import os
 import pty
 import struct
 import subprocess
+import tempfile
 import termios
+
+
+def check(function):
+    """Runs a function at once, in an empty folder, so that no check can use another's files."""
+    with tempfile.TemporaryDirectory(dir=".") as folder, contextlib.chdir(folder):
+        function()
+
+
+def typed_block(*corners):
+    """Returns the keys that draw a block."""
+    return "".join(f"g{x} {y}\r " for x, y in corners)
 
 
 def wait_for(keyboard, text):
@@ -39,3 +52,13 @@ def run(keys, *options, **size):
     os.close(keyboard)
     assert program.wait() == 0 and b"panic" not in output, output[-2000:]
     return output
+
+
+def export(keys, *options):
+    """Edits wing.json with these keys and exports it. Returns the file's bytes, and removes it."""
+    run(keys + "x", *options)
+    with open("wing.su2", "rb") as file:
+        exported = file.read()
+
+    os.remove("wing.su2")
+    return exported
