@@ -13,7 +13,7 @@ import time
 
 sys.dont_write_bytecode = True
 sys.path.append(os.path.join(os.path.dirname(os.path.abspath(__file__)), "..", "test"))
-from driver import start, wait_for
+from driver import SQUARE, start, wait_for
 
 with tempfile.TemporaryDirectory() as folder:
     os.chdir(folder)
@@ -21,7 +21,7 @@ with tempfile.TemporaryDirectory() as folder:
     wait_for(keyboard, b"READY")
 
     # One row of cells is the slowest grid to fill.
-    os.write(keyboard, b"g0 2\r g1 2\r g1 3\r g0 3\r g0 2.5\rc1\rg0.5 2\rc9999999\r")
+    os.write(keyboard, SQUARE.encode() + b"g0 2.5\rc1\rg0.5 2\rc9999999\r")
     wait_for(keyboard, b"9,999,999")
     time.sleep(5)
     os.write(keyboard, b"b")

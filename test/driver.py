@@ -20,6 +20,9 @@ def typed_block(*corners):
     return "".join(f"g{x} {y}\r " for x, y in corners)
 
 
+SQUARE = typed_block((0, 2), (1, 2), (1, 3), (0, 3))
+
+
 def wait_for(keyboard, text):
     output = b""
     while text not in output:
