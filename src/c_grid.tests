@@ -8,13 +8,13 @@ import ./review { Review }
 import ./samples { Few, free }
 import ./section { Section }
 
-fn reviewed(section: Section, angle: wing.Angle) -> Review {
+fn c_grid_at(section: Section, angle: wing.Angle) -> Review {
   Review.of(Design(section, angle, around(Wing(section, angle))))
 }
 
 test "the C-grid is ready for common sections and angles" {
   result =
-    reviewed(:naca(each("0006", "0012", "2412", "4421", "6409")), each(-10.0, 0.0, 4.0, 16.0))
+    c_grid_at(:naca(each("0006", "0012", "2412", "4421", "6409")), each(-10.0, 0.0, 4.0, 16.0))
   expect result.is_ready() and result.quality.badly_skewed == 0
   expect result.mesh.cells.size == 2 * 24 * (16 + 24 + 24)
   expect result.boundaries.map(boundary => boundary.name)
@@ -24,7 +24,7 @@ test "the C-grid is ready for common sections and angles" {
 test "a blunt trailing edge gets a block of its own" {
   section =
     outline_file.parse("1 0.002\n0.3 0.06\n0.05 0.035\n0 0\n0.05 -0.03\n0.3 -0.05\n1 -0.002")
-  result = reviewed(section, each(0.0, 8.0))
+  result = c_grid_at(section, each(0.0, 8.0))
   expect result.is_ready() and result.mesh.patches.size == 7
 }
 
@@ -55,7 +55,7 @@ const naca_2412 = """
 
 test "a blunt trailing edge keeps both corners, even if its file closes the outline" {
   text = each(naca_2412, "{naca_2412}\n1 0.0013", "1 0\n{naca_2412}\n1 0")
-  result = reviewed(outline_file.parse(text), 0.0)
+  result = c_grid_at(outline_file.parse(text), 0.0)
   expect result.is_ready()
   expect result.mesh.points.has(exact.Point.nearest(vec(1.0, each(0.0013, -0.0013))))
 }
@@ -91,7 +91,7 @@ test "a trailing edge has the same corners however it's listed" (listed: Listed,
   expect level.tails.map(tail => level.point_at(tail)) == listed.corners()
 
   // The C-grid has a point on each of them, and a block behind them only if there are two.
-  (model, result) = (Wing(section, angle), reviewed(section, angle))
+  (model, result) = (Wing(section, angle), c_grid_at(section, angle))
   expect result.is_ready() and result.mesh.patches.size == 5 + listed.corners().size
   expect level.tails.all(tail => result.mesh.points.has(exact.Point.nearest(model.point_at(tail))))
 }
@@ -116,5 +116,5 @@ test "a C-grid is refused if it would be out of range" {
 
 test "any outline that's accepted gets a C-grid or a refusal, without a panic" (angle: wing.Angle) {
   (top, bottom) = (each(1e-9, 0.1, 1e6), each(0.0, -0.1, -1e6))
-  _ = reviewed(outline_file.parse("1 {top}\n0 0\n1 {bottom}"), each(angle, 90.0, -90.0)) catch _ {}
+  _ = c_grid_at(outline_file.parse("1 {top}\n0 0\n1 {bottom}"), each(angle, 90.0, -90.0)) catch _ {}
 }

@@ -3,7 +3,7 @@ import ./drawings { Drawing }
 import ./layout { Place }
 import ./outline_file
 import ./quality
-import ./samples { Tile, free, square, tiled }
+import ./samples { Tile, design_of, free, square, tiled }
 
 const tail: Place = :on_wing(0.0)
 const nose: Place = :on_wing(0.5)
@@ -31,14 +31,14 @@ fn box(left: F64, bottom: F64, right: F64, top: F64) -> [Place; 4] {
 }
 
 test "tiles have no faults, even with holes or touching at corners" (tiles: List<Tile>) {
-  expect faults_in(Design(:naca("0012"), layout: tiled(tiles))).is_empty()
+  expect faults_in(design_of(tiled(tiles))).is_empty()
 }
 
 test "a small block is found wherever it lies on a tile" (tiles: List<Tile>, spot: Tile) {
   (x, y) = (F64(spot.x), F64(spot.y + 2))
   layout = tiled(tiles).with_block(box(x + 0.4, y + 0.4, x + 0.6, y + 0.6))
   is_on_tile = tiles.any(tile => (tile.x, tile.y) == (spot.x, spot.y))
-  expect faults_in(Design(:naca("0012"), layout: layout)).size == if is_on_tile { 4 } else { 0 }
+  expect faults_in(design_of(layout)).size == if is_on_tile { 4 } else { 0 }
 }
 
 test "blocks may stand on both surfaces of the wing" {

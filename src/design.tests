@@ -1,5 +1,5 @@
 import ./plane { distance, vec }
-import ./samples { free, row }
+import ./samples { design_of, free, row }
 
 // A block that stands on the upper surface. Its first edge goes from the nose to the tail.
 fn over_the_wing() -> Design {
@@ -39,7 +39,7 @@ test "a new angle gives the wing that a design at that angle has" (angle: Angle)
 }
 
 test "a bent edge is an arc, with its points evenly spaced" {
-  var design = Design(:naca("0012"), layout: row(1))
+  var design = design_of(row(1))
   design.layout.change_edge(0, settings => settings.bend = 180)
   sixths = each(0..=6)
   expected = vec(0.5, 2.0) + plane.rotated(vec(-0.5, 0.0), (30.0 * F64(sixths)).to_radians())
@@ -53,7 +53,7 @@ test "the edge and the block at a point are found by their true shapes" {
 }
 
 test "where blocks overlap, the one that was drawn last is found" {
-  var design = Design(:naca("0012"), layout: row(1))
+  var design = design_of(row(1))
   design.add_block([free(-1, 1), free(2, 1), free(2, 4), free(-1, 4)])
   expect design.block_at(vec(0.5, 2.5)) == 1
 }

@@ -7,13 +7,13 @@ import ./drawings { Drawing }
 import ./layout { Layout }
 import ./mesh { Patch }
 import ./plane { Vec, vec }
-import ./samples { Few, row }
+import ./samples { Few, review_of, row }
 
 // Shows the first square of a row in 8 columns and 4 rows.
 fn drawn(layout: Layout) -> (Frame, Bool) {
   var picture =
     Picture(Viewport { center: vec(0.49, 2.51), column_width: 0.125, columns: 8, rows: 4 })
-  is_whole = draw(edit picture, Review.of(Design(:naca("0012"), layout: layout)))
+  is_whole = draw(edit picture, review_of(layout))
   var frame = Frame.new((8, 4))
   picture.paint(edit frame)
   (frame, is_whole)
@@ -60,7 +60,7 @@ test "cells in a jump have a color and a mark of their own, unless they're skewe
   expect not Grade.all.any(grade => tint_of(grade) == jump_tint or mark_of(grade) == jump_mark)
 
   leaning = uneven.with_corners_moved([(2, :free(vec(1.6, 2.4))), (3, :free(vec(0.6, 2.4)))])
-  expect Review.of(Design(:naca("0012"), layout: leaning)).jumps.marked.size == 8
+  expect review_of(leaning).jumps.marked.size == 8
   expect colors(drawn(leaning).0) == Set.of([Tint.clear.background, Tint.mild.background])
   expect not drawn(leaning).0.text().contains("#")
 }
@@ -68,7 +68,7 @@ test "cells in a jump have a color and a mark of their own, unless they're skewe
 test "an inside-out cell is marked even if badly skewed ones share its character" {
   var picture = Picture(Viewport { center: vec(0.0, 0.0), column_width: 50.0, columns: 1, rows: 1 })
   dented = square_of(8).with_corners_moved([(2, :free(vec(0.3, 2.3)))])
-  grid = Review.of(Design(:naca("0012"), layout: dented))
+  grid = review_of(dented)
   _ = draw(edit picture, grid)
   var frame = Frame.new((1, 1))
   picture.paint(edit frame)

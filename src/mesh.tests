@@ -1,11 +1,9 @@
 import ./drawings { Drawing }
 import ./bunching { Bunching, Toward }
 import ./plane { distance, vec }
-import ./samples { Few, Tile, free, row, tiled, upright }
+import ./samples { Few, Tile, design_of, free, row, tiled, upright }
 
-fn filled(layout: Layout) -> Mesh {
-  fill(Design(:naca("0012"), layout: layout), counts.carry(layout))
-}
+fn filled(layout: Layout) -> Mesh { fill(design_of(layout), counts.carry(layout)) }
 
 test "two blocks of one cell each have six points" {
   var layout = row(2)

@@ -2,22 +2,18 @@ import ./drawings { Drawing, Wish }
 import ./layout { Edge, Layout, Place }
 import ./meters { Chord }
 import ./plane { Vec, distance, vec }
-import ./samples { free, named, row, sized, upright }
-
-fn problems_of(drawn: Layout) -> List<Problem> {
-  Review.of(Design(:naca("0012"), layout: drawn)).problems
-}
+import ./samples { free, named, review_of, row, sized, upright }
 
 test "a grid is ready once it has a block and its outer edges have names" {
-  expect problems_of(row(0)) == [:no_blocks]
-  expect problems_of(row(2)) == [0, 2, 3, 4, 5, 6].map(edge => Problem.unnamed(edge))
-  expect problems_of(named(row(2))).is_empty()
+  expect review_of(row(0)).problems == [:no_blocks]
+  expect review_of(row(2)).problems == [0, 2, 3, 4, 5, 6].map(edge => Problem.unnamed(edge))
+  expect review_of(named(row(2))).problems.is_empty()
 }
 
 test "edges with one name make one boundary" {
   var drawn = named(row(2))
   drawn.change_edge(upright(drawn, 0), settings => settings.name = "inlet")
-  boundaries = Review.of(Design(:naca("0012"), layout: drawn)).boundaries
+  boundaries = review_of(drawn).boundaries
   expect boundaries.map(boundary => (boundary.name, boundary.links.size))
     == [("wall", 40), ("inlet", 8)]
 }
@@ -27,17 +23,17 @@ test "an edge on the wing is named wing until it's given another name" {
     named(Layout.empty().with_block([:on_wing(0.5), :on_wing(0.0), free(1, 1), free(0, 1)]))
   (given, expected): (Name?, Text) = each((none, "wing"), ("upper", "upper"))
   drawn.change_edge(0, settings => settings.name = given)
-  boundaries = Review.of(Design(:naca("0012"), layout: drawn)).boundaries
+  boundaries = review_of(drawn).boundaries
   expect boundaries.map(boundary => (boundary.name, boundary.links.size))
     == [(expected, 8), ("wall", 24)]
 }
 
 test "each block with inside-out cells is named" {
   dented = named(row(3)).with_corners_moved([(6, :free(vec(2.3, 2.7)))])
-  expect problems_of(dented) is [:inside_out(2, _, _)]
+  expect review_of(dented).problems is [:inside_out(2, _, _)]
 
   mirrored = named(row(2)).with_corners_moved([(0, free(0, 5)), (1, free(1, 5)), (4, free(2, 5))])
-  expect problems_of(mirrored) == [:inside_out(0, 0, 64), :inside_out(1, 64, 64)]
+  expect review_of(mirrored).problems == [:inside_out(0, 0, 64), :inside_out(1, 64, 64)]
 }
 
 test "cells that are too thin to export aren't ready" {
@@ -46,17 +42,14 @@ test "cells that are too thin to export aren't ready" {
     (settings.cells, settings.bunching.toward, settings.bunching.ratio) = (100, :start, 1e9)
   })
 
-  expect problems_of(drawn) is [:inside_out(0, 0, _)]
-}
-
-fn problems_at(chord: Chord, drawn: Layout) -> List<Problem> {
-  Review.of(Design(:naca("0012"), layout: drawn, chord: chord)).problems
+  expect review_of(drawn).problems is [:inside_out(0, 0, _)]
 }
 
 test "a cell that would collapse in meters keeps a grid from being ready" {
   drawn = sized(named(row(2)), 4, none, :chords(1e-7))
-  expect problems_of(drawn).is_empty() and problems_at(each(0.01, 1.0, 100.0), drawn).is_empty()
-  expect problems_at(0.001, drawn) == [:inside_out_in_meters(1, 71)]
+  expect review_of(drawn).problems.is_empty()
+    and review_of(drawn, chord: each(0.01, 1.0, 100.0)).problems.is_empty()
+  expect review_of(drawn, chord: 0.001).problems == [:inside_out_in_meters(1, 71)]
 }
 
 test "a gap that would close in meters keeps a grid from being ready" {
@@ -64,8 +57,9 @@ test "a gap that would close in meters keeps a grid from being ready" {
   corners =
     [(close, 2.0), (2.0, 2.0), (2.0, 3.0), (close, 3.0)].map(((x, y)) => Place.free(vec(x, y)))
   drawn = named(row(1).with_block([corners[0], corners[1], corners[2], corners[3]]))
-  expect problems_of(drawn).is_empty() and problems_at(0.01, drawn).is_empty()
-  expect problems_at(0.001, drawn) is [:overlap_in_meters(:edges_touch(0..=2, 4 | 6 | 7))]
+  expect review_of(drawn).problems.is_empty() and review_of(drawn, chord: 0.01).problems.is_empty()
+  expect review_of(drawn, chord: 0.001).problems
+    is [:overlap_in_meters(:edges_touch(0..=2, 4 | 6 | 7))]
 }
 
 test "a chord changes nothing in a review but the exported points and their problems" (
@@ -88,17 +82,17 @@ test "a chord changes nothing in a review but the exported points and their prob
 test "a conflict, an overlap or a huge count keeps a grid from being ready" {
   var drawn = named(row(1))
   drawn.change_edge(0, settings => settings.cells = layout.max_cells)
-  expect problems_of(drawn) == [:too_many_cells]
+  expect review_of(drawn).problems == [:too_many_cells]
   drawn.change_edge(2, settings => settings.cells = 5)
-  expect problems_of(drawn) is [:conflict(_)]
+  expect review_of(drawn).problems is [:conflict(_)]
 
   around_the_wing = Layout.empty().with_block([free(-1, -1), free(2, -1), free(2, 1), free(-1, 1)])
-  expect problems_of(named(around_the_wing)) == [:coverage(:wing_covered)]
+  expect review_of(named(around_the_wing)).problems == [:coverage(:wing_covered)]
 }
 
 test "a block's inside-out cells are counted from its first, and no others are" {
   dented = named(row(3)).with_corners_moved([(0, :free(vec(0.8, 2.8))), (6, :free(vec(2.3, 2.7)))])
-  grid = Review.of(Design(:naca("0012"), layout: dented))
+  grid = review_of(dented)
   expected = [0, 2].map(block => {
     bad = List
       .filled_by(64, at => 64 * block + at)
@@ -124,12 +118,12 @@ test "a conflict doesn't let a huge count be filled in" {
     drawn.change_edge(edge, settings => settings.cells = layout.max_cells / 2 + 1)
   }
 
-  expect problems_of(drawn) is [:conflict(_), :conflict(_), :too_many_cells]
+  expect review_of(drawn).problems is [:conflict(_), :conflict(_), :too_many_cells]
 }
 
 test "sizes that can't be had leave only the blocks on their edge empty" {
   drawn = sized(named(row(3)), upright(row(3), 1), :chords(1.0), none)
-  grid = Review.of(Design(:naca("0012"), layout: drawn))
+  grid = review_of(drawn)
   expect grid.problems == [:unmet_sizes(upright(drawn, 1), :reach_length(1.0))]
   expect grid.mesh.patches is [Patch { block: 2, across: 8, up: 8, .. }]
 }
@@ -145,7 +139,7 @@ test "sizes that leave no room for the other cells give inside-out ones, at any 
     if each(false, true) { drawn = sized(drawn, edge, none, :chords(0.999)) }
   }
 
-  expect problems_of(drawn) is [:inside_out(0, _, _)]
+  expect review_of(drawn).problems is [:inside_out(0, _, _)]
 }
 
 // How far along an edge a point is from one of its ends. This doesn't use the edge's length.

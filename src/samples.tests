@@ -1,7 +1,19 @@
-// Small layouts for the tests of several modules.
-import ./layout { Layout, Place }
+// Small layouts for the tests of several modules, and the designs and grids that they give.
+import ./design { Design }
+import ./layout { Cells, Layout, Place }
+import ./meters { Chord }
 import ./plane { vec }
+import ./review { Review }
 import ./sizes { CellSize, Sizes }
+
+// These blocks, around NACA 0012.
+pub fn design_of(drawn: Layout, chord: Chord? = none) -> Design {
+  Design(:naca("0012"), layout: drawn, chord: chord)
+}
+
+pub fn review_of(drawn: Layout, chord: Chord? = none) -> Review {
+  Review.of(design_of(drawn, chord))
+}
 
 pub fn free(x: Int, y: Int) -> Place { :free(vec(F64(x), F64(y))) }
 

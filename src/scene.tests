@@ -1,14 +1,13 @@
-import ./design { Design }
 import ./layout { Layout }
 import ./plane { Vec, vec }
-import ./samples { named, row, upright }
+import ./samples { design_of, named, row, upright }
 
 // Shows a row of three squares, each 20 columns wide, with the cursor under the first.
 const viewport = Viewport { center: vec(1.51, 2.51), column_width: 0.05, columns: 80, rows: 24 }
 
 fn drawn(blocks: Layout) -> Frame {
   var frame = Frame.new((80, 24))
-  draw(edit frame, App(Design(:naca("0012"), layout: blocks), is_saved: true), viewport)
+  draw(edit frame, App(design_of(blocks), is_saved: true), viewport)
   frame
 }
 

@@ -3,13 +3,13 @@ import ./drawings { Drawing, Model }
 import ./exact { Point }
 import ./meters { Chord }
 import ./plane
-import ./samples { named, row, upright }
+import ./samples { named, review_of, row, upright }
 
 test "two blocks are written with their shared points once" {
   var drawn = named(row(2))
   for edge in [0, 4] { drawn.change_edge(edge, settings => settings.cells = 1) }
   drawn.change_edge(upright(drawn, 0), settings => (settings.cells, settings.name) = (2, "inlet"))
-  grid = Review.of(Design(:naca("0012"), layout: drawn))
+  grid = review_of(drawn)
   var text = ""
   if grid.is_ready() { write(grid, piece => text.add(piece)) }
   expect text == """
