@@ -1,6 +1,6 @@
 import ./samples
 
-type Few = Int where 1 <= it <= 200
+type CellCount = Int where 1 <= it <= 200
 
 fn sizes(bunching: Bunching, cells: Size) -> List<F64> {
   fractions = bunching.fractions(cells)
@@ -28,20 +28,23 @@ test "an edge with too few cells to bunch is divided evenly" {
   expect has_shares(each(:both_ends, :middle), 9.0, [1, 1])
 }
 
-test "the points run in order from one end to the other" (bunching: Bunching, cells: Few) {
+test "the points run in order from one end to the other" (bunching: Bunching, cells: CellCount) {
   fractions = bunching.fractions(cells)
   expect fractions.size == cells + 1 and fractions[0] == 0.0 and fractions[cells] == 1.0
   expect sizes(bunching, cells).all(size => size > 0.0)
 }
 
-test "a flipped bunching puts the points in the same places" (bunching: Bunching, cells: Few) {
+test "a flipped bunching puts the points in the same places" (
+  bunching: Bunching,
+  cells: CellCount,
+) {
   (forward, backward) = (bunching.fractions(cells), bunching.flipped().fractions(cells))
   for at in 0..=cells {
     expect forward[at].is_near(1.0 - backward[cells - at], 1e-12)
   }
 }
 
-test "growth is the largest ratio of two neighbors" (bunching: Bunching, cells: Few) {
+test "growth is the largest ratio of two neighbors" (bunching: Bunching, cells: CellCount) {
   expect bunching.growth(cells)
     .is_near(samples.growth_of(bunching.fractions(cells)), bunching.growth(cells) * 1e-4)
 }

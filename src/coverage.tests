@@ -3,7 +3,7 @@ import ./drawings { Drawing }
 import ./layout { Place }
 import ./outline_file
 import ./quality
-import ./samples { Tile, design_of, free, square, tiled }
+import ./samples { Tile, asking, design_of, free, square, tiled }
 
 const tail: Place = :on_wing(0.0)
 const nose: Place = :on_wing(0.5)
@@ -99,16 +99,12 @@ test "a block that swallows the wing is found" {
     is [:edge_covered(4), ..]
 }
 
-fn with_cells(take design: Design, edge: Size, cells: layout.Cells) -> Design {
-  design.layout.change_edge(edge, settings => settings.cells = cells)
-  design
-}
-
 test "a block that stands on the wing is found if it has so few cells that it swallows it" {
   var design = Design(:naca("0012"))
   design.layout =
     design.layout.with_block([:on_wing(0.95), :on_wing(0.05), free(-1, 1), free(-1, -1)])
-  expect faults_in(with_cells(design, 0, 1)) == [:wing_covered]
+  design.layout = asking(design.layout, [0], 1)
+  expect faults_in(design) == [:wing_covered]
 }
 
 test "a block that swallows the wing is found even if another stands on it" {
@@ -122,13 +118,15 @@ test "a block that swallows the wing is found even if another stands on it" {
     design.layout.change_edge(edge, settings => settings.bend = -15)
   }
 
-  expect faults_in(with_cells(design, 0, 1)) == [:wing_covered]
+  design.layout = asking(design.layout, [0], 1)
+  expect faults_in(design) == [:wing_covered]
 }
 
 test "one cell from the tail to the nose reaches the middle of a symmetric wing" {
   var design = Design(:naca("0012"))
   design.add_block([tail, nose, free(0, -1), free(1, -1)])
-  expect faults_in(with_cells(design, 0, 1)) == [:wing_covered]
+  design.layout = asking(design.layout, [0], 1)
+  expect faults_in(design) == [:wing_covered]
 }
 
 test "whether cells cover a symmetric wing depends on neither its side nor its angle" (
@@ -145,14 +143,16 @@ test "whether cells cover a symmetric wing depends on neither its side nor its a
   design.add_block([:on_wing(design.wing.nose), tail, behind, ahead])
   edge = samples.edge_between(design.layout, :on_wing(design.wing.nose), tail)
   expected: List<Fault> = if few == 0 { [:wing_covered] } else { [] }
-  expect faults_in(with_cells(design, edge, few + 1)) == expected
+  design.layout = asking(design.layout, [edge], few + 1)
+  expect faults_in(design) == expected
 }
 
 test "two cells are enough to follow a surface, at any angle" {
   var design = Design(:naca(each("0012", "2412", "9401")), each(0.0, 20.0, -20.0))
   point = Place.on_wing(design.wing.nose)
   design.add_block([point, tail, free(3, 2), free(-3, 2)])
-  expect faults_in(with_cells(design, 0, 2)).is_empty()
+  design.layout = asking(design.layout, [0], 2)
+  expect faults_in(design).is_empty()
 }
 
 test "an edge that goes round the trailing edge is found" {

@@ -2,17 +2,14 @@ import ./design { Design }
 import ./drawings { Drawing }
 import ./plane { vec }
 import ./review { Review }
-import ./samples { Few, Tile, design_of, review_of, row }
+import ./samples { Few, Tile, asking, design_of, every_edge, review_of, row }
 
-fn with_cells(take drawn: Layout, cells: layout.Cells) -> Layout {
-  for edge in 0..drawn.edges.size { drawn.change_edge(edge, settings => settings.cells = cells) }
-  drawn
-}
+fn one_cell_each(drawn: Layout) -> Layout { asking(drawn, every_edge(drawn), 1) }
 
 // Two cells side by side. The first is a unit square, and the second ends at this x.
 fn pair(x: F64) -> Jumps {
   moves: List<(Size, layout.Place)> = [(4, :free(vec(x, 2.0))), (5, :free(vec(x, 3.0)))]
-  review_of(with_cells(row(2), 1).with_corners_moved(moves)).jumps
+  review_of(one_cell_each(row(2)).with_corners_moved(moves)).jumps
 }
 
 test "a jump is marked only if it's over 2, whichever cell is larger" {
@@ -22,9 +19,9 @@ test "a jump is marked only if it's over 2, whichever cell is larger" {
 
 test "there's no jump without two neighbors that are right side out" {
   nothing = Jumps { worst: none, marked: [] }
-  expect review_of(with_cells(row(each(0, 1)), 1)).jumps == nothing
+  expect review_of(one_cell_each(row(each(0, 1)))).jumps == nothing
   expect pair(each(0.9, -5.0)) == nothing
-  expect review_of(with_cells(row(1).with_block(samples.square(1, 3)), 1)).jumps == nothing
+  expect review_of(one_cell_each(row(1).with_block(samples.square(1, 3)))).jumps == nothing
 }
 
 // By the shoelace formula.

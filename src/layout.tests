@@ -116,9 +116,9 @@ test "a join keeps sizes in place of bunching, whichever edge had which" {
 
 expect Name.of(each("", "far field", "a,b", "é")) is none
 
-type Edit = remove(Few) | move(corner: u8, x: Few, y: Few) | snap(corner: u8, quarter: Few)
+type LayoutEdit = remove(Few) | move(corner: u8, x: Few, y: Few) | snap(corner: u8, quarter: Few)
 
-fn Layout.after(self, step: Edit) -> Layout {
+fn Layout.after(self, step: LayoutEdit) -> Layout {
   if @blocks.is_empty() { return self }
   match step {
     :remove(block) => @without_block(block % @blocks.size)
@@ -131,7 +131,7 @@ fn Layout.after(self, step: Edit) -> Layout {
 
 test "after any edits, each block closes and each edge knows its blocks" (
   tiles: List<Tile>,
-  steps: List<Edit>,
+  steps: List<LayoutEdit>,
 ) {
   var layout = tiled(tiles)
   for step in steps {

@@ -1,20 +1,17 @@
 import ./drawings { Drawing }
 import ./bunching { Bunching, Toward }
 import ./plane { distance, vec }
-import ./samples { Few, Tile, design_of, free, row, tiled, upright }
+import ./samples { Few, Tile, asking, design_of, every_edge, free, row, tiled, upright }
 
 fn filled(layout: Layout) -> Mesh { fill(design_of(layout), counts.carry(layout)) }
 
 test "two blocks of one cell each have six points" {
-  var layout = row(2)
-  for edge in 0..layout.edges.size { layout.change_edge(edge, settings => settings.cells = 1) }
-  mesh = filled(layout)
+  mesh = filled(asking(row(2), every_edge(row(2)), 1))
   expect mesh.points.size == 6 and mesh.cells == [[0, 1, 2, 3], [1, 4, 5, 2]]
 }
 
 test "bunching on two opposite sides holds all the way across" {
-  var layout = row(1)
-  for edge in 0..4 { layout.change_edge(edge, settings => settings.cells = 3) }
+  var layout = asking(row(1), [0, 1, 2, 3], 3)
   layout.change_edge(1, settings => settings.bunching = Bunching { toward: :start, ratio: 4.0 })
   layout.change_edge(3, settings => settings.bunching = Bunching { toward: :end, ratio: 4.0 })
   mesh = filled(layout)

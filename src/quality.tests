@@ -1,11 +1,13 @@
 import ./exact { Coordinate }
 
-fn one_cell(corners: [(Coordinate, Coordinate); 4]) -> Quality {
+fn quality_of(corners: [(Coordinate, Coordinate); 4]) -> Quality {
   assess(Mesh { points: corners.map(((x, y)) => Point { x, y }), cells: [[0, 1, 2, 3]] })
 }
 
 // A parallelogram whose sides lean this far to the right for each 1,000 that they rise.
-fn leaning(run: Int) -> Quality { one_cell([(0, 0), (500, 0), (500 + run, 1000), (run, 1000)]) }
+fn leaning(run: Int) -> Quality {
+  quality_of([(0, 0), (500, 0), (500 + run, 1000), (run, 1000)])
+}
 
 test "skew is graded at 45 and 72 degrees from square" {
   expect leaning(each(0, 999, -999)).grades == [:good]
@@ -15,8 +17,8 @@ test "skew is graded at 45 and 72 degrees from square" {
 }
 
 test "one bad corner is enough, and a long thin rectangle isn't skewed" {
-  expect one_cell([(0, 0), (1_000_000, 0), (1_000_000, 1), (0, 1)]).worst_skew == 0.0
-  expect one_cell([(0, 0), (100, 0), (55, 55), (0, 100)]).grades == [:badly_skewed]
+  expect quality_of([(0, 0), (1_000_000, 0), (1_000_000, 1), (0, 1)]).worst_skew == 0.0
+  expect quality_of([(0, 0), (100, 0), (55, 55), (0, 100)]).grades == [:badly_skewed]
 }
 
 test "the worst skew is that of the worst cell, wherever it comes" {
@@ -36,5 +38,5 @@ test "a cell is inside out if it's clockwise, twisted, dented, flat at a corner 
     [(0, 0), (9, 0), (9, 0), (0, 9)],
   )
 
-  expect one_cell(corners).grades == [:inside_out]
+  expect quality_of(corners).grades == [:inside_out]
 }

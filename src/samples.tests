@@ -46,6 +46,7 @@ pub fn edge_between(drawn: Layout, a: Place, b: Place) -> Size {
 // The edge of a row that goes up from (x, 2).
 pub fn upright(drawn: Layout, x: Int) -> Size { edge_between(drawn, free(x, 2), free(x, 3)) }
 
+// For generated tests, in which there are so few choices that they often coincide.
 pub type Few = Int where 0 <= it <= 3
 
 // A square on a board of four by four.
@@ -59,6 +60,16 @@ pub fn tiled(tiles: [Tile]) -> Layout {
   }
 
   drawn
+}
+
+// Has each of these edges ask for this many cells.
+pub fn asking(take drawn: Layout, edges: [Size], cells: Cells) -> Layout {
+  for edge in edges { drawn.change_edge(edge, settings => settings.cells = cells) }
+  drawn
+}
+
+pub fn every_edge(drawn: Layout) -> List<Size> {
+  List.filled_by(drawn.edges.size, edge => Size(edge))
 }
 
 pub fn with_demands(tiles: [Tile], demands: [(u8, Few)]) -> Layout {

@@ -3,11 +3,10 @@ import ./drawings { Drawing, Model }
 import ./exact { Point }
 import ./meters { Chord }
 import ./plane
-import ./samples { named, review_of, row, upright }
+import ./samples { asking, named, review_of, row, upright }
 
 test "two blocks are written with their shared points once" {
-  var drawn = named(row(2))
-  for edge in [0, 4] { drawn.change_edge(edge, settings => settings.cells = 1) }
+  var drawn = asking(named(row(2)), [0, 4], 1)
   drawn.change_edge(upright(drawn, 0), settings => (settings.cells, settings.name) = (2, "inlet"))
   grid = review_of(drawn)
   var text = ""

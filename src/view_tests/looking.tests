@@ -33,12 +33,12 @@ test "the cursor stays in view" {
   expect after(each("LLLLLLLLLLLLLLL", "tKKKKKKw", "t++++++++e", "t++++\t\t\t")).contains("+")
 }
 
-const round_the_nose = typed_block([".5 -.06", ".5 .06", ".4 1", ".4 -1"])
+const bunched_nose = typed_block([".5 -.06", ".5 .06", ".4 1", ".4 -1"])
   + "g.6 0\rsg.4 0\r{")".repeat(12)}{"pnf\r".repeat(3)}g.45 .5\rc40\rg0 0\rc60\rr1000\rB"
 
 test "the lines round the nose are drawn, however strongly they're bunched toward one end" {
   var rig = Rig()
-  screen = rig.press("{round_the_nose}wg-.02 0\r++++")
+  screen = rig.press("{bunched_nose}wg-.02 0\r++++")
   expect screen.starts_with(" READY ") and not screen.contains("Zoom in")
 
   // Each line's column has dots in the rows above and below y = 0.

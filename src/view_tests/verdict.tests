@@ -5,6 +5,7 @@ import ../drawings { Drawing }
 import ../layout
 import ../problems
 import ../review
+import ../samples { asking, every_edge }
 import ../typing { naming_walls, steered_block, typed_block, typed_square, busy_keys }
 import ./rig { Rig, after, panel_after }
 
@@ -98,9 +99,7 @@ test "p goes round every problem, and is only refused if the grid is ready" (
 ) {
   var design = drawing.design()
   if is_huge {
-    for edge in 0..design.layout.edges.size {
-      design.layout.change_edge(edge, settings => settings.cells = layout.max_cells)
-    }
+    design.layout = asking(design.layout, every_edge(design.layout), layout.max_cells)
   }
 
   var app = App(design, is_saved: true), told = Set<Text>()
