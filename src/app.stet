@@ -177,15 +177,11 @@ fn App.look(edit self, camera: Camera, viewport: Viewport) {
 
 fn App.selected_edge(self) -> Size { @cursor.selected_edge(@design.value) else fail no_blocks() }
 
+// An edit that leaves the design as it was isn't a step to undo.
 fn App.change<E>(edit self, edit_design: fn(edit Design) fails E) {
   var changed = copy @design.value
   edit_design(edit changed)
-  if changed.layout == @design.layout
-      and changed.angle == @design.angle
-      and changed.reynolds == @design.reynolds
-      and changed.chord == @design.chord {
-    return
-  }
+  if changed == @design.value { return }
 
   @earlier.push(@design)
   @undone.clear()

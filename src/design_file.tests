@@ -7,11 +7,6 @@ import ./samples { Tile, row, tiled }
 
 with Fs, Disk, FileInfo, FileControl = FakeDisk.new()
 
-fn has_same_parts(a: Design, b: Design) -> Bool {
-  (a.section.value, a.angle, a.layout, a.reynolds, a.chord)
-    == (b.section.value, b.angle, b.layout, b.reynolds, b.chord)
-}
-
 fn with_blocks(count: Size) -> Design { Design(:naca("2412"), layout: row(count)) }
 
 test "a design reads back the same" (
@@ -29,19 +24,18 @@ test "a design reads back the same" (
   }
 
   design = Design(:naca("2412"), angle, drawn, reynolds, chord)
-  expect has_same_parts(decode(encode(design)), design)
+  expect decode(encode(design)) == design
 }
 
 test "a design on the wing reads back the same" (drawing: Drawing) {
   design = drawing.design()
-  expect has_same_parts(decode(encode(design)), design)
+  expect decode(encode(design)) == design
 }
 
 test "an outline from a file is kept with its design, and corners stay on its landmarks" {
   section = outline_file.parse("Wedge\n3 0.01\n1 0.2\n0 0\n1 -0.1\n3 -0.01")
   design = Design(section, 0.0, c_grid.around(wing.Wing(section, 0.0)))
-  reread = decode(encode(design))
-  expect has_same_parts(reread, design) and reread.wing.tails == design.wing.tails
+  expect decode(encode(design)) == design
 }
 
 test "a file that was edited into nonsense is refused" {

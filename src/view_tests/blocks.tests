@@ -79,3 +79,8 @@ test "undo and redo step through the changes, and a new change ends redo" {
 test "a change that's redone can be undone again" {
   expect layout_after("{steered_block}HsuUu") == layout_after(steered_block)
 }
+
+test "an edit that changes nothing isn't a step to undo" {
+  (first, again) = each(("a3\r", "a3\r"), ("a0\rt", "a-0\r"), ("R6e6\r", "R6e6\r"), ("t", "C\r"))
+  expect after("{first}{again}u") == after("{first}u")
+}
