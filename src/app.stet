@@ -6,7 +6,7 @@ import ./chain
 import ./command { Command }
 import ./cursor { Cursor }
 import ./design { Design }
-import ./layout { Bend, Place, Settings, block_label, edge_label }
+import ./layout { Bend, Moved, Place, Settings, block_label, edge_label }
 import ./meters { Chord }
 import ./plane { Bounds, vec }
 import ./problems
@@ -231,12 +231,9 @@ fn App.put_corner(edit self, place: Place) {
     }
     :drawing(corners) => @mode = :drawing(corners + [place])
     :moving(corner) => {
-      before = @design
-      @change(design => design.layout = design.layout.with_corners_moved([(corner, place)]))
+      moved = @design.layout.with_corners_moved([(corner, place)])
+      @make_move(moved, "The corner is on the wing.")
       @mode = :looking
-      if @dropped_since(before.value) is some(dropped) {
-        @notice = :done("The corner is on the wing. {dropped}")
-      }
     }
   }
 }
@@ -253,18 +250,23 @@ fn App.pick_up_corner(edit self, viewport: Viewport) {
 }
 
 fn App.snap_edge(edit self) {
-  (before, edge) = (@design, @design.layout.edges[@selected_edge()])
-  @change(design => design.snap_edge(edge))
-  @notice = :done("The edge follows the wing. {@dropped_since(before.value) else ""}".trim_end())
+  moved = @design.value.with_edge_snapped(@design.layout.edges[@selected_edge()])
+  outcome = "The edge follows the wing."
+  @notice = :done(outcome)
+  @make_move(moved, outcome)
 }
 
-// Says which names were lost by the edges that have just been put on the wing, if any were.
-fn App.dropped_since(self, before: Design) -> Text? {
-  match before.layout.names_dropped_in(@design.layout) {
-    [] => none
-    [name] => "The name {name} was dropped. Press u to undo."
-    names => "The names {names.join(", ")} were dropped. Press u to undo."
+// Every move of corners is made here, so that no name is dropped without a word. If any is, the
+// notice gives `outcome` and then the names.
+fn App.make_move(edit self, moved: Moved, outcome: Str) {
+  @change(design => design.layout = moved.layout)
+  dropped = match moved.dropped_names {
+    [] => return
+    [name] => "The name {name} was dropped."
+    names => "The names {names.join(", ")} were dropped."
   }
+
+  @notice = :done("{outcome} {dropped} Press u to undo.")
 }
 
 fn App.delete_block(edit self) {

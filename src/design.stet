@@ -1,5 +1,5 @@
 // A wing with blocks around it, and where in the plane each corner and edge is.
-import ./layout { Cells, Edge, Layout, Place }
+import ./layout { Cells, Edge, Layout, Moved, Place }
 import ./meters { Chord }
 import ./plane { Bounds, Vec }
 import ./progression { Progression }
@@ -63,9 +63,8 @@ pub fn Design.add_block(edit self, corners: [Place; 4]) {
 }
 
 // Moves each of an edge's corners to the nearest place on the wing, so that it follows the outline.
-pub fn Design.snap_edge(edit self, edge: Edge) {
-  @layout =
-    @layout.with_corners_moved([edge.from, edge.to].map(corner => (corner, @snapped(corner))))
+pub fn Design.with_edge_snapped(self, edge: Edge) -> Moved {
+  @layout.with_corners_moved([edge.from, edge.to].map(corner => (corner, @snapped(corner))))
 }
 
 fn Design.snapped(self, corner: Size) -> Place {

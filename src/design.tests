@@ -61,14 +61,14 @@ test "where blocks overlap, the one that was drawn last is found" {
 test "snapping leaves a corner that's on the wing where it is, even beside a landmark" {
   var design = Design(:naca("0012"))
   design.add_block([:on_wing(0.495), :free(vec(0.5, 0.2)), free(1, 1), free(0, 1)])
-  design.snap_edge(design.layout.edges[0])
+  design.layout = design.with_edge_snapped(design.layout.edges[0]).layout
   expect design.layout.corners[..2] is [:on_wing(station), :on_wing(_)] and station == 0.495
 }
 
 test "a snapped edge goes to the nearest places on the wing, or to a landmark beside them" {
   var design = Design(:naca("0012"))
   design.add_block([:free(vec(-0.2, 0.1)), :free(vec(0.5, 0.2)), free(1, 1), free(0, 1)])
-  design.snap_edge(design.layout.edges[0])
+  design.layout = design.with_edge_snapped(design.layout.edges[0]).layout
   expect design.layout.corners[0] == :on_wing(design.wing.nose)
   expect distance(design.corner_position(1), vec(0.491, 0.0534)) < 0.001
 }

@@ -170,15 +170,16 @@ fn apply(edit design: Design, step: Edit) {
     }
     :reynolds(power) => design.reynolds = 1e6 * 5.0.powi(power)
     :bend(edge, by) => design.layout.change_edge(Int(edge) % edges, asked => asked.bend = 30 * by)
-    :snap(edge) => design.snap_edge(design.layout.edges[Int(edge) % edges])
+    :snap(edge) =>
+      design.layout = design.with_edge_snapped(design.layout.edges[Int(edge) % edges]).layout
     :nudge(pick, right, up) => {
       corner = Int(pick) % corners
       place = design.corner_position(corner) + vec(F64(right), F64(up)) / 4.0
-      design.layout = design.layout.with_corners_moved([(corner, :free(place))])
+      design.layout = design.layout.with_corners_moved([(corner, :free(place))]).layout
     }
     :join(corner, other) => {
       place = design.layout.corners[Int(other) % corners]
-      design.layout = design.layout.with_corners_moved([(Int(corner) % corners, place)])
+      design.layout = design.layout.with_corners_moved([(Int(corner) % corners, place)]).layout
     }
     :remove(block) => {
       design.layout = design.layout.without_block(Int(block) % design.layout.blocks.size)

@@ -31,16 +31,18 @@ test "lines that are too close to tell apart are thinned out" {
 test "bad cells are colored and marked, and good ones aren't" {
   expect colors(picture_of(four_by_four).0) == Set.of([Tint.clear.background])
 
-  (dented, _) = picture_of(four_by_four.with_corners_moved([(2, :free(vec(0.3, 2.3)))]))
+  (dented, _) = picture_of(four_by_four.with_corners_moved([(2, :free(vec(0.3, 2.3)))]).layout)
   expect colors(dented).has(Tint.alarm.background) and dented.text().contains("X")
 
-  leaning = four_by_four.with_corners_moved([(2, :free(vec(1.9, 2.2))), (3, :free(vec(0.9, 2.2)))])
+  leaning =
+    four_by_four.with_corners_moved([(2, :free(vec(1.9, 2.2))), (3, :free(vec(0.9, 2.2)))]).layout
   expect colors(picture_of(leaning).0).has(Tint.strong.background)
     and picture_of(leaning).0.text().contains("!")
 }
 
 test "a cell that's only skewed is colored, and not marked" {
-  leaning = four_by_four.with_corners_moved([(2, :free(vec(1.6, 2.4))), (3, :free(vec(0.6, 2.4)))])
+  leaning =
+    four_by_four.with_corners_moved([(2, :free(vec(1.6, 2.4))), (3, :free(vec(0.6, 2.4)))]).layout
   (frame, _) = picture_of(leaning)
   expect colors(frame) == Set.of([Tint.clear.background, Tint.mild.background])
   expect not frame.text().contains("!") and not frame.text().contains("X")
@@ -55,7 +57,7 @@ test "cells in a jump have a color and a mark of their own, unless they're skewe
   expect colors(frame).has(jump_tint.background) and frame.text().count("#") == 8
   expect not Grade.all.any(grade => tint_of(grade) == jump_tint or mark_of(grade) == jump_mark)
 
-  leaning = uneven.with_corners_moved([(2, :free(vec(1.6, 2.4))), (3, :free(vec(0.6, 2.4)))])
+  leaning = uneven.with_corners_moved([(2, :free(vec(1.6, 2.4))), (3, :free(vec(0.6, 2.4)))]).layout
   expect review_of(leaning).jumps.marked.size == 8
   expect colors(picture_of(leaning).0) == Set.of([Tint.clear.background, Tint.mild.background])
   expect not picture_of(leaning).0.text().contains("#")
@@ -63,7 +65,7 @@ test "cells in a jump have a color and a mark of their own, unless they're skewe
 
 test "an inside-out cell is marked even if badly skewed ones share its character" {
   var picture = Picture(Viewport { center: vec(0.0, 0.0), column_width: 50.0, columns: 1, rows: 1 })
-  dented = asking(row(1), [0, 1], 8).with_corners_moved([(2, :free(vec(0.3, 2.3)))])
+  dented = asking(row(1), [0, 1], 8).with_corners_moved([(2, :free(vec(0.3, 2.3)))]).layout
   grid = review_of(dented)
   _ = draw(edit picture, grid)
   var frame = Frame.new((1, 1))

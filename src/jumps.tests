@@ -9,7 +9,7 @@ fn one_cell_each(drawn: Layout) -> Layout { asking(drawn, every_edge(drawn), 1) 
 // Two cells side by side. The first is a unit square, and the second ends at this x.
 fn pair(x: F64) -> Jumps {
   moves: List<(Size, layout.Place)> = [(4, :free(vec(x, 2.0))), (5, :free(vec(x, 3.0)))]
-  review_of(one_cell_each(row(2)).with_corners_moved(moves)).jumps
+  review_of(one_cell_each(row(2)).with_corners_moved(moves).layout).jumps
 }
 
 test "a jump is marked only if it's over 2, whichever cell is larger" {

@@ -226,8 +226,7 @@ pub fn Layout.of(sketches: [Sketch]) -> Layout {
 
 pub fn Layout.sketches(self) -> List<Sketch> { @sketches_at(@corners) }
 
-// The blocks, as they'd be with their corners at these places. An edge that they put on the wing
-// loses its name, which was for a boundary of the air.
+// The blocks, as they'd be with their corners at these places.
 fn Layout.sketches_at(self, places: [Place]) -> List<Sketch> {
   claim result.size == @blocks.size
   claim every index, block in @blocks {
@@ -237,10 +236,7 @@ fn Layout.sketches_at(self, places: [Place]) -> List<Sketch> {
   }
 
   @blocks.map(block => four.map(block.sides, side => {
-    edge = @edges[side.edge]
-    var settings = @settings_of(side)
-    if is_on_wing(places, edge) and not @follows_wing(edge) { settings.name = none }
-    Stroke { corner: places[@start_of(side)], side: settings }
+    Stroke { corner: places[@start_of(side)], side: @settings_of(side) }
   }))
 }
 
@@ -359,30 +355,34 @@ pub fn Layout.without_block(self, block: Size) -> Layout {
   Layout.of(sketches)
 }
 
+// A layout whose corners have been moved, and each name that its edges lost by that.
+pub data Moved { layout: Layout, dropped_names: List<Name> }
+
 // Moves each of these corners to its new place. One that lands on another is joined to it.
-pub fn Layout.with_corners_moved(self, moves: [(Size, Place)]) -> Layout {
+pub fn Layout.with_corners_moved(self, moves: [(Size, Place)]) -> Moved {
   // Joining two edges, or opening one, drops no demand for cells or for a size.
   claim if succeeds {
-    every at in 0..@blocks.size { keeps_demands(self, at, result, at) }
+    every at in 0..@blocks.size { keeps_demands(self, at, result.layout, at) }
   }
 
   var places = copy @corners
   for (corner, place) in moves { places[corner] = place }
-  Layout.of(@sketches_at(places))
+
+  var stripped = copy self
+  dropped_names = stripped.drop_names_put_on_wing(places)
+  Moved { layout: Layout.of(stripped.sketches_at(places)), dropped_names }
 }
 
-// The names of the edges that have none once corners have been moved to give this other layout.
-pub fn Layout.names_dropped_in(self, moved: Layout) -> List<Name> {
-  var names = List<Name>()
-  for index, block in @blocks {
-    for at, side in block.sides {
-      name = @edges[side.edge].settings.name else continue
-      now = moved.edges[moved.blocks[index].sides[at].edge]
-      if now.settings.name is none { names.push_unique(name) }
-    }
+// An edge that these places put on the wing loses its name, which was for a boundary of the air.
+// Returns each such name once.
+fn Layout.drop_names_put_on_wing(edit self, places: [Place]) -> List<Name> {
+  var dropped = List<Name>()
+  for edit edge in @edges {
+    is_put_on_wing = is_on_wing(places, edge) and not is_on_wing(@corners, edge)
+    if is_put_on_wing and edge.settings.name.take() is some(name) { dropped.push_unique(name) }
   }
 
-  names
+  dropped
 }
 
 pub fn Layout.change_edge<E>(edit self, edge: Size, change: fn(edit Settings) fails E) {

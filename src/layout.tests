@@ -25,7 +25,7 @@ test "an edge that outlives its first block keeps its shape and its bunching" {
 }
 
 test "a shared edge opens around the wing when both its corners are put there" {
-  layout = row(2).with_corners_moved([(1, :on_wing(0.0)), (2, :on_wing(0.5))])
+  layout = row(2).with_corners_moved([(1, :on_wing(0.0)), (2, :on_wing(0.5))]).layout
   expect layout.edges.size == 8 and not layout.edges.any(edge => edge.is_shared)
   expect layout.edges.filter_map(edge => layout.boundary_name(edge)) == ["wing", "wing"]
 }
@@ -34,7 +34,7 @@ test "corners that are moved onto others join their blocks, unless that would dr
   var layout = row(1).with_block(square(5, 2))
   moves: List<(Size, Place)> = [(4, free(1, 2)), (7, free(1, 3))]
   layout.change_edge(7, settings => settings.cells = 9)
-  joined = layout.with_corners_moved(moves)
+  joined = layout.with_corners_moved(moves).layout
   expect joined.edges.size == 7 and joined.edges[1].settings.cells == 9
 
   layout.change_edge(1, settings => settings.cells = 4)
@@ -50,7 +50,7 @@ test "a join keeps what was asked of either edge" {
     layout.change_edge(edge, stored => stored = if edge == 1 { upward } else { upward.flipped() })
   }
 
-  joined = layout.with_corners_moved([(4, free(1, 2)), (7, free(1, 3))])
+  joined = layout.with_corners_moved([(4, free(1, 2)), (7, free(1, 3))]).layout
   expect joined.edges[1] == Edge { from: 1, to: 2, is_shared: true, settings: upward }
 }
 
@@ -59,6 +59,17 @@ test "a block that's drawn against an edge leaves its settings alone" {
   asked = Settings { cells: 9, bunching: Bunching { toward: :end }, bend: -15, name: "cut" }
   layout.change_edge(1, settings => settings = asked)
   expect layout.with_block(square(1, 2, each(0..4))).edges[1].settings == asked
+}
+
+test "a move gives each name that it drops once, and no name that it leaves" {
+  var layout = row(2)
+  for (edge, name) in [(0, "floor"), (3, "inlet"), (4, "floor")] {
+    layout.change_edge(edge, settings => settings.name = Name.of(name))
+  }
+
+  moved = layout.with_corners_moved([(0, :on_wing(0.5)), (1, :on_wing(0.25)), (4, :on_wing(0.0))])
+  expect moved.dropped_names == ["floor"]
+  expect moved.layout.edges.filter_map(edge => edge.settings.name) == ["inlet"]
 }
 
 test "a shared edge isn't a boundary, even if it was named" {
@@ -89,7 +100,7 @@ test "a size stays with its corner when a neighbor is added, or either block is 
 
 test "an edge that's opened gives its sizes to both halves" {
   (tail, nose) = (Place.on_wing(0.0), Place.on_wing(0.5))
-  layout = sized(row(2), 1, :y_plus(1.0), none).with_corners_moved([(1, tail), (2, nose)])
+  layout = sized(row(2), 1, :y_plus(1.0), none).with_corners_moved([(1, tail), (2, nose)]).layout
   expect layout.sizes_by_place() == [(tail, nose, :y_plus(1.0)), (tail, nose, :y_plus(1.0))]
 }
 
@@ -97,7 +108,7 @@ test "an edge that's opened gives its sizes to both halves" {
 fn apart() -> Layout { row(1).with_block(square(5, 2)) }
 
 fn joined(layout: Layout) -> Settings {
-  layout.with_corners_moved([(4, free(1, 2)), (7, free(1, 3))]).edges[1].settings
+  layout.with_corners_moved([(4, free(1, 2)), (7, free(1, 3))]).layout.edges[1].settings
 }
 
 test "a join keeps the sizes of both edges, unless they differ at one corner" {
@@ -122,9 +133,10 @@ fn Layout.after(self, step: LayoutEdit) -> Layout {
   if @blocks.is_empty() { return self }
   match step {
     :remove(block) => @without_block(block % @blocks.size)
-    :move(corner, x, y) => @with_corners_moved([(Int(corner) % @corners.size, free(x, y + 2))])
+    :move(corner, x, y) =>
+      @with_corners_moved([(Int(corner) % @corners.size, free(x, y + 2))]).layout
     :snap(corner, quarter) => {
-      @with_corners_moved([(Int(corner) % @corners.size, :on_wing(F64(quarter) / 4.0))])
+      @with_corners_moved([(Int(corner) % @corners.size, :on_wing(F64(quarter) / 4.0))]).layout
     }
   }
 }

@@ -29,10 +29,11 @@ test "an edge on the wing is named wing until it's given another name" {
 }
 
 test "each block with inside-out cells is named" {
-  dented = named(row(3)).with_corners_moved([(6, :free(vec(2.3, 2.7)))])
+  dented = named(row(3)).with_corners_moved([(6, :free(vec(2.3, 2.7)))]).layout
   expect review_of(dented).problems is [:inside_out(2, _, _)]
 
-  mirrored = named(row(2)).with_corners_moved([(0, free(0, 5)), (1, free(1, 5)), (4, free(2, 5))])
+  mirrored =
+    named(row(2)).with_corners_moved([(0, free(0, 5)), (1, free(1, 5)), (4, free(2, 5))]).layout
   expect review_of(mirrored).problems == [:inside_out(0, 0, 64), :inside_out(1, 64, 64)]
 }
 
@@ -91,7 +92,8 @@ test "a conflict, an overlap or a huge count keeps a grid from being ready" {
 }
 
 test "a block's inside-out cells are counted from its first, and no others are" {
-  dented = named(row(3)).with_corners_moved([(0, :free(vec(0.8, 2.8))), (6, :free(vec(2.3, 2.7)))])
+  dented =
+    named(row(3)).with_corners_moved([(0, :free(vec(0.8, 2.8))), (6, :free(vec(2.3, 2.7)))]).layout
   grid = review_of(dented)
   expected = [0, 2].map(block => {
     bad = List

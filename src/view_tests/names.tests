@@ -74,7 +74,8 @@ test "a neighbor that s brings onto the wing loses its name too, and one undo br
 test "every name is told when one corner puts two edges on the wing" {
   drawn = typed_block(["0 0", ".5 .5", "1 0", ".5 1"]) + "g.25 .25\rnfront\rg.75 .25\rnrear\r"
   on_wing = Design(:naca("0012")).wing.value.point_at(0.25)
-  expect after("{drawn}g.5 .5\rm{going_to(on_wing)} ").contains("names front, rear were dropped")
+  expect message_of(after("{drawn}g.5 .5\rm{going_to(on_wing)} "))
+    == "The corner is on the wing. The names front, rear were dropped. Press u to undo."
 }
 
 // Each `u8` picks an edge, a corner or a place on the wing.
