@@ -32,38 +32,36 @@ pub fn faults(design: Design, grid: Mesh) -> List<Fault> {
     if cuts_wing(design, outline, grid, index) { found.push(:edge_cuts_wing(index)) }
   }
 
-  boundary = Boundary.of(design, grid)
-  found.append(boundary.overlaps(grid.points))
+  outer = OuterLinks.of(design, grid)
+  found.append(outer.overlaps(grid.points))
 
   // Cells that stand on the wing shave its curves a little, so it's tested well below its skin.
-  if found.is_empty() and reaches(grid, boundary.links, design.wing.core) {
-    found.push(:wing_covered)
-  }
+  if found.is_empty() and reaches(grid, outer.links, design.wing.core) { found.push(:wing_covered) }
 
   found
 }
 
 // Looks for overlaps alone, with these points in place of the grid's own.
 pub fn overlaps(design: Design, grid: Mesh, points: [Point]) -> List<Fault> {
-  Boundary.of(design, grid).overlaps(points)
+  OuterLinks.of(design, grid).overlaps(points)
 }
 
 // The links along the edges that aren't shared, and the edge that each is on.
-data Boundary { links: List<Link> = [], owners: List<Size> = [] }
+data OuterLinks { links: List<Link> = [], owners: List<Size> = [] }
 
-fn Boundary.of(design: Design, grid: Mesh) -> Boundary {
-  var boundary = Boundary {}
+fn OuterLinks.of(design: Design, grid: Mesh) -> OuterLinks {
+  var outer = OuterLinks {}
   for index, edge in design.layout.edges {
     if not edge.is_shared {
-      boundary.links.append(grid.links(index))
-      boundary.owners.grow_to(boundary.links.size, index)
+      outer.links.append(grid.links(index))
+      outer.owners.grow_to(outer.links.size, index)
     }
   }
 
-  boundary
+  outer
 }
 
-fn Boundary.overlaps(self, points: [Point]) -> List<Fault> {
+fn OuterLinks.overlaps(self, points: [Point]) -> List<Fault> {
   if exact.find_clash(points, @links) is some((a, b)) {
     return [:edges_touch(min(@owners[a], @owners[b]), max(@owners[a], @owners[b]))]
   }
@@ -81,10 +79,10 @@ fn Boundary.overlaps(self, points: [Point]) -> List<Fault> {
 }
 
 // Whether a place is in a cell or on one's side. It's tried all round, so rounding can't decide.
-fn reaches(grid: Mesh, boundary: [Link], place: Vec) -> Bool {
+fn reaches(grid: Mesh, outer: [Link], place: Vec) -> Bool {
   [vec(1.0, 0.0), vec(0.0, 1.0), vec(-1.0, 0.0), vec(0.0, -1.0)].any(direction => {
     point = Point.nearest(place + direction * past_rounding)
-    exact.winding_beside(grid.points, boundary, Segment { from: point, to: point }) != 0
+    exact.winding_beside(grid.points, outer, Segment { from: point, to: point }) != 0
   })
 }
 

@@ -3,7 +3,8 @@
 import ./layout { Block, Cells, Edge, Layout, Side }
 import ./mesh { Cell, Mesh, Patch }
 
-// Whether these are the points of an edge that has this many cells, or of one in a conflict.
+// Whether these are the points of an edge that has this many cells. With no number it has no
+// points, as when it's tied to a conflict or can't have its sizes.
 pub spec fn divides(numbers: [Size], edge: Edge, cells: Cells?) -> Bool {
   count = cells else return numbers.is_empty()
   numbers.size == count + 1 and numbers[0] == edge.from and numbers[count] == edge.to

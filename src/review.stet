@@ -1,13 +1,14 @@
 // The grid that a design gives, and all that keeps it from being ready.
+import ./boundaries { Boundary }
 import ./chain { Conflict }
 import ./counts { Counts }
 import ./coverage { Fault }
 import ./design { Design }
-import ./exact { Link, Point }
+import ./exact { Point }
 import ./grid_lines { Lines }
 import ./jumps { Jumps }
 import ./lattice
-import ./layout { Layout, Name }
+import ./layout { Layout }
 import ./mesh { Mesh, Patch }
 import ./meters
 import ./quality { Quality }
@@ -24,8 +25,6 @@ pub type Problem =
   | inside_out_in_meters(block: Size, first_cell: Size)
   | overlap_in_meters(Fault)
   | unnamed(edge: Size)
-
-pub data Boundary { name: Name, links: List<Link> }
 
 pub type Review {
   // The blocks that were reviewed.
@@ -55,15 +54,10 @@ pub type Review {
     every index, edge in @drawn.edges {
       edge.is_shared or any boundary in @boundaries {
         @drawn.boundary_name(edge) == boundary.name
-          and has_links(boundary.links, @mesh.edge_points[index])
+          and boundaries.has_links(boundary.links, @mesh.edge_points[index])
       }
     }
   }
-
-// Whether there's a link from each of these points to the next.
-pub spec fn has_links(links: [Link], numbers: [Size]) -> Bool {
-  every at in 1..numbers.size { links.has(Link { from: numbers[at - 1], to: numbers[at] }) }
-}
 
 pub fn Review.is_ready(self) -> Bool {
   // So all that Review claims of a grid with no problems holds of one that is ready.
@@ -153,28 +147,16 @@ pub fn Review.of(design: Design) -> Review {
     in_meters = points
   }
 
-  for index, edge in design.layout.edges {
-    invariant if problems.is_empty() {
-      every done in design.layout.edges[..index] {
-        done.is_shared or design.layout.boundary_name(done) is not none
-      }
-    }
-
-    if not edge.is_shared and design.layout.boundary_name(edge) is none {
-      problems.push(:unnamed(index))
-    }
-  }
-
-  boundaries = if problems.is_empty() { named_boundaries(design, grid) } else { [] }
+  for edge in boundaries.unnamed_edges(design.layout) { problems.push(:unnamed(edge)) }
   Review {
     drawn: proof_only(design.layout),
     counts: carried,
+    boundaries: if problems.is_empty() { boundaries.of(design.layout, grid) } else { [] },
     jumps: jumps.find(design.layout, grid, assessed.grades),
     lines: grid_lines.of(grid),
     mesh: grid,
     in_meters,
     quality: assessed,
-    boundaries,
     problems,
   }
 }
@@ -228,31 +210,4 @@ fn problems_in_meters(design: Design, grid: Mesh, points: [Point]) -> List<Probl
   }
 
   coverage.overlaps(design, grid, points).map(fault => Problem.overlap_in_meters(fault))
-}
-
-// Edges that have the same name make one boundary.
-fn named_boundaries(design: Design, grid: Mesh) -> List<Boundary> {
-  proved require grid.edge_points.size == design.layout.edges.size
-  claim every index, edge in design.layout.edges {
-    if design.layout.boundary_name(edge) is some(name) {
-      any boundary in result {
-        boundary.name == name and has_links(boundary.links, grid.edge_points[index])
-      }
-    }
-  }
-
-  var by_name = Map<Name, List<Link>>()
-  for index, edge in design.layout.edges {
-    invariant every done in 0..index {
-      if design.layout.boundary_name(design.layout.edges[done]) is some(name) {
-        by_name.get(name) is some(links) and has_links(links, grid.edge_points[done])
-      }
-    }
-
-    if design.layout.boundary_name(edge) is some(name) {
-      by_name.get_or_insert(name, []).append(grid.links(index))
-    }
-  }
-
-  by_name.map((name, links) => Boundary { name, links })
 }

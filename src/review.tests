@@ -1,5 +1,5 @@
 import ./drawings { Drawing, Wish }
-import ./layout { Edge, Layout, Place }
+import ./layout { Edge, Layout, Name, Place }
 import ./meters { Chord }
 import ./plane { Vec, distance, vec }
 import ./samples { free, named, review_of, row, sized, upright }
