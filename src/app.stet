@@ -6,6 +6,7 @@ import ./chain
 import ./command { Command }
 import ./cursor { Cursor }
 import ./design { Design }
+import ./grid_lines { Lines }
 import ./layout { Bend, Moved, Place, Settings, block_label, edge_label }
 import ./meters { Chord }
 import ./plane { Bounds, vec }
@@ -37,6 +38,8 @@ pub type Mode =
 pub type App {
   pub readonly design: Frozen<Design>,
   pub readonly review: Frozen<Review>,
+  // For drawing the grid. They take too long to work out again at every key.
+  pub readonly lines: Frozen<List<Lines>>,
   earlier: List<Frozen<Design>> = [],
   undone: List<Frozen<Design>> = [],
   pub readonly mode: Mode = :looking,
@@ -53,6 +56,7 @@ pub type App {
 }
   // The grid that's shown and exported, and its verdict, are never those of an earlier design.
   claim identical(@review.value, Review.of(@design.value))
+  claim identical(@lines.value, grid_lines.of(@review.mesh))
   // A design that has changed counts as unsaved until `note_saved` is called.
   claim every method except [note_saved] {
     if @save_status is :saved {
@@ -61,9 +65,11 @@ pub type App {
   }
 
 pub fn App.new(take design: Design, is_saved: Bool) -> App {
+  reviewed = Review.of(design)
   App {
     save_status: if is_saved { :saved } else { :due },
-    review: Frozen.of(Review.of(design)),
+    lines: Frozen.of(grid_lines.of(reviewed.mesh)),
+    review: Frozen.of(reviewed),
     camera: overview(design),
     design: Frozen.of(design),
   }
@@ -197,6 +203,7 @@ fn App.adopt(edit self, take design: Frozen<Design>) {
   }
 
   @review = Frozen.of(Review.of(design.value))
+  @lines = Frozen.of(grid_lines.of(@review.mesh))
   @design = design
   @last_visit = none
   if @save_status is :saved { @save_status = :due }

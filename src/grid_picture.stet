@@ -32,9 +32,9 @@ pub const jump_tint = Tint.cool
 pub const jump_mark = "#"
 
 // Returns false if some lines in view were left out.
-pub fn draw(edit picture: Picture, grid: Review) -> Bool {
+pub fn draw(edit picture: Picture, grid: Review, all_lines: [Lines]) -> Bool {
   var is_whole = true
-  for lines in grid.lines {
+  for lines in all_lines {
     for line in 1..lines.last_line() {
       if not draw_piece(edit picture, grid.mesh, lines, line, lines.whole()) { is_whole = false }
     }

@@ -15,7 +15,8 @@ const four_by_four = asking(row(1), [0, 1], 4)
 fn picture_of(layout: Layout) -> (Frame, Bool) {
   var picture =
     Picture(Viewport { center: vec(0.49, 2.51), column_width: 0.125, columns: 8, rows: 4 })
-  is_whole = draw(edit picture, review_of(layout))
+  grid = review_of(layout)
+  is_whole = draw(edit picture, grid, grid_lines.of(grid.mesh))
   var frame = Frame.new((8, 4))
   picture.paint(edit frame)
   (frame, is_whole)
@@ -67,7 +68,7 @@ test "an inside-out cell is marked even if badly skewed ones share its character
   var picture = Picture(Viewport { center: vec(0.0, 0.0), column_width: 50.0, columns: 1, rows: 1 })
   dented = asking(row(1), [0, 1], 8).with_corners_moved([(2, :free(vec(0.3, 2.3)))]).layout
   grid = review_of(dented)
-  _ = draw(edit picture, grid)
+  _ = draw(edit picture, grid, grid_lines.of(grid.mesh))
   var frame = Frame.new((1, 1))
   picture.paint(edit frame)
   expect grid.quality.badly_skewed > 0 and frame.text().trim() == "X"
@@ -146,7 +147,7 @@ fn paths_of(mesh: Mesh, patch: Patch, is_upright: Bool) -> List<List<Vec>> {
 // to two columns from them, and so can the place where the line was too close to another.
 fn expect_every_line(grid: Review, viewport: Viewport) {
   var picture = Picture(viewport), frame = Frame.new((viewport.columns, viewport.rows))
-  is_whole = draw(edit picture, grid)
+  is_whole = draw(edit picture, grid, grid_lines.of(grid.mesh))
   picture.paint(edit frame)
   shown = frame.runs()
     .map(runs => runs.map(run => run.text).join("").pad_end(viewport.columns).char_list())

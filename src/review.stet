@@ -5,7 +5,6 @@ import ./counts { Counts }
 import ./coverage { Fault }
 import ./design { Design }
 import ./exact { Point }
-import ./grid_lines { Lines }
 import ./jumps { Jumps }
 import ./lattice
 import ./layout { Layout }
@@ -35,8 +34,6 @@ pub type Review {
   in_meters: List<Point>?,
   pub readonly quality: Quality,
   pub readonly jumps: Jumps,
-  // For drawing the mesh.
-  pub readonly lines: List<Lines>,
   pub readonly boundaries: List<Boundary>,
   pub readonly problems: List<Problem>,
 }
@@ -153,7 +150,6 @@ pub fn Review.of(design: Design) -> Review {
     counts: carried,
     boundaries: if problems.is_empty() { boundaries.of(design.layout, grid) } else { [] },
     jumps: jumps.find(design.layout, grid, assessed.grades),
-    lines: grid_lines.of(grid),
     mesh: grid,
     in_meters,
     quality: assessed,

@@ -14,7 +14,7 @@ const min_labeled_length = 8.0
 
 pub fn draw(edit frame: Frame, app: App, viewport: Viewport) {
   var picture = Picture(viewport)
-  is_whole = grid_picture.draw(edit picture, app.review.value)
+  is_whole = grid_picture.draw(edit picture, app.review.value, app.lines.value)
   picture.path(app.design.wing.outline, :wing)
   draw_conflicts(edit picture, app)
   draw_edges(edit picture, app)
