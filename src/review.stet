@@ -9,7 +9,7 @@ import ./jumps { Jumps }
 import ./lattice
 import ./layout { Layout }
 import ./mesh { Mesh, Patch }
-import ./meters
+import ./meters { Chord }
 import ./quality { Quality }
 import ./sizes { SizeFault }
 
@@ -30,7 +30,7 @@ pub type Review {
   pub readonly drawn: ProofOnly<Layout>,
   pub readonly counts: Counts,
   pub readonly mesh: Mesh,
-  // The mesh's points in billionths of a meter, if there's a chord and they're sound in chords.
+  // The mesh's points in billionths of a meter, if there's a chord and they passed the checks.
   in_meters: List<Point>?,
   pub readonly quality: Quality,
   pub readonly jumps: Jumps,
@@ -79,92 +79,120 @@ pub fn Review.exported_points(self) -> [Point] {
 
 pub fn Review.of(design: Design) -> Review {
   claim identical(result.drawn, design.layout)
+  claim meets_or_traces_counts(design, result)
+  claim names_unmet_sizes(design, result.counts, result.problems)
+  claim if result.problems.is_empty() { has_all_sizes(design, result.mesh) }
 
-  // An edge gets the number that it asks for, or else it's named in a conflict that's traced.
-  claim every at, edge in design.layout.edges {
-    if edge.settings.cells is some(asked) and result.counts.cells[at] != asked {
-      any problem in result.problems {
+  // The check for overlaps and cuts is never skipped. What it finds is only tested.
+  claim if result.problems.is_empty() { coverage.faults(design, result.mesh).is_empty() }
+
+  claim if result.problems.is_empty() and design.chord is some(chord) {
+    is_in_meters(design, result.mesh, result.exported_points(), chord)
+  }
+
+  claim if design.chord is none { result.exported_points() == result.mesh.points }
+
+  filled = Filled.of(design)
+  checked = check(design, filled)
+  unnamed = boundaries.unnamed_edges(design.layout).map(edge => Problem.unnamed(edge))
+  problems = checked.problems + unnamed
+  Review {
+    drawn: proof_only(design.layout),
+    boundaries: if problems.is_empty() { boundaries.of(design.layout, filled.mesh) } else { [] },
+    jumps: jumps.find(design.layout, filled.mesh, filled.quality.grades),
+    counts: take filled.counts,
+    mesh: take filled.mesh,
+    quality: take filled.quality,
+    in_meters: take checked.in_meters,
+    problems,
+  }
+}
+
+// Whether each edge gets the number that it asks for, or else is named in a conflict that's traced.
+spec fn meets_or_traces_counts(design: Design, grid: Review) -> Bool {
+  every at, edge in design.layout.edges {
+    if edge.settings.cells is some(asked) and grid.counts.cells[at] != asked {
+      any problem in grid.problems {
         problem is :conflict(conflict)
           and chain.lists(conflict, at)
           and chain.is_traced(design.layout, conflict)
       }
     }
   }
+}
 
-  // An edge that can't have its sizes is named, so the grid isn't ready.
-  claim every at, edge in design.layout.edges {
-    if design.size_fault(edge, result.counts.cells[at]) is not none {
-      names_sizes(result.problems, at)
+// Whether each edge that can't have its sizes is named as a problem, so the grid isn't ready.
+spec fn names_unmet_sizes(design: Design, carried: Counts, problems: [Problem]) -> Bool {
+  every at, edge in design.layout.edges {
+    if design.size_fault(edge, carried.cells[at]) is not none {
+      any problem in problems { problem is :unmet_sizes(named, _) and named == at }
     }
-  }
-
-  // In a ready grid, the point beside each corner that has a size is that far along its edge.
-  claim if result.problems.is_empty() {
-    every at, edge in design.layout.edges {
-      mesh.has_sizes(result.mesh.points, result.mesh.edge_points[at], design, edge)
-    }
-  }
-
-  // The check for overlaps and cuts is never skipped. What it finds is only tested.
-  claim if result.problems.is_empty() { coverage.faults(design, result.mesh).is_empty() }
-
-  // In meters, each exported point is its place in chords times the chord, and they've been checked
-  // for overlaps too. Without a chord, they're the mesh's own points.
-  claim if result.problems.is_empty() and design.chord is some(chord) {
-    result.exported_points().size == result.mesh.points.size
-      and (every at, point in result.mesh.points {
-        meters.is_scaled(result.exported_points()[at], point, chord)
-      })
-      and coverage.overlaps(design, result.mesh, result.exported_points()).is_empty()
-  }
-
-  claim if design.chord is none { result.exported_points() == result.mesh.points }
-
-  carried = counts.carry(design.layout)
-  var problems = chain.conflicts(design.layout, carried).map(conflict => Problem.conflict(conflict))
-  problems.append(unmet_sizes(design, carried))
-  if design.layout.blocks.is_empty() { problems.push(:no_blocks) }
-
-  is_too_large = mesh.cell_count(design.layout, carried) > layout.max_cells
-  if is_too_large { problems.push(:too_many_cells) }
-  grid = if is_too_large { Mesh {} } else { mesh.fill(design, carried) }
-  assessed = quality.assess(grid)
-  problems.append(inside_out_blocks(grid, assessed))
-
-  // This check relies on all of those above.
-  if problems.is_empty() {
-    for fault in coverage.faults(design, grid) { problems.push(:coverage(fault)) }
-  }
-
-  // Rounding the points again can undo those checks, so the ones for the export are checked too.
-  var in_meters: List<Point>? = none
-  if problems.is_empty() and design.chord is some(chord) {
-    points = meters.from_chords(grid.points, chord)
-    problems = problems_in_meters(design, grid, points)
-    in_meters = points
-  }
-
-  for edge in boundaries.unnamed_edges(design.layout) { problems.push(:unnamed(edge)) }
-  Review {
-    drawn: proof_only(design.layout),
-    counts: carried,
-    boundaries: if problems.is_empty() { boundaries.of(design.layout, grid) } else { [] },
-    jumps: jumps.find(design.layout, grid, assessed.grades),
-    mesh: grid,
-    in_meters,
-    quality: assessed,
-    problems,
   }
 }
 
-spec fn names_sizes(problems: [Problem], edge: Int) -> Bool {
-  any problem in problems { problem is :unmet_sizes(named, _) and named == edge }
+// Whether the point beside each corner that has a size is that far along its edge.
+spec fn has_all_sizes(design: Design, grid: Mesh) -> Bool {
+  every at, edge in design.layout.edges {
+    mesh.has_sizes(grid.points, grid.edge_points[at], design, edge)
+  }
+}
+
+// Whether each point is its place in chords times the chord, and they've been checked for overlaps.
+spec fn is_in_meters(design: Design, grid: Mesh, points: [Point], chord: Chord) -> Bool {
+  points.size == grid.points.size
+    and (every at, point in grid.points { meters.is_scaled(points[at], point, chord) })
+    and coverage.overlaps(design, grid, points).is_empty()
+}
+
+// The blocks, filled as far as they can be, with each cell graded.
+data Filled { counts: Counts, is_too_large: Bool, mesh: Mesh, quality: Quality }
+
+fn Filled.of(design: Design) -> Filled {
+  carried = counts.carry(design.layout)
+  is_too_large = mesh.cell_count(design.layout, carried) > layout.max_cells
+  grid = if is_too_large { Mesh {} } else { mesh.fill(design, carried) }
+  Filled { counts: carried, is_too_large, quality: quality.assess(grid), mesh: grid }
+}
+
+data Checked { problems: List<Problem> = [], in_meters: List<Point>? = none }
+
+// Each stage relies on the grid having passed those before it, so the first that fails is the last.
+fn check(design: Design, filled: Filled) -> Checked {
+  proved require counts.is_explained(design.layout, filled.counts)
+
+  {
+    stop_at(problems_in_blocks(design, filled))
+    stop_at(problems_in_coverage(design, filled.mesh))
+
+    // Rounding the points again can undo those checks, so the ones for the export are checked too.
+    in_meters = meters.from_chords(filled.mesh.points, design.chord else return Checked {})
+    stop_at(problems_in_meters(design, filled.mesh, in_meters))
+    Checked { in_meters }
+  } catch stopped {
+    Checked { problems: stopped.problems }
+  }
+}
+
+data Stopped { problems: List<Problem> }
+
+fn stop_at(take problems: List<Problem>) {
+  if not problems.is_empty() { fail Stopped { problems } }
+}
+
+// Finds none if there are blocks, and they're all full of cells that are right side out.
+fn problems_in_blocks(design: Design, filled: Filled) -> List<Problem> {
+  proved require counts.is_explained(design.layout, filled.counts)
+
+  conflicts = chain.conflicts(design.layout, filled.counts)
+  var problems = conflicts.map(conflict => Problem.conflict(conflict))
+  problems.append(unmet_sizes(design, filled.counts))
+  if design.layout.blocks.is_empty() { problems.push(:no_blocks) }
+  if filled.is_too_large { problems.push(:too_many_cells) }
+  problems + inside_out_blocks(filled.mesh, filled.quality)
 }
 
 fn unmet_sizes(design: Design, carried: Counts) -> List<Problem> {
-  claim every at, edge in design.layout.edges {
-    if design.size_fault(edge, carried.cells[at]) is not none { names_sizes(result, at) }
-  }
+  claim names_unmet_sizes(design, carried, result)
 
   var problems = List<Problem>()
   for index, edge in design.layout.edges {
@@ -193,6 +221,10 @@ fn inside_out_blocks(grid: Mesh, assessed: Quality) -> List<Problem> {
 
 fn patch_of(grid: Mesh, cell: Size) -> Patch {
   grid.patches.last_where(patch => patch.first_cell <= cell) else panic("every cell is in a block")
+}
+
+fn problems_in_coverage(design: Design, grid: Mesh) -> List<Problem> {
+  coverage.faults(design, grid).map(fault => Problem.coverage(fault))
 }
 
 fn problems_in_meters(design: Design, grid: Mesh, points: [Point]) -> List<Problem> {
