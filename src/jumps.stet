@@ -62,9 +62,9 @@ fn doubled_area(mesh: Mesh, cell: Cell) -> F64 {
 fn Search.compare_within(edit self, patch: Patch) {
   for row in 0..patch.up {
     for column in 0..patch.across {
-      cell = patch.first_cell + row * patch.across + column
-      if column + 1 < patch.across { @compare(cell, 1, cell + 1) }
-      if row + 1 < patch.up { @compare(cell, 2, cell + patch.across) }
+      cell = patch.cell_at(column, row)
+      if column + 1 < patch.across { @compare(cell, 1, patch.cell_at(column + 1, row)) }
+      if row + 1 < patch.up { @compare(cell, 2, patch.cell_at(column, row + 1)) }
     }
   }
 }
@@ -90,7 +90,7 @@ fn cell_along(patch: Patch, which: Size, steps: Size) -> Size {
     else => (0, patch.up - 1 - steps)
   }
 
-  patch.first_cell + row * patch.across + column
+  patch.cell_at(column, row)
 }
 
 // `neighbor` is across the side that starts at corner `which` of `cell`.

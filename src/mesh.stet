@@ -18,6 +18,12 @@ pub type Cell = [Size; 4]
 // points inside it are numbered in rows too.
 pub data Patch { block: Size, first_cell: Size, first_point: Size, across: Cells, up: Cells }
 
+// The number in the mesh of a block's cell, which is counted from its first corner.
+pub fn Patch.cell_at(self, column: Size, row: Size) -> Size { @first_cell + row * @across + column }
+
+// The number that comes after that of its last cell.
+pub fn Patch.end(self) -> Size { @cell_at(0, @up) }
+
 pub data Mesh {
   points: List<Point> = [],
   cells: List<Cell> = [],
@@ -328,8 +334,7 @@ pub fn Mesh.node(self, patch: Patch, column: Size, row: Size) -> Vec {
     return @points[patch.first_point + (row - 1) * (patch.across - 1) + column - 1].place()
   }
 
-  cell =
-    @cells[patch.first_cell + min(row, patch.up - 1) * patch.across + min(column, patch.across - 1)]
+  cell = @cells[patch.cell_at(min(column, patch.across - 1), min(row, patch.up - 1))]
   corner = match (column == patch.across, row == patch.up) {
     (false, false) => 0
     (true, false) => 1

@@ -211,7 +211,7 @@ fn inside_out_blocks(grid: Mesh, assessed: Quality) -> List<Problem> {
   while assessed.grades[from..].find(:inside_out) is some(offset) {
     first_cell = from + offset
     patch = patch_of(grid, first_cell)
-    from = patch.first_cell + patch.across * patch.up
+    from = patch.end()
     cells = assessed.grades[first_cell..from].count(grade => grade is :inside_out)
     problems.push(:inside_out(patch.block, first_cell, cells))
   }
