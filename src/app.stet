@@ -176,7 +176,7 @@ fn App.visit_worst_jump(edit self, viewport: Viewport) {
 // Changes the view, and brings the cursor along if it would be left out of sight.
 fn App.look(edit self, camera: Camera, viewport: Viewport) {
   @camera = camera
-  if not camera.viewport(viewport.columns, viewport.rows).overlaps(Bounds.around([@cursor.at])) {
+  if not camera.viewport(viewport.columns, viewport.rows).overlaps(Bounds.at(@cursor.at)) {
     @cursor = Cursor.sent_to(camera.center)
   }
 }

@@ -37,14 +37,16 @@ pub fn of(mesh: Mesh) -> List<Lines> {
 // This takes one piece of every line at a time, since their nodes are close together in memory.
 fn Lines.keep_boxes(edit self, mesh: Mesh, piece: Piece) {
   if not piece.is_long() { return }
+
+  // A second half is never the shorter, so going that way first starts with the long piece that has
+  // the highest number. The list then grows just once, and isn't copied as it fills.
   (first, second) = piece.halves()
   @keep_boxes(mesh, second)
   @keep_boxes(mesh, first)
 
-  @boxes.grow_to(@slot(@last_line(), piece), Bounds { low: vec(0.0, 0.0), high: vec(0.0, 0.0) })
+  @boxes.grow_to(@slot(@last_line(), piece), Bounds.at(vec(0.0, 0.0)))
   for line in 1..@last_line() {
-    (a, b) = (@box(mesh, line, first), @box(mesh, line, second))
-    @boxes[@slot(line, piece)] = Bounds { low: a.low.min(b.low), high: a.high.max(b.high) }
+    @boxes[@slot(line, piece)] = @box(mesh, line, first).joined(@box(mesh, line, second))
   }
 }
 
@@ -55,13 +57,9 @@ fn Lines.slot(self, line: Size, piece: Piece) -> Size {
 // The smallest box that has all of this piece of a line in it.
 pub fn Lines.box(self, mesh: Mesh, line: Size, piece: Piece) -> Bounds {
   if piece.is_long() { return @boxes[@slot(line, piece)] }
-  var low = @node(mesh, line, piece.to), high = low
-  for at in piece.from..piece.to {
-    node = @node(mesh, line, at)
-    (low, high) = (low.min(node), high.max(node))
-  }
-
-  Bounds { low, high }
+  var box = Bounds.at(@node(mesh, line, piece.to))
+  for at in piece.from..piece.to { box = box.joined(Bounds.at(@node(mesh, line, at))) }
+  box
 }
 
 pub fn Lines.whole(self) -> Piece {
@@ -72,6 +70,7 @@ pub fn Lines.last_line(self) -> Size {
   if @is_upright { @patch.across } else { @patch.up }
 }
 
-pub fn Lines.node(self, mesh: Mesh, line: Size, at: Size) -> Vec {
+// Unless this is inlined, finding a large grid's boxes takes a fifth longer.
+pub inline fn Lines.node(self, mesh: Mesh, line: Size, at: Size) -> Vec {
   if @is_upright { mesh.node(@patch, line, at) } else { mesh.node(@patch, at, line) }
 }

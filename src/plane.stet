@@ -75,12 +75,19 @@ pub fn signed_area(corners: [Vec]) -> F64 {
 // A rectangle whose sides run along the axes.
 pub data Bounds { low: Vec, high: Vec }
 
+pub fn Bounds.at(point: Vec) -> Bounds { Bounds { low: point, high: point } }
+
 pub fn Bounds.around(points: [Vec]) -> Bounds {
   require not points.is_empty()
 
-  var low = points[0], high = points[0]
-  for point in points { (low, high) = (low.min(point), high.max(point)) }
-  Bounds { low, high }
+  var bounds = Bounds.at(points[0])
+  for point in points { bounds = bounds.joined(Bounds.at(point)) }
+  bounds
+}
+
+// The smallest rectangle that has both of these in it.
+pub fn Bounds.joined(self, other: Bounds) -> Bounds {
+  Bounds { low: @low.min(other.low), high: @high.max(other.high) }
 }
 
 pub fn Bounds.center(self) -> Vec { @low.mix(@high, 0.5) }
@@ -89,5 +96,9 @@ pub fn Bounds.size(self) -> Vec { @high - @low }
 
 expect distance(rotated(vec(2.0, 0.0), 90.0.to_radians()), vec(0.0, 2.0)) < 1e-12
 expect Bounds.around([vec(1.0, 5.0), vec(3.0, -1.0)]).center() == vec(2.0, 2.0)
+
+expect Bounds.at(vec(1.0, 5.0)).joined(Bounds.at(vec(3.0, -1.0)))
+  == Bounds { low: vec(1.0, -1.0), high: vec(3.0, 5.0) }
+
 expect parse_pair(" -1.5,\t2e1 ") == vec(-1.5, 20.0)
 expect parse_pair(each("1", "1 2 3", "1 y", "nan 1", "1 1e999")) is none
