@@ -79,7 +79,10 @@ pub fn Review.exported_points(self) -> [Point] {
 
 pub fn Review.of(design: Design) -> Review {
   claim identical(result.drawn, design.layout)
+  claim identical(result.counts, counts.carry(design.layout))
   claim meets_or_traces_counts(design, result)
+  claim has_only_traced_conflicts(design, result)
+  claim fills_all_it_can(design, result)
   claim names_unmet_sizes(design, result.counts, result.problems)
   claim if result.problems.is_empty() { has_all_sizes(design, result.mesh) }
 
@@ -119,6 +122,25 @@ spec fn meets_or_traces_counts(design: Design, grid: Review) -> Bool {
       }
     }
   }
+}
+
+spec fn has_only_traced_conflicts(design: Design, grid: Review) -> Bool {
+  every problem in grid.problems {
+    if problem is :conflict(conflict) { chain.is_traced(design.layout, conflict) }
+  }
+}
+
+// Whether a block is empty only if the grid is too large, or one of its edges is tied to a conflict
+// or can't have its sizes.
+spec fn fills_all_it_can(design: Design, grid: Review) -> Bool {
+  mesh.cell_count(design.layout, grid.counts) > layout.max_cells
+    or every at, block in design.layout.blocks {
+      (any patch in grid.mesh.patches { patch.block == at }) or any side in block.sides {
+        grid.counts.cells[side.edge] is none
+          or design.size_fault(design.layout.edges[side.edge], grid.counts.cells[side.edge])
+            is not none
+      }
+    }
 }
 
 // Whether each edge that can't have its sizes is named as a problem, so the grid isn't ready.
@@ -193,6 +215,7 @@ fn problems_in_blocks(design: Design, filled: Filled) -> List<Problem> {
 
 fn unmet_sizes(design: Design, carried: Counts) -> List<Problem> {
   claim names_unmet_sizes(design, carried, result)
+  claim every problem in result { problem is :unmet_sizes(_, _) }
 
   var problems = List<Problem>()
   for index, edge in design.layout.edges {
@@ -206,6 +229,7 @@ fn unmet_sizes(design: Design, carried: Counts) -> List<Problem> {
 
 fn inside_out_blocks(grid: Mesh, assessed: Quality) -> List<Problem> {
   claim result.is_empty() == every grade in assessed.grades { grade is not :inside_out }
+  claim every problem in result { problem is :inside_out(_, _, _) }
 
   var problems = List<Problem>(), from = 0
   while assessed.grades[from..].find(:inside_out) is some(offset) {
