@@ -45,7 +45,6 @@ These are the ones that neither SPEC.md nor README.md gives.
   in chords. Edges that join keep the sizes of both, in place of any bunching.
 - Snapping a shared edge to the wing opens it into two, one along each surface, and both get its sizes.
 - An edge can't follow the wing round its trailing edge. That needs a corner, or two if it's blunt.
-- Two arcs that join the same two corners are one shared edge, so an O-grid needs three blocks.
 - A name has only letters, digits, `_` and `-`. A shared edge isn't a boundary.
 - When an edge that's put on the wing loses its name, so do both halves of one that's opened, and a
   neighbor that `s` brings along. The message gives each such name.
@@ -71,9 +70,6 @@ These are the ones that neither SPEC.md nor README.md gives.
 ### The grid
 - Points are rounded to a billionth of a chord before they're checked. A cell that's dented, has a flat
   corner or has collapsed counts as inside out.
-- A grid of more than ten million cells isn't filled or ready.
-- A coarse wall may be ready. Its cells may shave any amount off the wing, unless they reach the
-  wing's middle, midway between its surfaces at half chord.
 - A ready grid needn't surround the wing, so half of a symmetric model can be gridded.
 - A cell is skewed when a corner is more than 45° from square, and badly skewed beyond 72°
   (equiangle skewness 0.5 and 0.8). Skew doesn't stop an export.

@@ -2,7 +2,16 @@
 import server/scenarios { read_file, write_file }
 import ../main
 import ../typing { one_cell }
-import ./editor { press, quit, start }
+import ./editor { expect_saved, press, quit, start }
+
+test "the README's first example runs as it's shown" with scenarios {
+  scenarios.run(main.main, autostart: false, () => {
+    editor = start("--naca 2412")
+    press(editor, "tx", "Exported 3,200 points and 3,072 cells in chords to wing.su2.")
+    expect quit(editor) == 0
+    expect_saved(" READY   NACA 2412 at 0°")
+  })
+}
 
 test "only a ready grid is exported, and the last one stays until then" with scenarios {
   scenarios.run(main.main, autostart: false, () => {
