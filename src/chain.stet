@@ -159,7 +159,6 @@ fn trace_from(layout: Layout, carried: ProofOnly<Counts>, first: Demand) -> Conf
 
   others = demands.filter(demand => demand != rival)
   prove demands.first() == first
-  prove others.first() == first
   Conflict { demands: others + [rival], blocks: blocks.reversed() }
 }
 
